@@ -1,0 +1,18 @@
+# Notes
+
+## Open questions about the spec
+- **What does the camera send?** SPEC.md names no format, so README.md defines a small one. A real camera needs an adapter that writes it.
+- **How is a dropped column recognized?** By a skip in the camera's column counter. A jump in the timestamps alone is taken as a change of line rate, and isn't drawn as a gap.
+- **What does the empty track look like?** It's learned from the first 31 columns, so a capture has to begin before anyone is on the line. Activity is measured against that.
+- **How are times rounded?** Up to the next hundredth, as on the track. The exact time is printed beside it, and places go by the exact time.
+- **Can a lane have several runners,** as in a distance race? No. A lane has one suggestion and one mark.
+
+## Rules that must always hold
+1. Every column that I see in the picture has the exact timestamp that the camera gave it, whichever way the race runs and whatever was removed.
+2. No runner is cut out: only columns below the activity threshold are ever removed.
+3. If the camera dropped columns, I see a gap there. Two columns never touch unless the camera took one right after the other.
+4. A runner's time is that of the column that I marked, and rounding never makes it faster.
+5. Marks in the same column are a tie, and an earlier column always beats a later one.
+6. Only a mark that I confirmed, on a real column, gets a time or a place.
+
+## Other rules that a user would notice
