@@ -2,21 +2,76 @@
 import cli
 import io
 import system
+import ./capture { Damage, Header }
 import ./demo
+import ./layout { Column }
+import ./picture { Direction, Look, Picture, TooWide }
+import ./pixels { Color }
+import ./strip { Strip }
 
 // Makes finish pictures from a race camera's columns, and reads times from an official's marks.
 type Command =
-  | demo(Demo)  // write the capture of a made-up race
+  | picture(capture: cli.FileOrDash, PictureOptions)  // make a finish picture
+  | demo(DemoOptions)                                 // write the capture of a made-up race
 
-data Demo {
+data PictureOptions {
+  out: cli.File,                  // where to save the picture, a PNG
+  direction: Direction = :right,  // the way that the runners move
+  color: Color?,                  // show just this color, in shades of gray
+}
+
+data DemoOptions {
   out: cli.File?,  // where to save the capture, in place of standard output
 }
 
 Command is cli.Cli
-Demo is cli.Cli { out as "-o --out CAPTURE" }
+
+PictureOptions is cli.Cli {
+  out as "-o --out PICTURE"
+  direction as "--direction"
+  color as "--color"
+}
+
+DemoOptions is cli.Cli { out as "-o --out CAPTURE" }
+
+// An input that can't be used, and why.
+data Refusal { message: Text }
+
+fn read_capture(path: Path?) -> (Header, List<Column>) {
+  var reader = io.reader_or_stdin(path)
+  _ = reader.fill(capture.header_size)
+  header = Header.decode(reader.buffered())
+  reader.skip(capture.header_size)
+
+  var columns = Strip.new(header)
+  while reader.fill(header.record_size()) > 0 {
+    size = min(reader.buffered().size, header.record_size())
+    columns.add(reader.buffered()[..size])
+    reader.skip(size)
+  }
+
+  (header, columns.finish())
+}
+
+fn make_picture(source: cli.FileOrDash, options: PictureOptions) {
+  if source.path() is some(path) and io.is_same_file(path, options.out.path()) {
+    fail Refusal { message: "the picture would overwrite the capture" }
+  }
+
+  (header, columns) = read_capture(source.path()) catch Damage(damage) {
+    fail Refusal { message: "{source.text()}: {damage.message()}" }
+  }
+
+  look = Look { direction: options.direction, color: options.color }
+  made = Picture.new(header, columns, look)
+  io.save_with(options.out.path(), add => made.write(add)) catch TooWide(_) {
+    fail Refusal { message: "the picture is too wide for a PNG" }
+  }
+}
 
 fn run(command: Command) {
   match command {
+    :picture(source, options) => make_picture(source, options)
     :demo(options) => io.save_or_print(options.out?.path(), add => demo.write(add))
   }
 }
@@ -27,6 +82,12 @@ fn report(exit_code: u8, message: Str) -> u8 {
 
 fn main() -> u8 {
   command = cli.read<Command>("finish") catch e { return cli.report(e) }
-  run(command) catch e { return report(2, e.unquoted()) }
+  run(command) catch e {
+    return match e {
+      Refusal(refusal) => report(1, refusal.message)
+      io.Error(error) => report(2, error.unquoted())
+    }
+  }
+
   0
 }

@@ -1,7 +1,95 @@
 // These tests run the real main on a simulated machine.
-import server/scenarios { CommandResult, run_command }
+import server/scenarios {
+  CommandResult, check_all_or_nothing, read_file_bytes, run_command, write_file,
+}
+import ./capture { Stamp }
+import ./helpers
+import ./timetable { Timetable }
+
+const gun: u64 = 1_000_000_000
 
 fn with_tool(scene: fn()) { scenarios.run(main, autostart: false, scene) }
+
+fn refused(message: Str) -> CommandResult {
+  CommandResult { exit_code: 1, stderr: "finish: {message}\n" }
+}
+
+fn saved(name: Str) -> List<u8> { read_file_bytes(name) else panic("{name} was saved") }
+
+// Every pixel tells which column and row it came from.
+fn numbered_capture(height: capture.Height, counters: [u8]) -> List<u8> {
+  var bytes = Header { gun, height }.encode()
+  for counter in counters {
+    bytes.extend(Stamp { counter, time: gun + 1001 * u64(counter) }.encode())
+    for row in 0..height { bytes.extend([counter, u8(row), 7]) }
+  }
+
+  bytes
+}
+
+test "each x has its own column's pixels and stamp, in either direction" with scenarios {
+  (direction, height) = (each("left", "right"), each(1, 32, 135))
+  counters = List.filled_by(70, i => u8(if i < 20 { i } else { i + 3 }))
+  with_tool(() => {
+    input = numbered_capture(height, counters)
+    expect run_command("picture - -o p --direction {direction}", input: input) == CommandResult {}
+    image = helpers.decode_png(saved("p"))
+    times = Timetable.from_png(saved("p")) else panic("it has a timetable")
+    expect image.width == 73 and image.rows.size == height and times.gun == gun
+    for counter in 0..73 {
+      x = if direction == "left" { counter } else { 72 - counter }
+      if 20 <= counter < 23 {
+        expect times.slots[x] == :gap(3) and image.pixel(x, 0) == [255, 0, 255]
+        continue
+      }
+
+      expect times.slots[x]
+        == :column(Stamp { counter: u64(counter), time: gun + 1001 * u64(counter) })
+      for y in 0..height { expect image.pixel(x, y) == [u8(counter), u8(y), 7] }
+    }
+  })
+}
+
+test "one color comes out in gray, and a gap still shows" with scenarios {
+  with_tool(() => {
+    write_file("in", numbered_capture(9, [3, 4, 6]))
+    for (color, top, bottom) in [
+      ("red", [u8(6), 255, 4, 3], [u8(6), 0, 4, 3]),
+      ("green", [0, 255, 0, 0], [8, 0, 8, 8]),
+      ("blue", [7, 255, 7, 7], [7, 0, 7, 7]),
+    ] {
+      expect run_command("picture in -o p --color {color}") == CommandResult {}
+      image = helpers.decode_png(saved("p"))
+      expect image.rows[0] == top and image.rows[8] == bottom
+    }
+  })
+}
+
+test "a damaged capture is refused, and no picture is saved" with scenarios {
+  with_tool(() => {
+    whole = numbered_capture(2, [1, 2])
+    for (input, message) in [
+      (copy whole[..5], "it isn't a capture"),
+      (copy whole[..18], "it has no columns"),
+      (copy whole[..whole.size - 1], "the column at byte 40 is cut short"),
+      (numbered_capture(2, [2, 1]), "the counter at byte 40 isn't above the one before"),
+    ] {
+      write_file("in", input)
+      expect run_command("picture in -o p") == refused("in: {message}")
+    }
+
+    expect read_file_bytes("p") is none
+    expect run_command("picture in -o ./in") == refused("the picture would overwrite the capture")
+  })
+}
+
+test "whatever fails, the picture is the old one or the new one" with scenarios {
+  with_tool(() => {
+    write_file("in", numbered_capture(2, [1, 2]))
+    write_file("p", "the old picture")
+    check_all_or_nothing("picture in -o p")
+  })
+}
 
 test "help, and an output that can't be saved" with scenarios {
   with_tool(() => {

@@ -1,0 +1,24 @@
+// Lays columns side by side in order of time, and marks wherever some are missing.
+import ./capture { Stamp }
+import ./timetable { Slot }
+
+// A gap is as wide as the columns that were dropped, up to this. Otherwise a camera that was away
+// for a minute, or one bad counter, would bury the race.
+const max_gap_width = 64
+
+// A column that the camera delivered. Its stamp and its pixels always travel together.
+pub data Column {
+  stamp: Stamp,
+  dropped_before: u64 = 0,  // how many columns the camera dropped just before this one
+  pixels: List<u8> = [],    // in bands, as pixels.stet describes
+}
+
+pub fn lay_out(columns: [Column]) -> List<Slot> {
+  var slots = List<Slot>()
+  for column in columns {
+    slots.grow_by(Int(min(column.dropped_before, max_gap_width)), :gap(column.dropped_before))
+    slots.push(:column(column.stamp))
+  }
+
+  slots
+}
