@@ -16,3 +16,7 @@
 6. Only a mark that I confirmed, on a real column, gets a time or a place.
 
 ## Other rules that a user would notice
+- A gap is one pixel wide for each dropped column, up to 64.
+- The background follows slow changes of light, by one level for every 256 empty columns. After a sudden change, every column counts as active and is kept.
+- A damaged capture makes no picture, even if only its last column is cut short.
+- A picture never overwrites the capture that's named on the command line.

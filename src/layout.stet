@@ -11,11 +11,19 @@ pub data Column {
   stamp: Stamp,
   dropped_before: u64 = 0,  // how many columns the camera dropped just before this one
   pixels: List<u8> = [],    // in bands, as pixels.stet describes
+  changed: List<u32> = [],  // a bit for each row that differs from the empty track
+  activity: Size = 0,       // how many rows do
 }
 
+// Whatever is missing between two columns, and wasn't dropped, was removed.
 pub fn lay_out(columns: [Column]) -> List<Slot> {
   var slots = List<Slot>()
-  for column in columns {
+  for at, column in columns {
+    if at > 0 {
+      missing = column.stamp.counter - columns[at - 1].stamp.counter - 1
+      if missing > column.dropped_before { slots.push(:seam(missing - column.dropped_before)) }
+    }
+
     slots.grow_by(Int(min(column.dropped_before, max_gap_width)), :gap(column.dropped_before))
     slots.push(:column(column.stamp))
   }

@@ -14,3 +14,8 @@ test "a huge gap is drawn short, and keeps its count" {
   slots = lay_out([column(0), column(last, last - 1)])
   expect slots.size == 66 and slots[64] == :gap(last - 1)
 }
+
+test "removed columns leave one seam" {
+  expect lay_out([column(1), column(3), column(900)])
+    == [slot(1), :seam(1), slot(3), :seam(896), slot(900)]
+}

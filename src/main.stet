@@ -7,7 +7,8 @@ import ./demo
 import ./layout { Column }
 import ./picture { Direction, Look, Picture, TooWide }
 import ./pixels { Color }
-import ./strip { Strip }
+import ./shorten { Margin }
+import ./strip { Settings, Strip }
 
 // Makes finish pictures from a race camera's columns, and reads times from an official's marks.
 type Command =
@@ -15,9 +16,12 @@ type Command =
   | demo(DemoOptions)                                 // write the capture of a made-up race
 
 data PictureOptions {
-  out: cli.File,                  // where to save the picture, a PNG
+  out: cli.File,  // where to save the picture, a PNG
   direction: Direction = :right,  // the way that the runners move
-  color: Color?,                  // show just this color, in shades of gray
+  color: Color?,  // show just this color, in shades of gray
+  tolerance: u8 = 32,  // a pixel has changed if a color is more than this from the empty track's
+  threshold: Size?,  // a column is empty if fewer pixels than this changed (default: 1% of them)
+  margin: Margin = 40,  // how many columns stay at each end of an empty stretch
 }
 
 data DemoOptions {
@@ -37,13 +41,16 @@ DemoOptions is cli.Cli { out as "-o --out CAPTURE" }
 // An input that can't be used, and why.
 data Refusal { message: Text }
 
-fn read_capture(path: Path?) -> (Header, List<Column>) {
+fn read_capture(path: Path?, options: PictureOptions) -> (Header, List<Column>) {
   var reader = io.reader_or_stdin(path)
   _ = reader.fill(capture.header_size)
   header = Header.decode(reader.buffered())
   reader.skip(capture.header_size)
 
-  var columns = Strip.new(header)
+  threshold = options.threshold else header.height.ceil_div(100)
+  settings = Settings { tolerance: options.tolerance, threshold, margin: options.margin }
+  _ = reader.fill(strip.opening_size(header))
+  var columns = Strip.new(header, settings, reader.buffered())
   while reader.fill(header.record_size()) > 0 {
     size = min(reader.buffered().size, header.record_size())
     columns.add(reader.buffered()[..size])
@@ -58,7 +65,7 @@ fn make_picture(source: cli.FileOrDash, options: PictureOptions) {
     fail Refusal { message: "the picture would overwrite the capture" }
   }
 
-  (header, columns) = read_capture(source.path()) catch Damage(damage) {
+  (header, columns) = read_capture(source.path(), options) catch Damage(damage) {
     fail Refusal { message: "{source.text()}: {damage.message()}" }
   }
 

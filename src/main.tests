@@ -32,7 +32,8 @@ test "each x has its own column's pixels and stamp, in either direction" with sc
   counters = List.filled_by(70, i => u8(if i < 20 { i } else { i + 3 }))
   with_tool(() => {
     input = numbered_capture(height, counters)
-    expect run_command("picture - -o p --direction {direction}", input: input) == CommandResult {}
+    expect run_command("picture - -o p --threshold 0 --direction {direction}", input: input)
+      == CommandResult {}
     image = helpers.decode_png(saved("p"))
     times = Timetable.from_png(saved("p")) else panic("it has a timetable")
     expect image.width == 73 and image.rows.size == height and times.gun == gun
@@ -47,6 +48,76 @@ test "each x has its own column's pixels and stamp, in either direction" with sc
         == :column(Stamp { counter: u64(counter), time: gun + 1001 * u64(counter) })
       for y in 0..height { expect image.pixel(x, y) == [u8(counter), u8(y), 7] }
     }
+  })
+}
+
+// Draws a race, with a character for each column of 4 pixels: a digit is how many of them are dark,
+// from the top, and `x` is a column that the camera dropped. Column n is n ms after the gun.
+fn drawn_capture(drawing: Str) -> List<u8> {
+  var bytes = Header { gun, height: 4 }.encode()
+  for n, character in drawing.bytes {
+    dark_rows = character.to_digit(10) else continue
+    bytes.extend(stamp_of(n).encode())
+    for row in 0..4 {
+      bytes.extend([if row < dark_rows { u8(n % 100) } else { 200 }; 3])
+    }
+  }
+
+  bytes
+}
+
+fn stamp_of(n: Int) -> Stamp { Stamp { counter: u64(n), time: gun + 1_000_000 * u64(n) } }
+
+// Reads the picture `p` back as such a drawing, with `|` for a seam. It checks that each column's
+// pixels are those that came with its stamp.
+fn redrawn(drawing: Str) -> Text {
+  image = helpers.decode_png(saved("p"))
+  times = Timetable.from_png(saved("p")) else panic("it has a timetable")
+  var shown = ""
+  for x, slot in times.slots {
+    (character, top): (u8, [u8; 3]) = match slot {
+      :column(stamp) => {
+        n = Int(stamp.counter)
+        expect stamp == stamp_of(n)
+        (drawing[n], [if drawing[n] == '0' { 200 } else { u8(n % 100) }; 3])
+      }
+      :gap(_) => ('x', [255, 0, 255])
+      :seam(_) => ('|', [0, 200, 255])
+    }
+
+    expect image.pixel(x, 0) == top
+    shown.push_char(Char(character))
+  }
+
+  shown
+}
+
+test "empty stretches are shortened, and the rest keep their stamps" with scenarios {
+  drawing = "{"0".repeat(40)}1234210000000300004000000xx000000"
+  with_tool(() => {
+    write_file("in", drawn_capture(drawing))
+    for (options, expected) in [
+      ("--margin 2 --direction left", "00|0012342100|0030000400|00xx00|00"),
+      ("--margin 1 --threshold 3 --direction left", "0|2342|030|040|0xx0|0"),
+      ("--margin 1 --threshold 3", "0|0xx0|040|030|2432|0"),
+      ("--margin 1 --tolerance 200 --direction left", "0|0xx0|0"),
+      ("--margin 1 --threshold 0 --direction left", drawing),
+    ] {
+      expect run_command("picture in -o p {options}") == CommandResult {}
+      expect redrawn(drawing) == expected
+    }
+  })
+}
+
+test "fading daylight isn't activity" with scenarios {
+  var input = Header { gun, height: 1 }.encode()
+  for n in 0..3000 {
+    input.extend(concat([stamp_of(n).encode(), [u8(200 - n / 300); 3]]))
+  }
+
+  with_tool(() => {
+    expect run_command("picture - -o p --tolerance 2 --margin 1", input: input) == CommandResult {}
+    expect helpers.decode_png(saved("p")).width == 3
   })
 }
 

@@ -1,0 +1,48 @@
+// Decides which columns to remove, as they arrive. An *empty stretch* is a run of columns below the
+// activity threshold, with no drop inside it. Its middle is removed, and a margin stays at each
+// end.
+import ./layout { Column }
+
+// With no margin, the columns on either side of a gap could go.
+pub type Margin = Size where it >= 1
+
+pub type Shortener {
+  threshold: Size,
+  margin: Margin,
+  owed: Size,  // how many more columns the start of this stretch keeps
+  kept: List<Column> = [],
+  waiting: Deque<Column> = Deque(),  // the latest columns, which are kept if the stretch ends soon
+}
+
+pub fn Shortener.new(threshold: Size, margin: Margin) -> Shortener {
+  Shortener { threshold, margin, owed: margin }
+}
+
+// Returns the column that was removed to make way for this one, if any.
+pub fn Shortener.add(edit self, take column: Column) -> Column? {
+  is_active = column.activity >= @threshold
+  if is_active or column.dropped_before > 0 {
+    @end_stretch()
+    @owed = if is_active { @margin } else { @margin - 1 }
+    @kept.push(column)
+    return none
+  }
+
+  if @owed > 0 {
+    @owed -= 1
+    @kept.push(column)
+    return none
+  }
+
+  @waiting.push_back(column)
+  if @waiting.size > @margin { @waiting.pop_front() } else { none }
+}
+
+fn Shortener.end_stretch(edit self) {
+  while @waiting.pop_front() is some(column) { @kept.push(column) }
+}
+
+pub fn Shortener.finish(take self) -> List<Column> {
+  @end_stretch()
+  take @kept
+}
