@@ -7,12 +7,15 @@ import ./demo
 import ./layout { Column }
 import ./picture { Direction, Look, Picture, TooWide }
 import ./pixels { Color }
+import ./png
 import ./shorten { Margin }
 import ./strip { Settings, Strip }
+import ./timetable { Timetable }
 
 // Makes finish pictures from a race camera's columns, and reads times from an official's marks.
 type Command =
   | picture(capture: cli.FileOrDash, PictureOptions)  // make a finish picture
+  | times(picture: cli.File)                          // list the time of each column of a picture
   | demo(DemoOptions)                                 // write the capture of a made-up race
 
 data PictureOptions {
@@ -76,9 +79,33 @@ fn make_picture(source: cli.FileOrDash, options: PictureOptions) {
   }
 }
 
+// Reads only the head of the file, since the pixels aren't needed.
+fn read_timetable(picture_file: cli.File) -> Timetable {
+  file = io.open(picture_file.path())
+  if file.read_exact(0, png.lead_size) is some(lead)
+      and png.note_end(lead) is some(end)
+      and end <= file.size()
+      and file.read_exact(0, end) is some(head)
+      and Timetable.from_png(head) is some(found) {
+    return found
+  }
+
+  problem = "it has no times, so it was edited, is damaged or isn't a finish picture"
+  fail Refusal { message: "{picture_file.text()}: {problem}" }
+}
+
+fn list_times(picture_file: cli.File) {
+  times = read_timetable(picture_file)
+  io.with_stdout(add => {
+    add(timetable.listing_header)
+    for x in 0..times.slots.size { add(times.listing_line(x)) }
+  })
+}
+
 fn run(command: Command) {
   match command {
     :picture(source, options) => make_picture(source, options)
+    :times(picture_file) => list_times(picture_file)
     :demo(options) => io.save_or_print(options.out?.path(), add => demo.write(add))
   }
 }

@@ -4,7 +4,6 @@ import server/scenarios {
 }
 import ./capture { Stamp }
 import ./helpers
-import ./timetable { Timetable }
 
 const gun: u64 = 1_000_000_000
 
@@ -151,6 +150,32 @@ test "a damaged capture is refused, and no picture is saved" with scenarios {
 
     expect read_file_bytes("p") is none
     expect run_command("picture in -o ./in") == refused("the picture would overwrite the capture")
+  })
+}
+
+test "times lists every x" with scenarios {
+  with_tool(() => {
+    _ = run_command("picture - -o p --margin 1", input: drawn_capture("0000x4"))
+    expect run_command("times p").stdout.lines() == [
+      "x,kind,counter,timestamp,seconds,missing",
+      "0,column,5,1005000000,0.005000000,",
+      "1,gap,,,,1",
+      "2,column,3,1003000000,0.003000000,",
+      "3,seam,,,,2",
+      "4,column,0,1000000000,0.000000000,",
+    ]
+  })
+}
+
+test "a picture whose times are missing or don't fit it is refused" with scenarios {
+  with_tool(() => {
+    _ = run_command("picture - -o p", input: drawn_capture("004"))
+    note = Timetable { gun, slots: [:gap(1)] }.encode()
+    for file in [copy saved("p")[..45], png.head(2, 1, :rgb, note), drawn_capture("004"), []] {
+      write_file("q", file)
+      expect run_command("times q")
+        == refused("q: it has no times, so it was edited, is damaged or isn't a finish picture")
+    }
   })
 }
 

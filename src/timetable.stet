@@ -1,5 +1,6 @@
 // What each x of a picture stands for. It's saved inside the picture, so the two can't be mixed up.
 import bytes { Bytes }
+import decimal
 import ./capture { Stamp }
 import ./png
 
@@ -25,4 +26,23 @@ pub fn Timetable.from_png(file: [u8]) -> Timetable? {
   noted = try png.read_note(file)
   timetable = try bytes.try_decode<Timetable>(noted.note)
   if timetable.slots.size == noted.width { timetable } else { none }
+}
+
+// Every digit of a number of nanoseconds, as seconds.
+pub fn exact_seconds(nanoseconds: i128) -> Text { decimal.text(nanoseconds, 9) }
+
+pub const listing_header = "x,kind,counter,timestamp,seconds,missing\n"
+
+// One line of CSV about what's at `x`.
+pub fn Timetable.listing_line(self, x: Size) -> Text {
+  require x < @slots.size
+
+  match @slots[x] {
+    :column(stamp) => {
+      seconds = exact_seconds(i128(stamp.time) - i128(@gun))
+      "{x},column,{stamp.counter},{stamp.time},{seconds},\n"
+    }
+    :gap(dropped) => "{x},gap,,,,{dropped}\n"
+    :seam(removed) => "{x},seam,,,,{removed}\n"
+  }
 }
