@@ -20,3 +20,6 @@
 - The background follows slow changes of light, by one level for every 256 empty columns. After a sudden change, every column counts as active and is kept.
 - A damaged capture makes no picture, even if only its last column is cut short.
 - A picture never overwrites the capture that's named on the command line.
+- One bad confirmed mark refuses the whole marks file, since leaving a runner out would change the others' places. A mark is bad if it's outside the picture, in a gap, on a seam, before the gun, for another picture, or its lane's second.
+- An unconfirmed mark isn't checked, and doesn't hold up the others. Its lane is named on standard error.
+- Runners who tie are listed by lane.

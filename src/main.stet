@@ -5,18 +5,21 @@ import system
 import ./capture { Damage, Header }
 import ./demo
 import ./layout { Column }
+import ./marks
 import ./picture { Direction, Look, Picture, TooWide }
 import ./pixels { Color }
 import ./png
+import ./results { BadMark }
 import ./shorten { Margin }
 import ./strip { Settings, Strip }
 import ./timetable { Timetable }
 
 // Makes finish pictures from a race camera's columns, and reads times from an official's marks.
 type Command =
-  | picture(capture: cli.FileOrDash, PictureOptions)  // make a finish picture
-  | times(picture: cli.File)                          // list the time of each column of a picture
-  | demo(DemoOptions)                                 // write the capture of a made-up race
+  | picture(capture: cli.FileOrDash, PictureOptions)   // make a finish picture
+  | results(picture: cli.File, marks: cli.FileOrDash)  // turn confirmed marks into times and places
+  | times(picture: cli.File)                           // list the time of each column of a picture
+  | demo(DemoOptions)                                  // write the capture of a made-up race
 
 data PictureOptions {
   out: cli.File,  // where to save the picture, a PNG
@@ -102,9 +105,26 @@ fn list_times(picture_file: cli.File) {
   })
 }
 
+fn print_results(picture_file: cli.File, marks_file: cli.FileOrDash) {
+  times = read_timetable(picture_file)
+  name = marks_file.text()
+  text = io.reader_or_stdin(marks_file.path()).read_all().into_text()
+    else fail Refusal { message: "{name}: it isn't UTF-8 text" }
+  given = marks.parse(text) catch e { fail Refusal { message: "{name}: {e}" } }
+  placings = results.rank(times, given) catch bad {
+    fail Refusal { message: "{name}: lane {bad.lane}'s mark {bad.fault.message}" }
+  }
+
+  io.write_stdout(results.report(placings))
+  for lane in results.unconfirmed_lanes(given) {
+    io.print_error("finish: lane {lane} isn't confirmed, so it has no time or place")
+  }
+}
+
 fn run(command: Command) {
   match command {
     :picture(source, options) => make_picture(source, options)
+    :results(picture_file, marks_file) => print_results(picture_file, marks_file)
     :times(picture_file) => list_times(picture_file)
     :demo(options) => io.save_or_print(options.out?.path(), add => demo.write(add))
   }

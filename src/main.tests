@@ -179,6 +179,31 @@ test "a picture whose times are missing or don't fit it is refused" with scenari
   })
 }
 
+test "confirmed marks become times and places" with scenarios {
+  with_tool(() => {
+    // From the left, the picture shows columns 45, 44, a gap, 42, 41, 40 and 39, a seam and 0.
+    _ = run_command("picture - -o p --margin 1", input: drawn_capture("{"0".repeat(40)}444x40"))
+    write_file("m", "lane,x,confirmed\n1,1,yes\n2,4,yes\n3,5,yes\n4,4,yes\n5,6,no\n")
+    expect run_command("results p m") == CommandResult {
+      stdout: """
+        place,lane,time,seconds,x
+        1,3,0.04,0.040000000,5
+        2,2,0.05,0.041000000,4
+        2,4,0.05,0.041000000,4
+        4,1,0.05,0.044000000,1
+
+        """,
+      stderr: "finish: lane 5 isn't confirmed, so it has no time or place\n",
+    }
+
+    expect run_command("results p -", input: "lane,x,confirmed\n1,1,yes\n2,2,yes\n")
+      == refused("-: lane 2's mark is in a gap, where the camera dropped columns")
+    expect run_command("results p -", input: "lane,x,confirmed\n0,1,yes\n")
+      == refused("-: lane: must be at least 1, on line 2")
+    expect run_command("results p -", input: [0xff]) == refused("-: it isn't UTF-8 text")
+  })
+}
+
 test "whatever fails, the picture is the old one or the new one" with scenarios {
   with_tool(() => {
     write_file("in", numbered_capture(2, [1, 2]))

@@ -1,5 +1,6 @@
 // What each x of a picture stands for. It's saved inside the picture, so the two can't be mixed up.
 import bytes { Bytes }
+import crc
 import decimal
 import ./capture { Stamp }
 import ./png
@@ -20,6 +21,10 @@ pub data Timetable { gun: u64, slots: List<Slot> }
 Timetable is Bytes { is_saved = true }
 
 pub fn Timetable.encode(self) -> List<u8> { bytes.encode(self) }
+
+// Tells pictures apart if any x means something else in them. The letter keeps a spreadsheet from
+// taking it for a number.
+pub fn Timetable.id(self) -> Text { "p{crc.crc32(0, @encode()).hex(8)}" }
 
 // Reads the start of a picture's file. Returns none if it has no timetable that fits it.
 pub fn Timetable.from_png(file: [u8]) -> Timetable? {

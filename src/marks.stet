@@ -1,0 +1,24 @@
+// The marks file: CSV that the official fills in, with a row for each lane.
+import csv
+
+pub type Lane = Int where it >= 1
+pub type Answer = yes | no
+
+// `picture` is the id of the picture that `x` was read from, and may be left out.
+pub data Mark { lane: Lane, x: Int?, confirmed: Answer, picture: Text? = none }
+
+Mark is csv.Csv
+
+pub fn parse(text: Str) -> List<Mark> {
+  csv.decode<Mark>(text, ',', csv.RecordOptions { allow_missing: ["picture"], trim_cells: true })
+}
+
+test "columns are found by name, and the picture is optional" {
+  expect parse("confirmed,x,lane\r\nyes, 12 ,3\r\nno,,4\r\n")
+    == [Mark { lane: 3, x: 12, confirmed: :yes }, Mark { lane: 4, x: none, confirmed: :no }]
+}
+
+test "a row has to say whether it's confirmed" {
+  rows = each("lane,x\n1,2", "lane,x,confirmed\n1,2,", "lane,x,confirmed\n1,2,maybe")
+  expect parse(rows) fails csv.RecordError { .. }
+}

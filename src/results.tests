@@ -1,0 +1,81 @@
+import ./capture { Stamp }
+import ./timetable { Slot }
+
+fn column(time: u64) -> Slot { :column(Stamp { counter: time, time }) }
+
+fn confirmed(lane: Lane, x: Int?) -> Mark { Mark { lane, x, confirmed: :yes } }
+
+fn sample() -> Timetable {
+  Timetable { gun: 10, slots: [column(9), column(10), :gap(1), column(12), :seam(5), column(18)] }
+}
+
+test "times round up to the hundredth" {
+  for (elapsed, expected) in [
+    (u64(0), "0.00"),
+    (1, "0.01"),
+    (9_580_000_000, "9.58"),
+    (9_580_000_001, "9.59"),
+    (59_990_000_001, "1:00.00"),
+    (100_910_000_000, "1:40.91"),
+    (3_599_995_000_000, "1:00:00.00"),
+    (7_235_000_000_000, "2:00:35.00"),
+    (u64.max_value(), "5124095:34:33.71"),
+  ] {
+    expect official_time(elapsed) == expected
+  }
+}
+
+test "a confirmed mark has to be on a real column after the gun" {
+  for (x, fault) in [
+    (-1, Fault.outside),
+    (6, :outside),
+    (0, :before_gun),
+    (2, :in_gap),
+    (4, :on_seam),
+  ] {
+    expect rank(sample(), [confirmed(1, 1), confirmed(2, x)]) fails BadMark { lane: 2, fault }
+  }
+
+  expect rank(sample(), [confirmed(1, none)]) fails BadMark { lane: 1, fault: :no_x }
+}
+
+test "a lane is confirmed once, and on this picture" {
+  expect rank(sample(), [confirmed(1, 1), confirmed(1, 3)]) fails BadMark {
+    lane: 1,
+    fault: :repeated,
+  }
+
+  mark = Mark { ..confirmed(1, 1), picture: sample().id() }
+  expect rank(sample(), [mark]).size == 1
+  mirrored = Timetable { ..sample(), slots: sample().slots.reversed() }
+  expect rank(mirrored, [mark]) fails BadMark { lane: 1, fault: :other_picture }
+}
+
+test "unconfirmed marks count for nothing, wherever they are" {
+  given = [
+    Mark { lane: 1, x: 1, confirmed: :no },
+    Mark { lane: 2, x: 99, confirmed: :no },
+    confirmed(2, 5),
+  ]
+  expect report(rank(sample(), given)) == "place,lane,time,seconds,x\n1,2,0.01,0.000000008,5\n"
+  expect unconfirmed_lanes(given) == [1]
+}
+
+type FewColumns = Int where 0 <= it < 4
+
+// The columns are a nanosecond apart, so they all have the same official time.
+test "a place is one more than the runners in earlier columns" (
+  xs: List<FewColumns>,
+  is_mirrored: Bool,
+) {
+  slots = List.filled_by(4, x => column(u64(if is_mirrored { 4 - x } else { 1 + x })))
+  placings =
+    rank(Timetable { gun: 0, slots }, List.filled_by(xs.size, i => confirmed(xs.size - i, xs[i])))
+  expect placings.size == xs.size
+  expect placings.map(placing => (placing.place, placing.finish.lane)).is_sorted()
+  for Placing { place, finish } in placings {
+    x = xs[xs.size - finish.lane]
+    expect finish.x == x
+    expect place == 1 + xs.count(other => if is_mirrored { other > x } else { other < x })
+  }
+}
