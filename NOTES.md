@@ -23,3 +23,4 @@
 - One bad confirmed mark refuses the whole marks file, since leaving a runner out would change the others' places. A mark is bad if it's outside the picture, in a gap, on a seam, before the gun, for another picture, or its lane's second.
 - An unconfirmed mark isn't checked, and doesn't hold up the others. Its lane is named on standard error.
 - Runners who tie are listed by lane.
+- A lane's suggestion is for the first thing that lasts 3 columns there and covers a quarter of its rows. It's the column where that reaches about two thirds of its largest size, which is meant to be the torso.

@@ -4,6 +4,7 @@ import io
 import system
 import ./capture { Damage, Header }
 import ./demo
+import ./lanes
 import ./layout { Column }
 import ./marks
 import ./picture { Direction, Look, Picture, TooWide }
@@ -28,7 +29,10 @@ data PictureOptions {
   tolerance: u8 = 32,  // a pixel has changed if a color is more than this from the empty track's
   threshold: Size?,  // a column is empty if fewer pixels than this changed (default: 1% of them)
   margin: Margin = 40,  // how many columns stay at each end of an empty stretch
-}
+  lanes: Int?,  // suggest marks for this many lanes of equal height, with lane 1 at the top
+  edges: Text?,  // or for lanes between these rows, such as 500,380,290, with lane 1 first
+  after: Duration = 0s,  // suggest nothing sooner than this after the gun, such as 95s
+} where lanes is none or edges is none, "give --lanes or --edges, and not both"
 
 data DemoOptions {
   out: cli.File?,  // where to save the capture, in place of standard output
@@ -40,6 +44,7 @@ PictureOptions is cli.Cli {
   out as "-o --out PICTURE"
   direction as "--direction"
   color as "--color"
+  edges as "--edges ROWS"
 }
 
 DemoOptions is cli.Cli { out as "-o --out CAPTURE" }
@@ -47,12 +52,14 @@ DemoOptions is cli.Cli { out as "-o --out CAPTURE" }
 // An input that can't be used, and why.
 data Refusal { message: Text }
 
-fn read_capture(path: Path?, options: PictureOptions) -> (Header, List<Column>) {
-  var reader = io.reader_or_stdin(path)
+fn read_header(edit reader: io.Reader) -> Header {
   _ = reader.fill(capture.header_size)
   header = Header.decode(reader.buffered())
   reader.skip(capture.header_size)
+  header
+}
 
+fn read_columns(edit reader: io.Reader, header: Header, options: PictureOptions) -> List<Column> {
   threshold = options.threshold else header.height.ceil_div(100)
   settings = Settings { tolerance: options.tolerance, threshold, margin: options.margin }
   _ = reader.fill(strip.opening_size(header))
@@ -63,22 +70,40 @@ fn read_capture(path: Path?, options: PictureOptions) -> (Header, List<Column>) 
     reader.skip(size)
   }
 
-  (header, columns.finish())
+  columns.finish()
 }
 
-fn make_picture(source: cli.FileOrDash, options: PictureOptions) {
-  if source.path() is some(path) and io.is_same_file(path, options.out.path()) {
+fn chosen_lanes(options: PictureOptions, height: Size) -> List<lanes.Rows> {
+  if options.lanes is some(count) {
+    return lanes.even(count, height)
+      else fail Refusal { message: "--lanes must be from 1 to the capture's height, {height}" }
+  }
+
+  listed = options.edges else return []
+  edges = listed.split(',').filter_map(edge => edge.to_int())
+  if edges.size == listed.split(',').count() and lanes.between(edges, height) is some(found) {
+    return found
+  }
+
+  fail Refusal { message: "--edges must be two or more rows from 0 to {height}, rising or falling" }
+}
+
+fn make_picture(source: cli.FileOrDash, out: Path, options: PictureOptions) {
+  if source.path() is some(path) and io.is_same_file(path, out) {
     fail Refusal { message: "the picture would overwrite the capture" }
   }
 
-  (header, columns) = read_capture(source.path(), options) catch Damage(damage) {
-    fail Refusal { message: "{source.text()}: {damage.message()}" }
+  var reader = io.reader_or_stdin(source.path())
+  header = read_header(edit reader)
+  lane_rows = chosen_lanes(options, header.height)  // A mistake shouldn't wait for the race to end.
+  look = Look { direction: options.direction, color: options.color }
+  made = Picture.new(header, read_columns(edit reader, header, options), look)
+  io.save_with(out, add => made.write(add)) catch TooWide(_) {
+    fail Refusal { message: "the picture is too wide for a PNG" }
   }
 
-  look = Look { direction: options.direction, color: options.color }
-  made = Picture.new(header, columns, look)
-  io.save_with(options.out.path(), add => made.write(add)) catch TooWide(_) {
-    fail Refusal { message: "the picture is too wide for a PNG" }
+  if not lane_rows.is_empty() {
+    io.write_stdout(marks.text(made.suggest(lane_rows, options.after)))
   }
 }
 
@@ -123,7 +148,13 @@ fn print_results(picture_file: cli.File, marks_file: cli.FileOrDash) {
 
 fn run(command: Command) {
   match command {
-    :picture(source, options) => make_picture(source, options)
+    :picture(source, options) => make_picture(
+      source,
+      options.out.path(),
+      options,
+    ) catch Damage(damage) {
+      fail Refusal { message: "{source.text()}: {damage.message()}" }
+    }
     :results(picture_file, marks_file) => print_results(picture_file, marks_file)
     :times(picture_file) => list_times(picture_file)
     :demo(options) => io.save_or_print(options.out?.path(), add => demo.write(add))

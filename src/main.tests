@@ -204,6 +204,47 @@ test "confirmed marks become times and places" with scenarios {
   })
 }
 
+test "suggestions point at each lane's runner, and count once they're confirmed" with scenarios {
+  with_tool(() => {
+    write_file("in", drawn_capture("{"0".repeat(40)}2222000000444400"))
+    for (options, first, second) in [
+      ("--lanes 2", "12", "5"),
+      ("--lanes 2 --direction left", "3", "10"),
+      ("--edges 4,2,0 --direction left", "10", "3"),
+      ("--lanes 2 --after 45ms --direction left", "10", "10"),
+      ("--lanes 2 --after 1m", "", ""),
+    ] {
+      suggested = run_command("picture in -o p --margin 1 {options}").stdout
+      id = (Timetable.from_png(saved("p")) else panic("it has a timetable")).id()
+      expect suggested == "lane,x,confirmed,picture\n1,{first},no,{id}\n2,{second},no,{id}\n"
+      expect run_command("results p -", input: suggested).stdout == "place,lane,time,seconds,x\n"
+    }
+
+    confirmed = run_command("picture in -o p --margin 1 --lanes 2").stdout.replace(",no,", ",yes,")
+    expect run_command("results p -", input: confirmed).stdout.lines()[1..]
+      == ["1,1,0.04,0.040000000,12", "2,2,0.05,0.050000000,5"]
+
+    // Another margin moves the columns, so the old marks would now give wrong times.
+    _ = run_command("picture in -o p --margin 2")
+    expect run_command("results p -", input: confirmed)
+      == refused("-: lane 1's mark was made for another picture")
+  })
+}
+
+test "lanes that don't fit the capture are refused" with scenarios {
+  with_tool(() => {
+    write_file("in", drawn_capture("004"))
+    expect run_command("picture in -o p --lanes 5")
+      == refused("--lanes must be from 1 to the capture's height, 4")
+    for edges in ["0,5", "0,two,4", "0,4,2"] {
+      expect run_command("picture in -o p --edges {edges}")
+        == refused("--edges must be two or more rows from 0 to 4, rising or falling")
+    }
+
+    expect run_command("picture in -o p --lanes 1 --edges 0,4").exit_code == 2
+  })
+}
+
 test "whatever fails, the picture is the old one or the new one" with scenarios {
   with_tool(() => {
     write_file("in", numbered_capture(2, [1, 2]))

@@ -13,6 +13,21 @@ pub fn parse(text: Str) -> List<Mark> {
   csv.decode<Mark>(text, ',', csv.RecordOptions { allow_missing: ["picture"], trim_cells: true })
 }
 
+pub fn text(marks: [Mark]) -> Text {
+  var out = "lane,x,confirmed,picture\n"
+  for mark in marks {
+    x = if mark.x is some(known) { "{known}" } else { "" }
+    out.add("{mark.lane},{x},{mark.confirmed.name},{mark.picture else ""}\n")
+  }
+
+  out
+}
+
+test "marks read back" (lane: Lane, x: Int?, confirmed: Answer) {
+  mark = Mark { lane, x, confirmed, picture: "p0123abcd" }
+  expect parse(text([mark])) == [mark]
+}
+
 test "columns are found by name, and the picture is optional" {
   expect parse("confirmed,x,lane\r\nyes, 12 ,3\r\nno,,4\r\n")
     == [Mark { lane: 3, x: 12, confirmed: :yes }, Mark { lane: 4, x: none, confirmed: :no }]

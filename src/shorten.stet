@@ -4,12 +4,12 @@
 import ./layout { Column }
 
 // With no margin, the columns on either side of a gap could go.
-pub type Margin = Size where it >= 1
+pub type Margin = Int where it >= 1
 
 pub type Shortener {
   threshold: Size,
   margin: Margin,
-  owed: Size,  // how many more columns the start of this stretch keeps
+  owed: Int,  // how many more columns the start of this stretch keeps
   kept: List<Column> = [],
   waiting: Deque<Column> = Deque(),  // the latest columns, which are kept if the stretch ends soon
 }
