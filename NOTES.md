@@ -24,3 +24,4 @@
 - An unconfirmed mark isn't checked, and doesn't hold up the others. Its lane is named on standard error.
 - Runners who tie are listed by lane.
 - A lane's suggestion is for the first thing that lasts 3 columns there and covers a quarter of its rows. It's the column where that reaches about two thirds of its largest size, which is meant to be the torso.
+- The ruler has a tick on the last column of each hundredth, so a label is that column's official time. It has no ticks before the gun, or where a hundredth ends in a gap or a seam.

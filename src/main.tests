@@ -4,6 +4,7 @@ import server/scenarios {
 }
 import ./capture { Stamp }
 import ./helpers
+import ./ruler
 
 const gun: u64 = 1_000_000_000
 
@@ -35,7 +36,7 @@ test "each x has its own column's pixels and stamp, in either direction" with sc
       == CommandResult {}
     image = helpers.decode_png(saved("p"))
     times = Timetable.from_png(saved("p")) else panic("it has a timetable")
-    expect image.width == 73 and image.rows.size == height and times.gun == gun
+    expect image.width == 73 and image.rows.size == height + ruler.height and times.gun == gun
     for counter in 0..73 {
       x = if direction == "left" { counter } else { 72 - counter }
       if 20 <= counter < 23 {

@@ -6,6 +6,7 @@ import ./layout { Column }
 import ./marks { Mark }
 import ./pixels { Color, band_rows }
 import ./png
+import ./ruler
 import ./timetable { Slot, Timetable }
 
 // The way that the runners move, as the camera sees them. The winner is at that end of the picture.
@@ -128,7 +129,8 @@ fn Picture.x_of(self, column: Column) -> Int {
 pub fn Picture.write<E>(self, add: fn([u8]) fails E) {
   note = @timetable.encode()
   if max(note.size, @slots.size) > png.max_size { fail TooWide {} }
-  add(png.head(@slots.size, @height, if @look.color is none { :rgb } else { :gray }, note))
+  pixel: png.Pixel = if @look.color is none { :rgb } else { :gray }
+  add(png.head(@slots.size, @height + ruler.height, pixel, note))
 
   (gap, seam) = (Marker.gap.column(@height, @look), Marker.seam.column(@height, @look))
   columns = sources(@slots, @columns, gap, seam)
@@ -143,5 +145,21 @@ pub fn Picture.write<E>(self, add: fn([u8]) fails E) {
     }
   }
 
-  add(png.tail(checksum))
+  ruled = ruler_rows(@timetable, pixel)
+  add(ruled.bytes)
+  add(png.tail(checksum.then(ruled.checksum)))
+}
+
+fn ruler_rows(times: Timetable, pixel: png.Pixel) -> png.Rows {
+  var rows = png.Rows.new(), rgb = List.filled(3 * times.slots.size, u8(0))
+  for gray in ruler.draw(times) {
+    if pixel is :gray {
+      rows.add(gray)
+    } else {
+      pixels.weave(gray, gray, gray, edit rgb)
+      rows.add(rgb)
+    }
+  }
+
+  rows
 }

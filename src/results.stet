@@ -1,8 +1,7 @@
 // Turns confirmed marks into times and places.
+import ./clock { exact_seconds, official_time }
 import ./marks { Lane, Mark }
 import ./timetable { Timetable }
-
-const hundredth = 10_000_000  // in nanoseconds
 
 pub table Fault | message: Str {
   no_x          | "has no x"
@@ -74,25 +73,10 @@ pub fn unconfirmed_lanes(marks: [Mark]) -> List<Lane> {
   lanes.difference(confirmed).keys()
 }
 
-fn official_hundredths(elapsed: u64) -> Int { Int(elapsed.ceil_div(hundredth)) }
-
-// As in 9.58, 1:40.91 and 2:00:35.00.
-fn official_time(elapsed: u64) -> Text {
-  hundredths = official_hundredths(elapsed)
-  (hours, minutes, seconds) = (hundredths / 360_000, hundredths / 6000 % 60, hundredths / 100 % 60)
-  fraction = (hundredths % 100).zero_pad(2)
-  if hours > 0 {
-    return "{hours}:{minutes.zero_pad(2)}:{seconds.zero_pad(2)}.{fraction}"
-  }
-
-  if minutes > 0 { return "{minutes}:{seconds.zero_pad(2)}.{fraction}" }
-  "{seconds}.{fraction}"
-}
-
 pub fn report(placings: [Placing]) -> Text {
   var text = "place,lane,time,seconds,x\n"
   for Placing { place, finish } in placings {
-    seconds = timetable.exact_seconds(finish.elapsed)
+    seconds = exact_seconds(finish.elapsed)
     text.add("{place},{finish.lane},{official_time(finish.elapsed)},{seconds},{finish.x}\n")
   }
 

@@ -1,8 +1,8 @@
 // What each x of a picture stands for. It's saved inside the picture, so the two can't be mixed up.
 import bytes { Bytes }
 import crc
-import decimal
 import ./capture { Stamp }
+import ./clock { exact_seconds }
 import ./png
 
 // One x of a picture.
@@ -32,9 +32,6 @@ pub fn Timetable.from_png(file: [u8]) -> Timetable? {
   timetable = try bytes.try_decode<Timetable>(noted.note)
   if timetable.slots.size == noted.width { timetable } else { none }
 }
-
-// Every digit of a number of nanoseconds, as seconds.
-pub fn exact_seconds(nanoseconds: i128) -> Text { decimal.text(nanoseconds, 9) }
 
 pub const listing_header = "x,kind,counter,timestamp,seconds,missing\n"
 
