@@ -32,7 +32,7 @@ data PictureOptions {
   lanes: Int?,  // suggest marks for this many lanes of equal height, with lane 1 at the top
   edges: Text?,  // or for lanes between these rows, such as 500,380,290, with lane 1 first
   after: Duration = 0s,  // suggest nothing sooner than this after the gun, such as 95s
-} where lanes is none or edges is none, "give --lanes or --edges, and not both"
+}
 
 data DemoOptions {
   out: cli.File?,  // where to save the capture, in place of standard output
@@ -88,17 +88,30 @@ fn chosen_lanes(options: PictureOptions, height: Size) -> List<lanes.Rows> {
   fail Refusal { message: "--edges must be two or more rows from 0 to {height}, rising or falling" }
 }
 
-fn make_picture(source: cli.FileOrDash, out: Path, options: PictureOptions) {
-  if source.path() is some(path) and io.is_same_file(path, out) {
-    fail Refusal { message: "the picture would overwrite the capture" }
-  }
-
-  var reader = io.reader_or_stdin(source.path())
+// Reads standard input if there's no `path`.
+fn read_capture(path: Path?, options: PictureOptions) -> (Picture, List<lanes.Rows>) {
+  var reader = io.reader_or_stdin(path)
   header = read_header(edit reader)
   lane_rows = chosen_lanes(options, header.height)  // A mistake shouldn't wait for the race to end.
   look = Look { direction: options.direction, color: options.color }
-  made = Picture.new(header, read_columns(edit reader, header, options), look)
-  io.save_with(out, add => made.write(add)) catch TooWide(_) {
+  (Picture.new(header, read_columns(edit reader, header, options), look), lane_rows)
+}
+
+fn make_picture(source: cli.FileOrDash, options: PictureOptions) {
+  // As a `where` on the options, this would keep the limits check from tracing --out.
+  if options.lanes is not none and options.edges is not none {
+    fail cli.invalid("finish", "give --lanes or --edges, and not both")
+  }
+
+  if source.path() is some(path) and io.is_same_file(path, options.out.path()) {
+    fail Refusal { message: "the picture would overwrite the capture" }
+  }
+
+  (made, lane_rows) = read_capture(source.path(), options) catch Damage(damage) {
+    fail Refusal { message: "{source.text()}: {damage.message()}" }
+  }
+
+  io.save_with(options.out.path(), add => made.write(add)) catch TooWide(_) {
     fail Refusal { message: "the picture is too wide for a PNG" }
   }
 
@@ -148,13 +161,7 @@ fn print_results(picture_file: cli.File, marks_file: cli.FileOrDash) {
 
 fn run(command: Command) {
   match command {
-    :picture(source, options) => make_picture(
-      source,
-      options.out.path(),
-      options,
-    ) catch Damage(damage) {
-      fail Refusal { message: "{source.text()}: {damage.message()}" }
-    }
+    :picture(source, options) => make_picture(source, options)
     :results(picture_file, marks_file) => print_results(picture_file, marks_file)
     :times(picture_file) => list_times(picture_file)
     :demo(options) => io.save_or_print(options.out?.path(), add => demo.write(add))
@@ -169,6 +176,7 @@ fn main() -> u8 {
   command = cli.read<Command>("finish") catch e { return cli.report(e) }
   run(command) catch e {
     return match e {
+      cli.Error(error) => cli.report(error)
       Refusal(refusal) => report(1, refusal.message)
       io.Error(error) => report(2, error.unquoted())
     }
