@@ -1,6 +1,25 @@
 #!/bin/sh
-# Runs the built program, $PROGRAM, on the demo race. It starts in an empty folder.
+# Takes the demo race from capture to results, as README.md does. It starts in an empty folder.
 set -e
 
 "$PROGRAM" demo -o race.cap
-"$PROGRAM" demo | cmp - race.cap
+"$PROGRAM" picture race.cap -o race.png --lanes 8 > marks.csv
+sed 's/,no,/,yes,/' marks.csv > confirmed.csv
+"$PROGRAM" results race.png confirmed.csv > results.csv
+
+# Each suggestion is 2 ms behind the front of the chest that the demo draws.
+diff - results.csv <<END
+place,lane,time,seconds,x
+1,4,9.94,9.936000000,600
+2,5,9.94,9.939000000,597
+3,3,10.03,10.023000000,513
+3,6,10.03,10.023000000,513
+5,2,10.15,10.150000000,386
+6,7,10.24,10.232000000,304
+7,1,10.32,10.314000000,222
+8,8,12.41,12.407000000,106
+END
+
+# A pipe gives the same picture as a file.
+"$PROGRAM" demo | "$PROGRAM" picture - -o piped.png
+cmp race.png piped.png
