@@ -6,7 +6,12 @@ pub const hundredth = 10_000_000
 // Every digit, as seconds.
 pub fn exact_seconds(elapsed: i128) -> Text { decimal.text(elapsed, 9) }
 
-pub fn official_hundredths(elapsed: u64) -> Int { Int(elapsed.ceil_div(hundredth)) }
+pub fn official_hundredths(elapsed: u64) -> Int {
+  // Rounding never makes a runner faster, and never costs a whole hundredth.
+  claim 0 <= result * 10_000_000 - elapsed < 10_000_000
+
+  Int(elapsed.ceil_div(hundredth))
+}
 
 // As in 9.58, 1:40.91 and 2:00:35.00.
 pub fn official_time(elapsed: u64) -> Text {

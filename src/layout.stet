@@ -17,6 +17,25 @@ pub data Column {
 
 // Whatever is missing between two columns, and wasn't dropped, was removed.
 pub fn lay_out(columns: [Column]) -> List<Slot> {
+  // Each column is shown once, in order, with its own stamp.
+  claim result.filter_map(slot => slot.stamp()) == columns.map(column => column.stamp)
+
+  // Columns only touch if the camera took one right after the other.
+  claim every x in 1..result.size {
+    if result[x - 1] is :column(earlier) and result[x] is :column(later) {
+      later.counter == earlier.counter + 1
+    }
+  }
+
+  // Every drop is shown as a gap, just before the column that follows it.
+  claim every column in columns {
+    if column.dropped_before > 0 {
+      any x in 1..result.size {
+        result[x - 1] == :gap(column.dropped_before) and result[x] == :column(column.stamp)
+      }
+    }
+  }
+
   var slots = List<Slot>()
   for at, column in columns {
     if at > 0 {

@@ -100,6 +100,12 @@ pub type Picture {
 }
 
 pub fn Picture.new(header: Header, take columns: List<Column>, look: Look) -> Picture {
+  // From the winner's end, the timetable has each column's own stamp, in order.
+  claim result.timetable.gun == header.gun
+  claim result.slots.filter_map(slot => slot.stamp()) == (old columns).map(column => column.stamp)
+  claim result.timetable.slots
+    == if look.direction is :right { result.slots.reversed() } else { result.slots }
+
   slots = layout.lay_out(columns)
   shown = if look.direction is :right { slots.reversed() } else { slots }
   timetable = Timetable { gun: header.gun, slots: shown }

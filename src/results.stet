@@ -19,7 +19,21 @@ pub data BadMark { lane: Lane, fault: Fault }
 pub data Finish { lane: Lane, x: Size, elapsed: u64 }
 pub data Placing { place: Int, finish: Finish }
 
+// The time is that of the camera's column at the finish's x.
+spec fn is_timed_by(finish: Finish, times: Timetable) -> Bool {
+  times.slots.get(finish.x) is some(:column(stamp)) and stamp.time == times.gun + finish.elapsed
+}
+
+spec fn confirms(mark: Mark, finish: Finish) -> Bool {
+  mark.confirmed is :yes and mark.lane == finish.lane and mark.x == finish.x
+}
+
 fn finish_at(times: Timetable, lane: Lane, x: Int) -> Finish {
+  claim succeeds == (times.slots.get(x) is some(:column(stamp)) and stamp.time >= times.gun)
+  claim if succeeds {
+    result.lane == lane and result.x == x and is_timed_by(result, times)
+  }
+
   slot = times.slots.get(x) else fail BadMark { lane, fault: :outside }
   match slot {
     :column(stamp) if stamp.time >= times.gun => Finish { lane, x, elapsed: stamp.time - times.gun }
@@ -30,6 +44,19 @@ fn finish_at(times: Timetable, lane: Lane, x: Int) -> Finish {
 }
 
 fn confirmed_finishes(times: Timetable, marks: [Mark]) -> List<Finish> {
+  claim if succeeds { result.size == marks.count(mark => mark.confirmed is :yes) }
+  claim if succeeds {
+    every finish in result {
+      is_timed_by(finish, times) and marks.any(mark => confirms(mark, finish))
+    }
+  }
+
+  claim if succeeds {
+    every mark in marks {
+      if mark.confirmed is :yes { result.any(finish => confirms(mark, finish)) }
+    }
+  }
+
   picture_id = times.id()
   var finishes = List<Finish>(), lanes = Set<Int>()
   for mark in marks {
@@ -50,6 +77,15 @@ fn confirmed_finishes(times: Timetable, marks: [Mark]) -> List<Finish> {
 
 // Runners who tie share a place, and the places after it are skipped, as in 1, 2, 2, 4.
 fn give_places(take finishes: List<Finish>) -> List<Placing> {
+  claim is_permutation(result.map(placing => placing.finish), old finishes)
+  claim every a in result {
+    a.place == 1 + result.count(b => b.finish.elapsed < a.finish.elapsed)
+  }
+
+  claim every a in result {
+    every b in result { (a.place < b.place) == (a.finish.elapsed < b.finish.elapsed) }
+  }
+
   finishes.sort_by(finish => (finish.elapsed, finish.lane))
   var placings = List<Placing>()
   for at, finish in finishes {
@@ -62,6 +98,38 @@ fn give_places(take finishes: List<Finish>) -> List<Placing> {
 
 // One bad mark fails them all, since leaving a runner out would change the others' places.
 pub fn rank(times: Timetable, marks: [Mark]) -> List<Placing> {
+  // Only a confirmed mark gets a place, and its time is that of the column that was marked.
+  claim if succeeds {
+    every placing in result {
+      is_timed_by(placing.finish, times) and marks.any(mark => confirms(mark, placing.finish))
+    }
+  }
+
+  // No confirmed runner is left out, or placed twice.
+  claim if succeeds { result.size == marks.count(mark => mark.confirmed is :yes) }
+  claim if succeeds {
+    every mark in marks {
+      if mark.confirmed is :yes { result.any(placing => confirms(mark, placing.finish)) }
+    }
+  }
+
+  // A place is one more than the number of faster runners.
+  claim if succeeds {
+    every a in result {
+      a.place == 1 + result.count(b => b.finish.elapsed < a.finish.elapsed)
+    }
+  }
+
+  // Marks in the same column tie, and one runner beats another just when their time is earlier.
+  claim if succeeds {
+    every a in result {
+      every b in result {
+        (a.place < b.place) == (a.finish.elapsed < b.finish.elapsed)
+          and if a.finish.x == b.finish.x { a.place == b.place }
+      }
+    }
+  }
+
   give_places(confirmed_finishes(times, marks))
 }
 

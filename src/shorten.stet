@@ -13,13 +13,35 @@ pub type Shortener {
   kept: List<Column> = [],
   waiting: Deque<Column> = Deque(),  // the latest columns, which are kept if the stretch ends soon
 }
+  claim @owed <= 0 or @waiting.is_empty()
+  claim every column in @waiting.stand_in() { is_removable(column, @threshold) }
+
+// The column after a drop stays, because the gap is drawn beside it.
+spec fn is_removable(column: Column, threshold: Int) -> Bool {
+  column.activity < threshold and column.dropped_before == 0
+}
+
+// All that has been added and not removed, in order.
+spec fn Shortener.held(self) -> [Column] { @kept + @waiting.stand_in() }
 
 pub fn Shortener.new(threshold: Size, margin: Margin) -> Shortener {
+  claim result.held().is_empty() and result.threshold == threshold
+
   Shortener { threshold, margin, owed: margin }
 }
 
 // Returns the column that was removed to make way for this one, if any.
 pub fn Shortener.add(edit self, take column: Column) -> Column? {
+  claim @threshold == old @threshold
+
+  // Nothing is lost, changed or reordered, apart from the result, which is below the threshold.
+  claim if result is some(removed) {
+    is_removable(removed, @threshold)
+      and @kept + [removed] + @waiting.stand_in() == (old self).held() + [old column]
+  } else {
+    @held() == (old self).held() + [old column]
+  }
+
   is_active = column.activity >= @threshold
   if is_active or column.dropped_before > 0 {
     @end_stretch()
@@ -39,10 +61,14 @@ pub fn Shortener.add(edit self, take column: Column) -> Column? {
 }
 
 fn Shortener.end_stretch(edit self) {
+  claim @kept == (old self).held() and @waiting.is_empty()
+
   while @waiting.pop_front() is some(column) { @kept.push(column) }
 }
 
 pub fn Shortener.finish(take self) -> List<Column> {
+  claim result == (old self).held()
+
   @end_stretch()
   take @kept
 }
