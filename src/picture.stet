@@ -100,8 +100,9 @@ pub type Picture {
 }
 
 pub fn Picture.new(header: Header, take columns: List<Column>, look: Look) -> Picture {
-  // From the winner's end, the timetable has each column's own stamp, in order.
+  // From the winner's end, the timetable has each column's own stamp, in order, and every gap.
   claim result.timetable.gun == header.gun
+  claim result.slots == layout.lay_out(old columns)
   claim result.slots.filter_map(slot => slot.stamp()) == (old columns).map(column => column.stamp)
   claim result.timetable.slots
     == if look.direction is :right { result.slots.reversed() } else { result.slots }
