@@ -17,7 +17,7 @@
 
 ## Other rules that a user would notice
 - A gap is one pixel wide for each dropped column, up to 64.
-- The background follows slow changes of light, by one level for every 256 empty columns. After a sudden change, every column counts as active and is kept.
+- The background follows slow changes of light, by one level for every 256 empty columns. After a sudden change, every column counts as active and is kept, and later suggestions can't be trusted.
 - A damaged capture makes no picture, even if only its last column is cut short.
 - A picture never overwrites the capture that's named on the command line.
 - One bad confirmed mark refuses the whole marks file, since leaving a runner out would change the others' places. A mark is bad if it's outside the picture, in a gap, on a seam, before the gun, for another picture, or its lane's second.
@@ -25,3 +25,4 @@
 - Runners who tie are listed by lane.
 - A lane's suggestion is for the first thing that lasts 3 columns there and covers a quarter of its rows. It's the column where that reaches about two thirds of its largest size, which is meant to be the torso.
 - The ruler has a tick on the last column of each hundredth, so a label is that column's official time. It has no ticks before the gun, or where a hundredth ends in a gap or a seam.
+- A runner who arrives during a gap is suggested at a column after it, which is late. It's for the official to judge.
