@@ -4,6 +4,7 @@ import server/scenarios {
 }
 import ./capture { Stamp }
 import ./helpers
+import ./plain
 import ./ruler
 
 const gun: u64 = 1_000_000_000
@@ -106,6 +107,32 @@ test "empty stretches are shortened, and the rest keep their stamps" with scenar
       expect run_command("picture in -o p {options}") == CommandResult {}
       expect redrawn(drawing) == expected
     }
+  })
+}
+
+// Checks the picture `p`, and the marks that were printed with it.
+fn expect_plain_answer(race: plain.Race, printed: CommandResult) {
+  expected = race.expected()
+  times = Timetable.from_png(saved("p")) else panic("it has a timetable")
+  expect printed.exit_code == 0 and printed.stderr == ""
+  expect times.slots == expected.slots
+  expect helpers.decode_png(saved("p")).rows[..race.height] == expected.rows
+  expect marks.parse(printed.stdout).map(mark => mark.x) == expected.suggested
+}
+
+test "a file gives the plain version's picture and suggestions" (seed: u32) with scenarios {
+  race = plain.any_race(seed)
+  with_tool(() => {
+    write_file("in", race.capture())
+    expect_plain_answer(race, run_command("picture in -o p {race.options()}"))
+  })
+}
+
+test "so does a pipe" (seed: u32) with scenarios {
+  race = plain.any_race(seed)
+  with_tool(() => {
+    printed = run_command("picture - -o p {race.options()}", input: race.capture())
+    expect_plain_answer(race, printed)
   })
 }
 

@@ -1,0 +1,201 @@
+// A plain version of the `picture` command, a pixel at a time, and races to compare the two on.
+import random
+import ./capture { Header, Stamp }
+import ./timetable { Slot }
+
+const gun: u64 = 1_000_000_000
+
+pub data Delivered { stamp: Stamp, rgb: List<u8> }
+
+// A capture, and the options that it's run with. `color` is 0 for red, 1 for green and 2 for blue.
+pub data Race {
+  height: capture.Height,
+  columns: List<Delivered>,
+  tolerance: Int,
+  threshold: Int,
+  margin: Int,
+  lanes: Int,
+  after_ms: Int,
+  is_leftward: Bool,
+  color: Int?,
+}
+
+pub fn Race.capture(self) -> List<u8> {
+  var bytes = Header { gun, height: @height }.encode()
+  for column in @columns { bytes.extend(concat([column.stamp.encode(), column.rgb])) }
+  bytes
+}
+
+pub fn Race.options(self) -> Text {
+  direction = if @is_leftward { "left" } else { "right" }
+  color = if @color is some(at) { " --color {["red", "green", "blue"][at]}" } else { "" }
+  "--tolerance {@tolerance} --threshold {@threshold} --margin {@margin} --lanes {@lanes}"
+    + " --after {@after_ms}ms --direction {direction}{color}"
+}
+
+// The light drifts and the noise comes close to the tolerance, so one level of error in the
+// background changes the picture.
+pub fn any_race(seed: u32) -> Race {
+  var rng = random.new(Int(seed))
+  height = one_of(edit rng, [1, 2, 5, 16, 17, 32, 33, 70])
+  count = 1 + rng.below(one_of(edit rng, [40, 12_000 / max(height, 6), 12_000 / max(height, 6)]))
+  tolerance = one_of(edit rng, [0, 2, 2, 6, 32, 255])
+  grain = one_of(edit rng, [0, tolerance / 2, tolerance / 2, min(tolerance, 40)])
+  (drift, bustle) = (rng.below(3) - 1, one_of(edit rng, [8, 100, 600]))
+  track = List.filled_by(3 * height, _ => one_of(edit rng, [0, 90, 200, 255]))
+
+  var columns = List<Delivered>(), counter = rng.below(3), top = 0, bottom = 0
+  for n in 0..count {
+    counter += if rng.below(2 * bustle) == 0 { one_of(edit rng, [2, 4, 100]) } else { 1 }
+    if top < bottom and rng.below(8) == 0 {
+      bottom = top + rng.below(height - top + 1) * rng.below(2)
+    } else if rng.below(bustle) == 0 {
+      top = rng.below(height)
+      bottom = top + 1 + rng.below(height - top)
+    }
+
+    rgb = List.filled_by(3 * height, at => {
+      level = track[at] + drift * n / 200 + rng.below(2 * grain + 1) - grain
+      u8(if top <= at / 3 < bottom { rng.below(256) } else { level.clamp(0, 255) })
+    })
+
+    stamp = Stamp { counter: u64(counter), time: u64(Int(gun) + (counter - 20) * 1_000_000) }
+    columns.push(Delivered { stamp, rgb })
+  }
+
+  Race {
+    height,
+    columns,
+    tolerance,
+    threshold: one_of(edit rng, [0, 1, 1, 2, height / 2 + 1]),
+    margin: one_of(edit rng, [1, 3, 40, 300]),
+    lanes: 1 + rng.below(min(height, 8)),
+    after_ms: one_of(edit rng, [0, 0, 150]),
+    is_leftward: rng.below(2) == 0,
+    color: if rng.below(4) == 0 { rng.below(3) } else { none },
+  }
+}
+
+fn one_of(edit rng: random.Rng, choices: [Int]) -> Int { choices[rng.below(choices.size)] }
+
+// For each column, which of its rows differ from the empty track.
+fn Race.changed_rows(self) -> List<List<Bool>> {
+  opening = @columns.first_items(31)
+  var track = List.filled_by(3 * @height, at => {
+    opening.map(column => Int(column.rgb[at])).sorted()[opening.size / 2]
+  })
+
+  var changed = List<List<Bool>>(), empty_count = 0
+  for column in @columns {
+    rows = List.filled_by(@height, row => {
+      [0, 1, 2].any(c => (Int(column.rgb[3 * row + c]) - track[3 * row + c]).abs() > @tolerance)
+    })
+
+    if rows.count(row => row) < @threshold {
+      empty_count += 1
+      if empty_count % 256 == 0 {
+        for at, edit level in track { level += (Int(column.rgb[at]) - level).sign() }
+      }
+    }
+
+    changed.push(rows)
+  }
+
+  changed
+}
+
+fn Race.dropped_before(self, at: Int) -> u64 {
+  if at == 0 {
+    0
+  } else {
+    @columns[at].stamp.counter - @columns[at - 1].stamp.counter - 1
+  }
+}
+
+// The positions of the columns that aren't in the middle of an empty stretch.
+fn Race.kept(self, changed: [List<Bool>]) -> List<Int> {
+  var kept = List<Int>(), start = 0
+  while start < @columns.size {
+    var end = start
+    while end < @columns.size
+        and changed[end].count(row => row) < @threshold
+        and (end == start or @dropped_before(end) == 0) {
+      end += 1
+    }
+
+    end = max(end, start + 1)
+    for at in start..end {
+      if at - start < @margin or end - at <= @margin { kept.push(at) }
+    }
+
+    start = end
+  }
+
+  kept
+}
+
+// Takes how many of a lane's rows each column covers.
+fn arrival(covered: [Int], rows: Int) -> Int? {
+  var start = 0
+  while start < covered.size {
+    var end = start
+    while end < covered.size and 100 * covered[end] >= 5 * rows { end += 1 }
+    peak = covered[start..end].max() else 0
+    if end - start >= 3 and 100 * peak >= 25 * rows {
+      return covered[start..].find_where(count => 100 * count >= 66 * peak).map(at => start + at)
+    }
+
+    start = end + 1
+  }
+
+  none
+}
+
+// `rows` leaves out the ruler, and `suggested` has an x for each lane.
+pub data Expected { slots: List<Slot>, rows: List<List<u8>>, suggested: List<Int?> }
+
+pub fn Race.expected(self) -> Expected {
+  changed = @changed_rows()
+  kept = @kept(changed)
+  var slots = List<Slot>(), shown = List<List<u8>>()
+  for i, at in kept {
+    if i > 0 and at > kept[i - 1] + 1 {
+      slots.push(:seam(u64(at - kept[i - 1] - 1)))
+      shown.push(@dashes([0, 200, 255], 2))
+    }
+
+    for _ in 0..Int(min(@dropped_before(at), 64)) {
+      slots.push(:gap(@dropped_before(at)))
+      shown.push(@dashes([255, 0, 255], 8))
+    }
+
+    slots.push(:column(@columns[at].stamp))
+    shown.push(@columns[at].rgb)
+  }
+
+  if not @is_leftward {
+    slots.reverse()
+    shown.reverse()
+  }
+
+  (first, last) = if @color is some(color) { (color, color) } else { (0, 2) }
+  var rows = List.filled(@height, List<u8>())
+  for y, edit row in rows {
+    for rgb in shown { row.extend(rgb[3 * y + first..3 * y + last + 1]) }
+  }
+
+  watched = kept.filter(at => @columns[at].stamp.time >= Int(gun) + @after_ms * 1_000_000)
+  suggested = List.filled_by(@lanes, lane => {
+    (top, bottom) = (lane * @height / @lanes, (lane + 1) * @height / @lanes)
+    at = try arrival(watched.map(at => changed[at][top..bottom].count(row => row)), bottom - top)
+    slots.find(:column(@columns[watched[at]].stamp))
+  })
+
+  Expected { slots, rows, suggested }
+}
+
+fn Race.dashes(self, rgb: [u8; 3], dash_rows: Int) -> List<u8> {
+  List.filled_by(3 * @height, at => {
+    if at / 3 / dash_rows % 2 == 1 { 0 } else if @color is none { rgb[at % 3] } else { 255 }
+  })
+}
