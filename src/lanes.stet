@@ -1,4 +1,5 @@
 // Suggests where each lane's runner arrives. These are only guesses, for an official to confirm.
+import ./capture { Stamp }
 import ./layout { Column }
 import ./pixels { band_rows }
 
@@ -36,6 +37,10 @@ pub fn between(edges: [Int], height: Size) -> List<Rows>? {
   lanes
 }
 
+fn Rows.size(self) -> Size { @bottom - @top }
+
+fn Rows.is_passing(self, covered: Int) -> Bool { 100 * covered >= passing_percent * @size() }
+
 // Counts the lane's rows that have changed in a column.
 fn Rows.covered(self, changed: [u32]) -> Int {
   var count = 0
@@ -48,28 +53,53 @@ fn Rows.covered(self, changed: [u32]) -> Int {
   count
 }
 
-// Returns the position of the column in which the lane's first runner arrives.
-pub fn Rows.arrival(self, columns: [Column]) -> Int? {
-  rows = @bottom - @top
-  var at = 0, pass = List<Int>()
-  while at < columns.size {
-    pass.clear()
-    for column in columns[at..] {
-      covered = @covered(column.changed)
-      if 100 * covered < passing_percent * rows { break }
-      pass.push(covered)
-    }
+// A column that covers more of a lane than any before it in the same pass.
+data Rise { covered: Int, stamp: Stamp }
 
-    if pass.size >= runner_columns
-        and pass.max() is some(peak)
-        and 100 * peak >= runner_percent * rows {
-      return at
-        + (pass.find_where(covered => 100 * covered >= torso_percent * peak)
-          else panic("the peak does"))
-    }
+// Follows one lane until its first runner has passed.
+type Watch { rows: Rows, pass_size: Int = 0, rises: List<Rise> = [], arrival: Stamp? = none }
 
-    at += pass.size + 1
+fn Watch.see(edit self, column: Column) {
+  if @arrival is not none { return }
+  covered = if column.changed.is_empty() { 0 } else { @rows.covered(column.changed) }
+  if not @rows.is_passing(covered) { return @end_pass() }
+
+  @pass_size += 1
+  if covered > (@rises.last()?.covered else 0) {
+    @rises.push(Rise { covered, stamp: column.stamp })
+  }
+}
+
+fn Watch.end_pass(edit self) {
+  peak = @rises.last()?.covered else return
+  if @pass_size >= runner_columns and 100 * peak >= runner_percent * @rows.size() {
+    @arrival = @rises.first_where(rise => 100 * rise.covered >= torso_percent * peak)?.stamp
   }
 
-  none
+  @pass_size = 0
+  @rises.clear()
+}
+
+// Sees the picture's columns in order of time, and passes over those from before `earliest`.
+pub type Spotter { watches: List<Watch>, narrowest: Rows?, earliest: i128 }
+
+pub fn Spotter.new(lanes: [Rows], earliest: i128) -> Spotter {
+  watches = lanes.map(rows => Watch { rows })
+  Spotter { watches, narrowest: lanes.min_by(rows => rows.size()), earliest }
+}
+
+// Whether a column with this activity has to bring its `changed` rows to `see`.
+pub fn Spotter.needs_rows(self, activity: Size) -> Bool {
+  @narrowest is some(rows) and rows.is_passing(activity)
+}
+
+pub fn Spotter.see(edit self, column: Column) {
+  if column.stamp.time < @earliest { return }
+  for edit watch in @watches { watch.see(column) }
+}
+
+// Returns the column in which each lane's first runner arrives.
+pub fn Spotter.finish(take self) -> List<Stamp?> {
+  for edit watch in @watches { watch.end_pass() }
+  @watches.map(watch => watch.arrival)
 }

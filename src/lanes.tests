@@ -1,5 +1,3 @@
-import ./capture { Stamp }
-
 type Row = Int where 0 <= it <= 96
 
 test "counting a lane's rows agrees with a plain count" (changed: [u32; 3], a: Row, b: Row) {
@@ -20,12 +18,13 @@ test "lanes are divided evenly, or at edges in either order" {
 
 // Takes how many of a lane's 30 rows are covered in each column.
 fn arrival_in(covered: [Int]) -> Int? {
-  columns = covered.map(rows => Column {
-    stamp: Stamp { counter: 0, time: 0 },
-    changed: [(u32(1) << rows) - 1],
-  })
+  var spotter = Spotter.new([Rows { top: 0, bottom: 30 }], 0)
+  for at, rows in covered {
+    changed: List<u32> = if spotter.needs_rows(rows) { [(u32(1) << rows) - 1] } else { [] }
+    spotter.see(Column { stamp: Stamp { counter: u64(at), time: 0 }, changed })
+  }
 
-  Rows { top: 0, bottom: 30 }.arrival(columns)
+  spotter.finish()[0].map(stamp => Int(stamp.counter))
 }
 
 test "the torso is suggested, and not the hand before it" {

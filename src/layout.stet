@@ -11,8 +11,8 @@ pub data Column {
   stamp: Stamp,
   dropped_before: u64 = 0,  // how many columns the camera dropped just before this one
   pixels: List<u8> = [],    // in bands, as pixels.stet describes
-  changed: List<u32> = [],  // a bit for each row that differs from the empty track
-  activity: Size = 0,       // how many rows do
+  changed: List<u32> = [],  // a bit for each changed row, or nothing if no lane needs them
+  activity: Size = 0,       // how many rows differ from the empty track
 }
 
 // Whatever is missing between two columns, and wasn't dropped, was removed.

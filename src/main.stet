@@ -2,7 +2,7 @@
 import cli
 import io
 import system
-import ./capture { Damage, Header }
+import ./capture { Damage, Header, Stamp }
 import ./demo
 import ./lanes
 import ./layout { Column }
@@ -59,9 +59,11 @@ fn read_header(edit reader: io.Reader) -> Header {
   header
 }
 
-fn read_columns(edit reader: io.Reader, header: Header, options: PictureOptions) -> List<Column> {
-  threshold = options.threshold else header.height.ceil_div(100)
-  settings = Settings { tolerance: options.tolerance, threshold, margin: options.margin }
+fn read_columns(
+  edit reader: io.Reader,
+  header: Header,
+  settings: Settings,
+) -> (List<Column>, List<Stamp?>) {
   _ = reader.fill(strip.opening_size(header))
   var columns = Strip.new(header, settings, reader.buffered())
   while reader.fill(header.record_size()) > 0 {
@@ -88,13 +90,23 @@ fn chosen_lanes(options: PictureOptions, height: Size) -> List<lanes.Rows> {
   fail Refusal { message: "--edges must be two or more rows from 0 to {height}, rising or falling" }
 }
 
+fn chosen_settings(options: PictureOptions, height: Size) -> Settings {
+  Settings {
+    tolerance: options.tolerance,
+    threshold: options.threshold else height.ceil_div(100),
+    margin: options.margin,
+    lanes: chosen_lanes(options, height),
+    after: options.after,
+  }
+}
+
 // Reads standard input if there's no `path`.
-fn read_capture(path: Path?, options: PictureOptions) -> (Picture, List<lanes.Rows>) {
+fn read_capture(path: Path?, options: PictureOptions) -> (Picture, List<Stamp?>) {
   var reader = io.reader_or_stdin(path)
   header = read_header(edit reader)
-  lane_rows = chosen_lanes(options, header.height)  // A mistake shouldn't wait for the race to end.
+  (columns, arrivals) = read_columns(edit reader, header, chosen_settings(options, header.height))
   look = Look { direction: options.direction, color: options.color }
-  (Picture.new(header, read_columns(edit reader, header, options), look), lane_rows)
+  (Picture.new(header, columns, look), arrivals)
 }
 
 fn make_picture(source: cli.FileOrDash, options: PictureOptions) {
@@ -107,7 +119,7 @@ fn make_picture(source: cli.FileOrDash, options: PictureOptions) {
     fail Refusal { message: "the picture would overwrite the capture" }
   }
 
-  (made, lane_rows) = read_capture(source.path(), options) catch Damage(damage) {
+  (made, arrivals) = read_capture(source.path(), options) catch Damage(damage) {
     fail Refusal { message: "{source.text()}: {damage.message()}" }
   }
 
@@ -115,9 +127,7 @@ fn make_picture(source: cli.FileOrDash, options: PictureOptions) {
     fail Refusal { message: "the picture is too wide for a PNG" }
   }
 
-  if not lane_rows.is_empty() {
-    io.write_stdout(marks.text(made.suggest(lane_rows, options.after)))
-  }
+  if not arrivals.is_empty() { io.write_stdout(marks.text(made.suggest(arrivals))) }
 }
 
 // Reads only the head of the file, since the pixels aren't needed.

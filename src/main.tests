@@ -2,7 +2,6 @@
 import server/scenarios {
   CommandResult, check_all_or_nothing, read_file_bytes, run_command, write_file,
 }
-import ./capture { Stamp }
 import ./helpers
 import ./plain
 import ./ruler

@@ -1,7 +1,6 @@
 // Turns columns into a PNG, a band of rows at a time.
 import ./adler { Adler }
-import ./capture { Header }
-import ./lanes
+import ./capture { Header, Stamp }
 import ./layout { Column }
 import ./marks { Mark }
 import ./pixels { Color, band_rows }
@@ -113,23 +112,16 @@ pub fn Picture.new(header: Header, take columns: List<Column>, look: Look) -> Pi
   Picture { timetable, height: header.height, look, columns, slots }
 }
 
-// Returns an unconfirmed mark for each lane, which has no x if nobody arrived there. Columns from
-// before `after` the gun are passed over.
-pub fn Picture.suggest(self, lane_rows: [lanes.Rows], after: Duration) -> List<Mark> {
-  earliest = i128(@timetable.gun) + i128(after.micros()) * 1000
-  columns = @columns[@columns.partition_point(column => column.stamp.time < earliest)..]
+// Returns an unconfirmed mark for each lane, which has no x if nobody arrived there.
+pub fn Picture.suggest(self, arrivals: [Stamp?]) -> List<Mark> {
   id = @timetable.id()
-  var suggestions = List<Mark>()
-  for i, rows in lane_rows {
-    x = rows.arrival(columns).map(at => @x_of(columns[at]))
-    suggestions.push(Mark { lane: i + 1, x, confirmed: :no, picture: id })
-  }
-
-  suggestions
+  List.filled_by(arrivals.size, i => {
+    Mark { lane: i + 1, x: arrivals[i].map(stamp => @x_of(stamp)), confirmed: :no, picture: id }
+  })
 }
 
-fn Picture.x_of(self, column: Column) -> Int {
-  @timetable.slots.find(:column(column.stamp)) else panic("each column has a slot")
+fn Picture.x_of(self, stamp: Stamp) -> Int {
+  @timetable.slots.find(:column(stamp)) else panic("each column has a slot")
 }
 
 // Passes the file to `add`, a piece at a time.

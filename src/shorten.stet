@@ -66,9 +66,17 @@ fn Shortener.end_stretch(edit self) {
   while @waiting.pop_front() is some(column) { @kept.push(column) }
 }
 
-pub fn Shortener.finish(take self) -> List<Column> {
+// Hands over the columns that are sure to be kept by now.
+pub fn Shortener.take_kept(edit self) -> List<Column> {
+  claim result + @held() == (old self).held() and @threshold == old @threshold
+
+  replace(edit @kept, [])
+}
+
+// Hands over the rest, once the capture has ended.
+pub fn Shortener.finish(edit self) -> List<Column> {
   claim result == (old self).held()
 
   @end_stretch()
-  take @kept
+  @take_kept()
 }

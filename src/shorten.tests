@@ -43,9 +43,10 @@ fn is_removed(columns: [Column], at: Int, margin: Int) -> Bool {
 
 test "just the middles of empty stretches are removed" (events: List<Event>, margin: SmallMargin) {
   columns = columns_of(events)
-  var shortener = Shortener.new(threshold, margin), removed = List<Column>()
-  for column in columns {
+  var shortener = Shortener.new(threshold, margin), kept = List<Column>(), removed = List<Column>()
+  for at, column in columns {
     if shortener.add(column) is some(gone) { removed.push(gone) }
+    if at % 3 == 0 { kept.append(shortener.take_kept()) }
   }
 
   var expected_kept = List<Column>(), expected_removed = List<Column>()
@@ -57,5 +58,5 @@ test "just the middles of empty stretches are removed" (events: List<Event>, mar
     }
   }
 
-  expect shortener.finish() == expected_kept and removed == expected_removed
+  expect kept + shortener.finish() == expected_kept and removed == expected_removed
 }

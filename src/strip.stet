@@ -1,6 +1,7 @@
 // Takes a capture's columns as they arrive, and keeps those that the picture will show.
 import ./activity { Background }
 import ./capture { Damage, Header, Stamp, stamp_size }
+import ./lanes { Spotter }
 import ./layout { Column }
 import ./pixels
 import ./shorten { Margin, Shortener }
@@ -9,13 +10,23 @@ import ./shorten { Margin, Shortener }
 // at a usual line rate.
 const follow_interval = 256
 
-pub data Settings { tolerance: u8, threshold: Size, margin: Margin }
+// Nothing is suggested sooner than `after` the gun.
+pub data Settings {
+  tolerance: u8,
+  threshold: Size,
+  margin: Margin,
+  lanes: List<lanes.Rows>,
+  after: Duration,
+}
 
 pub type Strip {
   header: Header,
   settings: Settings,
   background: Background,
   shortener: Shortener,
+  spotter: Spotter,
+  changed: List<u32>,
+  kept: List<Column> = [],
   offset: Int = capture.header_size,
   previous: Stamp? = none,
   empty_count: Int = 0,
@@ -35,7 +46,16 @@ pub fn Strip.new(header: Header, settings: Settings, opening: [u8]) -> Strip {
 
   if learned_from.is_empty() { fail Damage.cut_short(capture.header_size) }
   shortener = Shortener.new(settings.threshold, settings.margin)
-  Strip { header, settings, background: Background.learn(learned_from), shortener }
+  spotter = Spotter.new(settings.lanes, i128(header.gun) + i128(settings.after.micros()) * 1000)
+  changed = List.filled(pixels.band_count(header.height), u32(0))
+  Strip {
+    header,
+    settings,
+    background: Background.learn(learned_from),
+    shortener,
+    spotter,
+    changed,
+  }
 }
 
 // `record` is shorter than a whole one if the stream ended inside it.
@@ -54,13 +74,15 @@ pub fn Strip.add(edit self, record: [u8]) {
   column.stamp = stamp
   column.dropped_before = dropped_before
   pixels.separate(record[stamp_size..], edit column.pixels)
-  column.activity = @background.compare(column.pixels, @settings.tolerance, edit column.changed)
+  column.activity = @background.compare(column.pixels, @settings.tolerance, edit @changed)
+  column.changed = if @spotter.needs_rows(column.activity) { @changed } else { [] }
   if column.activity < @settings.threshold {
     @empty_count += 1
     if @empty_count % follow_interval == 0 { @background.follow(column.pixels) }
   }
 
   @spare = @shortener.add(column)
+  @keep(@shortener.take_kept())
   @previous = stamp
   @offset += record.size
 }
@@ -69,8 +91,18 @@ fn blank_column(height: Size) -> Column {
   Column {
     stamp: Stamp { counter: 0, time: 0 },
     pixels: List.filled(pixels.banded_size(height), u8(0)),
-    changed: List.filled(pixels.band_count(height), u32(0)),
   }
 }
 
-pub fn Strip.finish(take self) -> List<Column> { (take @shortener).finish() }
+fn Strip.keep(edit self, take columns: List<Column>) {
+  for column in take columns {
+    @spotter.see(column)
+    @kept.push(Column { ..column, changed: [] })
+  }
+}
+
+// Returns the columns to show, and the one in which each lane's runner arrives.
+pub fn Strip.finish(take self) -> (List<Column>, List<Stamp?>) {
+  @keep(@shortener.finish())
+  (take @kept, (take @spotter).finish())
+}
