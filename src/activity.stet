@@ -1,61 +1,137 @@
 // Measures how much of a column differs from the empty track.
+//
+// Nearly all of a capture is the empty track and noise. So a batch of columns is first boiled down
+// to its Envelope, and single columns are only compared where that strays from the background.
 import masks
-import ./pixels { Vector, band_rows, band_size, load }
+import ./capture { stamp_size }
+import ./pixels { vector_size }
 
 // The empty track is learned from this many columns at the start of a capture.
 pub const learning_columns = 31
 
-// The empty track, in bands like a column.
-pub type Background { levels: List<u8> }
+// A column is compared a *group* of rows at a time, whose reds fill one vector.
+pub const group_rows = vector_size
+const group_size = 3 * group_rows
 
-// Takes each level's median, so that noise or a passing insect doesn't count. `columns` holds the
-// camera's red, green, blue triples.
-pub fn Background.learn(columns: [[u8]]) -> Background {
+// Each level's lowest and highest value in some columns.
+pub type Envelope { lowest: List<u8> = [], highest: List<u8> = [] }
+
+pub fn Envelope.new() -> Envelope { Envelope {} }
+
+// Makes this the envelope of `records`, which are one or more whole ones.
+pub fn Envelope.enclose(edit self, records: [u8], record_size: Size) {
+  require record_size > stamp_size, records.size >= record_size
+
+  @lowest.clear()
+  @lowest.extend(records[stamp_size..record_size])
+  @highest.clear()
+  @highest.extend(@lowest)
+
+  // Four at a time, so that the envelope isn't loaded and stored for each. The last may repeat.
+  last = records.size - record_size
+  for at in record_size..records.size by 4 * record_size {
+    widen(
+      edit @lowest,
+      edit @highest,
+      records[at..][stamp_size..record_size],
+      records[min(at + record_size, last)..][stamp_size..record_size],
+      records[min(at + 2 * record_size, last)..][stamp_size..record_size],
+      records[min(at + 3 * record_size, last)..][stamp_size..record_size],
+    )
+  }
+}
+
+simd fn widen(edit lowest: [u8], edit highest: [u8], a: [u8], b: [u8], c: [u8], d: [u8]) {
+  require highest.size == lowest.size
+  require a.size == lowest.size, b.size == lowest.size, c.size == lowest.size, d.size == lowest.size
+
+  for at in 0..lowest.size {
+    lowest[at] = min(lowest[at], min(min(a[at], b[at]), min(c[at], d[at])))
+    highest[at] = max(highest[at], max(max(a[at], b[at]), max(c[at], d[at])))
+  }
+}
+
+// The empty track, as red, green, blue triples like a column. A pixel has *changed* if one of its
+// colors is more than `tolerance` from the background's.
+pub type Background {
+  levels: List<u8>,
+  tolerance: u8,
+  suspects: List<Size> = [],        // the groups in which a column of the envelope may have changed
+  pub readonly changed: List<u32>,  // a bit for each changed row of the last column compared
+}
+
+// Takes each level's median, so that noise or a passing insect doesn't count.
+pub fn Background.learn(columns: [[u8]], tolerance: u8) -> Background {
   require columns.size > 0
 
-  var samples = List<u8>(), medians = List<u8>()
+  var samples = List<u8>(), levels = List<u8>()
   for at in 0..columns[0].size {
     samples.clear()
     for column in columns { samples.push(column[at]) }
     samples.sort()
-    medians.push(samples[samples.size / 2])
+    levels.push(samples[samples.size / 2])
   }
 
-  var levels = List.filled(medians.size.round_up(band_size), u8(0))
-  pixels.separate(medians, edit levels)
-  Background { levels }
+  Background { levels, tolerance, changed: List.filled(levels.size.ceil_div(group_size), u32(0)) }
 }
 
-// A pixel has *changed* if one of its colors is more than `tolerance` from the background's. Sets a
-// bit in `changed` for each such row, and returns how many there are, which is the *activity*.
-pub simd fn Background.compare(self, column: [u8], tolerance: u8, edit changed: [u32]) -> Size {
-  require column.size == @levels.size, column.size == changed.size * band_size
+// Gets ready to compare the columns that are within `envelope`.
+pub simd fn Background.narrow_to(edit self, envelope: Envelope) {
+  @changed.fill(0)
+  @suspects.clear()
+  for group in 0..@changed.size {
+    at = group * group_size
+    below = changed_rows(envelope.lowest[at..], @levels[at..], @tolerance)
+    above = changed_rows(envelope.highest[at..], @levels[at..], @tolerance)
+    if (below | above) != 0 { @suspects.push(group) }
+  }
+}
 
+// Returns how many of a column's pixels have changed, which is its *activity*.
+pub fn Background.compare(edit self, column: [u8]) -> Size {
+  if @suspects.is_empty() { 0 } else { @compare_suspects(column) }
+}
+
+simd fn Background.compare_suspects(edit self, column: [u8]) -> Size {
   var activity: Size = 0
-  for band, edit mask in changed {
-    at = band * band_size
-    (seen, empty) = (column[at..at + band_size], @levels[at..at + band_size])
-    red = distance(load(seen, 0), load(empty, 0))
-    green = distance(load(seen, band_rows), load(empty, band_rows))
-    blue = distance(load(seen, 2 * band_rows), load(empty, 2 * band_rows))
-    mask = masks.bitmask_x32(k => max(red[k], max(green[k], blue[k])) > tolerance)
-    activity += mask.count_ones()
+  for group in @suspects {
+    at = group * group_size
+    rows = changed_rows(column[at..], @levels[at..], @tolerance)
+    @changed[group] = rows
+    activity += rows.count_ones()
   }
 
   activity
 }
 
-inline fn distance(a: Vector, b: Vector) -> Vector {
-  var apart = [u8(0); band_rows]
-  for k in 0..band_rows { apart[k] = max(a[k], b[k]) - min(a[k], b[k]) }
-  apart
+// Returns a bit for each changed row of the first group, which may be a short one.
+inline fn changed_rows(seen: [u8], empty: [u8], tolerance: u8) -> u32 {
+  require seen.size == empty.size
+
+  var apart = [u8(0); group_size]
+  if seen.size >= group_size {
+    for k in 0..group_size { apart[k] = distance(seen[k], empty[k]) }
+  } else {
+    for k in 0..seen.size { apart[k] = distance(seen[k], empty[k]) }
+  }
+
+  (red, green, blue) = pixels.separate_group(apart)
+  masks.bitmask_x32(k => max(red[k], max(green[k], blue[k])) > tolerance)
 }
 
-// Moves each level one step toward that of an empty column, to keep up with the daylight.
-pub simd fn Background.follow(edit self, column: [u8]) {
-  require column.size == @levels.size
+inline fn distance(a: u8, b: u8) -> u8 { max(a, b) - min(a, b) }
 
-  for at, edit level in @levels {
+// Moves each level one step toward that of an empty column, to keep up with the daylight.
+// `envelope` is that of the columns that are still to be compared.
+pub fn Background.follow(edit self, column: [u8], envelope: Envelope) {
+  step_toward(edit @levels, column)
+  @narrow_to(envelope)
+}
+
+simd fn step_toward(edit levels: [u8], column: [u8]) {
+  require column.size == levels.size
+
+  for at, edit level in levels {
     level = column[at].clamp(level.saturating_sub(1), level.saturating_add(1))
   }
 }

@@ -1,7 +1,7 @@
 // Suggests where each lane's runner arrives. These are only guesses, for an official to confirm.
+import ./activity { group_rows }
 import ./capture { Stamp }
 import ./layout { Column }
-import ./pixels { band_rows }
 
 // Something is *passing* while it covers this much of a lane's rows.
 const passing_percent = 5
@@ -44,10 +44,10 @@ fn Rows.is_passing(self, covered: Int) -> Bool { 100 * covered >= passing_percen
 // Counts the lane's rows that have changed in a column.
 fn Rows.covered(self, changed: [u32]) -> Int {
   var count = 0
-  for band in @top / band_rows..@bottom.ceil_div(band_rows) {
-    first = band * band_rows
-    below_bottom = (u64(1) << min(@bottom - first, band_rows)) - 1
-    count += ((u64(changed[band]) & below_bottom) >> max(@top - first, 0)).count_ones()
+  for group in @top / group_rows..@bottom.ceil_div(group_rows) {
+    first = group * group_rows
+    below_bottom = (u64(1) << min(@bottom - first, group_rows)) - 1
+    count += ((u64(changed[group]) & below_bottom) >> max(@top - first, 0)).count_ones()
   }
 
   count

@@ -2,6 +2,7 @@
 import cli
 import io
 import system
+import ./activity { Envelope }
 import ./capture { Damage, Header, Stamp }
 import ./demo
 import ./lanes
@@ -66,10 +67,13 @@ fn read_columns(
 ) -> (List<Column>, List<Stamp?>) {
   _ = reader.fill(strip.opening_size(header))
   var columns = Strip.new(header, settings, reader.buffered())
+  var envelope = Envelope.new()
   while reader.fill(header.record_size()) > 0 {
-    size = min(reader.buffered().size, header.record_size())
-    columns.add(reader.buffered()[..size])
-    reader.skip(size)
+    records = reader.buffered()[..reader.buffered().size.round_down(header.record_size())]
+    if records.is_empty() { fail Damage.cut_short(reader.position()) }
+    envelope.enclose(records, header.record_size())
+    columns.add(records, envelope)
+    reader.skip(records.size)
   }
 
   columns.finish()

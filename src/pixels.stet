@@ -3,6 +3,7 @@
 // A column is kept in *bands* of 32 pixels. A band is 32 reds, 32 greens and then 32 blues, so each
 // color fills one vector. The last band is padded with zeros.
 
+pub const vector_size = 32
 pub const band_rows = 32
 pub const band_size = 3 * band_rows
 
@@ -37,16 +38,24 @@ inline fn store(edit bytes: [u8], at: Size, vector: Vector) {
   for k in 0..band_rows { bytes[at + k] = vector[k] }
 }
 
-inline fn separate_band(rgb: [u8], edit band: [u8]) {
-  require rgb.size == band_size, band.size == band_size
+// Separates a vector's worth of red, green, blue triples.
+pub inline fn separate_group(rgb: [u8]) -> (Vector, Vector, Vector) {
+  require rgb.size == 3 * vector_size
 
-  var red = [u8(0); band_rows], green = [u8(0); band_rows], blue = [u8(0); band_rows]
-  for k in 0..band_rows {
+  var red = [u8(0); vector_size], green = [u8(0); vector_size], blue = [u8(0); vector_size]
+  for k in 0..vector_size {
     red[k] = rgb[3 * k]
     green[k] = rgb[3 * k + 1]
     blue[k] = rgb[3 * k + 2]
   }
 
+  (red, green, blue)
+}
+
+inline fn separate_band(rgb: [u8], edit band: [u8]) {
+  require rgb.size == band_size, band.size == band_size
+
+  (red, green, blue) = separate_group(rgb)
   store(edit band, 0, red)
   store(edit band, band_rows, green)
   store(edit band, 2 * band_rows, blue)

@@ -1,5 +1,5 @@
 // Takes a capture's columns as they arrive, and keeps those that the picture will show.
-import ./activity { Background }
+import ./activity { Background, Envelope }
 import ./capture { Damage, Header, Stamp, stamp_size }
 import ./lanes { Spotter }
 import ./layout { Column }
@@ -25,7 +25,6 @@ pub type Strip {
   background: Background,
   shortener: Shortener,
   spotter: Spotter,
-  changed: List<u32>,
   kept: List<Column> = [],
   offset: Int = capture.header_size,
   previous: Stamp? = none,
@@ -47,22 +46,18 @@ pub fn Strip.new(header: Header, settings: Settings, opening: [u8]) -> Strip {
   if learned_from.is_empty() { fail Damage.cut_short(capture.header_size) }
   shortener = Shortener.new(settings.threshold, settings.margin)
   spotter = Spotter.new(settings.lanes, i128(header.gun) + i128(settings.after.micros()) * 1000)
-  changed = List.filled(pixels.band_count(header.height), u32(0))
-  Strip {
-    header,
-    settings,
-    background: Background.learn(learned_from),
-    shortener,
-    spotter,
-    changed,
-  }
+  background = Background.learn(learned_from, settings.tolerance)
+  Strip { header, settings, background, shortener, spotter }
 }
 
-// `record` is shorter than a whole one if the stream ended inside it.
-pub fn Strip.add(edit self, record: [u8]) {
-  require record.size <= @header.record_size()
+// Takes the next whole records, and their envelope.
+pub fn Strip.add(edit self, records: [u8], envelope: Envelope) {
+  @background.narrow_to(envelope)
+  for record in records.chunks(@header.record_size()) { @add_record(record, envelope) }
+  @keep(@shortener.take_kept())
+}
 
-  if record.size < @header.record_size() { fail Damage.cut_short(@offset) }
+fn Strip.add_record(edit self, record: [u8], envelope: Envelope) {
   stamp = Stamp.decode(record)
   dropped_before = if @previous is some(previous) {
     capture.dropped_between(previous, stamp, @offset)
@@ -70,19 +65,19 @@ pub fn Strip.add(edit self, record: [u8]) {
     0
   }
 
+  rgb = record[stamp_size..]
   var column = @spare.take() else blank_column(@header.height)
   column.stamp = stamp
   column.dropped_before = dropped_before
-  pixels.separate(record[stamp_size..], edit column.pixels)
-  column.activity = @background.compare(column.pixels, @settings.tolerance, edit @changed)
-  column.changed = if @spotter.needs_rows(column.activity) { @changed } else { [] }
+  pixels.separate(rgb, edit column.pixels)
+  column.activity = @background.compare(rgb)
+  column.changed = if @spotter.needs_rows(column.activity) { @background.changed } else { [] }
   if column.activity < @settings.threshold {
     @empty_count += 1
-    if @empty_count % follow_interval == 0 { @background.follow(column.pixels) }
+    if @empty_count % follow_interval == 0 { @background.follow(rgb, envelope) }
   }
 
   @spare = @shortener.add(column)
-  @keep(@shortener.take_kept())
   @previous = stamp
   @offset += record.size
 }
