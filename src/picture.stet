@@ -5,7 +5,7 @@ import ./layout { Column }
 import ./marks { Mark }
 import ./pixels { Color, band_rows }
 import ./png
-import ./ruler
+import ./ruler { Ruler }
 import ./timetable { Slot, Timetable }
 
 // The way that the runners move, as the camera sees them. The winner is at that end of the picture.
@@ -58,7 +58,12 @@ fn sources(slots: [Slot], columns: [Column], gap: [u8], seam: [u8]) -> List<[u8]
 }
 
 // One core's buffers, which it uses again for each band.
-type Painter { planes: List<u8> = [], rgb: List<u8> = [], rows: png.Rows = png.Rows.new() }
+type Painter {
+  planes: List<u8> = [],
+  rgb: List<u8> = [],
+  rows: png.Rows = png.Rows.new(),
+  checksum: Adler = Adler.new(),
+}
 
 fn Painter.paint(edit self, columns: [[u8]], band: Size, height: Size, look: Look) {
   width = columns.size
@@ -69,15 +74,16 @@ fn Painter.paint(edit self, columns: [[u8]], band: Size, height: Size, look: Loo
   @rgb.grow_to(3 * width, 0)
   pixels.transpose(columns, band, edit @planes, u32(stride))
 
-  @rows.clear()
-  for row in 0..min(band_rows, height - band * band_rows) {
+  count = min(band_rows, height - band * band_rows)
+  @rows.start(count, if look.color is none { 3 * width } else { width })
+  for row in 0..count {
     starts = Color.all.map(color => pixels.position(row, color) * stride)
     if look.direction is :right {
       for start in starts { pixels.mirror(edit @planes[start..start + width]) }
     }
 
     if look.color is some(color) {
-      @rows.add(@planes[starts[Int(color)]..][..width])
+      @rows.put(row, 0, @planes[starts[Int(color)]..][..width])
     } else {
       pixels.weave(
         @planes[starts[0]..][..width],
@@ -85,9 +91,11 @@ fn Painter.paint(edit self, columns: [[u8]], band: Size, height: Size, look: Loo
         @planes[starts[2]..][..width],
         edit @rgb,
       )
-      @rows.add(@rgb)
+      @rows.put(row, 0, @rgb)
     }
   }
+
+  @checksum = @rows.seal()
 }
 
 pub type Picture {
@@ -139,26 +147,22 @@ pub fn Picture.write<E>(self, add: fn([u8]) fails E) {
     painters.truncate(bands - first)
     painters.parallel_each((i, edit painter) => painter.paint(columns, first + i, @height, @look))
     for painter in painters {
-      add(painter.rows.bytes)
-      checksum = checksum.then(painter.rows.checksum)
+      add(painter.rows.bytes())
+      checksum = checksum.then(painter.checksum)
     }
   }
 
-  ruled = ruler_rows(@timetable, pixel)
-  add(ruled.bytes)
-  add(png.tail(checksum.then(ruled.checksum)))
-}
-
-fn ruler_rows(times: Timetable, pixel: png.Pixel) -> png.Rows {
-  var rows = png.Rows.new(), rgb = List.filled(3 * times.slots.size, u8(0))
-  for gray in ruler.draw(times) {
-    if pixel is :gray {
-      rows.add(gray)
-    } else {
-      pixels.weave(gray, gray, gray, edit rgb)
-      rows.add(rgb)
-    }
+  width = @slots.size
+  scale = Ruler.new(@timetable)
+  var rows = png.Rows.new(), gray = List.filled(width, u8(0)), rgb = List.filled(3 * width, u8(0))
+  for y in 0..ruler.height {
+    scale.draw_row(y, edit gray)
+    pixels.weave(gray, gray, gray, edit rgb)
+    rows.start(1, pixel.size * width)
+    rows.put(0, 0, if pixel is :gray { gray[..] } else { rgb[..] })
+    checksum = checksum.then(rows.seal())
+    add(rows.bytes())
   }
 
-  rows
+  add(png.tail(checksum))
 }

@@ -63,34 +63,65 @@ fn block_header(size: u16, is_last: Bool = false) -> [u8; 5] {
   [u8(is_last), plain[0], plain[1], inverted[0], inverted[1]]
 }
 
-// Some consecutive rows, as they go in the file.
-pub type Rows { pub readonly bytes: List<u8> = [], pub readonly checksum: Adler = Adler.new() }
+// A row is the number of its filter, and then its levels. It's cut into blocks of this many bytes,
+// each in a chunk of its own.
+const block_size = adler.max_bytes
+const before_block = 13  // the chunk's size and name, and the block's header
+const around_block = before_block + 4
+
+// How many bytes of the file a row takes.
+pub fn row_size(level_count: Size) -> Size {
+  1 + level_count + around_block * (1 + level_count).ceil_div(block_size)
+}
+
+// Some consecutive rows, as they go in the file. Call `start`, `put` every level in any order, and
+// then `seal`. The memory is kept for the next rows.
+pub type Rows { buffer: List<u8> = [], count: Size = 0, level_count: Size = 0, row_size: Size = 0 }
 
 pub fn Rows.new() -> Rows { Rows {} }
 
-// Keeps the memory for the next rows.
-pub fn Rows.clear(edit self) {
-  @bytes.clear()
-  @checksum = Adler.new()
+pub fn Rows.start(edit self, count: Size, level_count: Size) {
+  (@count, @level_count, @row_size) = (count, level_count, row_size(level_count))
+  if @buffer.size < count * @row_size { @buffer = List.filled(count * @row_size, u8(0)) }
 }
 
-pub fn Rows.add(edit self, row: [u8]) {
-  // A row begins with the number of its filter, and 0 is none.
-  first_size = min(row.size, adler.max_bytes - 1)
-  @add_block([0], row[..first_size])
-  for piece in row[first_size..].chunks(adler.max_bytes) { @add_block([], piece) }
+pub inline fn Rows.put(edit self, y: Size, first: Size, levels: [u8]) {
+  require y < @count, first + levels.size <= @level_count
+
+  var at: Size = 1 + first, rest = levels
+  while not rest.is_empty() {
+    size = min(rest.size, block_size - at % block_size)
+    to = y * @row_size + at / block_size * around_block + before_block + at
+    @buffer[to..to + size].copy_from(rest[..size])
+    (at, rest) = (at + size, rest[size..])
+  }
 }
 
-fn Rows.add_block(edit self, prefix: [u8], piece: [u8]) {
-  size = prefix.size + piece.size
-  header = block_header(u16(size))
-  start = begin_chunk(edit @bytes, "IDAT", header.size + size)
-  @bytes.extend(header)
-  @bytes.extend(prefix)
-  @bytes.extend(piece)
-  @checksum = @checksum.then(Adler.of(@bytes[@bytes.size - size..]))
-  end_chunk(edit @bytes, start)
+// Fills in all that's around the levels, and returns the rows' checksum.
+pub fn Rows.seal(edit self) -> Adler {
+  var checksum = Adler.new()
+  for y in 0..@count {
+    edit row = @buffer[y * @row_size..][..@row_size]
+    row[before_block] = 0  // No filter.
+    for at in 0..row.size by block_size + around_block {
+      checksum =
+        checksum.then(seal_chunk(edit row[at..min(at + block_size + around_block, row.size)]))
+    }
+  }
+
+  checksum
 }
+
+fn seal_chunk(edit chunk: [u8]) -> Adler {
+  end = chunk.size - 4
+  chunk.store_be32(0, u32(end - 8))
+  chunk[4..8].copy_from("IDAT")
+  chunk[8..before_block].copy_from(block_header(u16(end - before_block)))
+  chunk.store_be32(end, crc.crc32(0, chunk[4..end]))
+  Adler.of(chunk[before_block..end])
+}
+
+pub fn Rows.bytes(self) -> [u8] { @buffer[..@count * @row_size] }
 
 // Returns how long a file's head is as far as the end of its note, or none if it has no note.
 pub fn note_end(lead: [u8]) -> Size? {

@@ -4,10 +4,16 @@ test "rows read back, however many blocks they take" {
   width = each(1, 40, 65_534, 65_535, 131_069, 131_070)
   rows = List.filled_by(2, y => List.filled_by(width, x => u8.wrap(x * 7 + y)))
   var encoded = Rows.new()
-  encoded.add("this is cleared")
-  encoded.clear()
-  for row in rows { encoded.add(row) }
-  file = concat([head(width, 2, :gray, "note"), encoded.bytes, tail(encoded.checksum)])
+  encoded.start(1, 3 * width)
+  encoded.put(0, 0, List.filled(3 * width, u8(0xee)))  // None of this may be left over.
+  encoded.start(2, width)
+  for y, row in reverse rows {
+    encoded.put(y, width / 3, row[width / 3..])
+    encoded.put(y, 0, row[..width / 3])
+  }
+
+  checksum = encoded.seal()
+  file = concat([head(width, 2, :gray, "note"), encoded.bytes(), tail(checksum)])
   expect helpers.decode_png(file) == helpers.Image { width, pixel_size: 1, rows }
 }
 

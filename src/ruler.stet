@@ -53,36 +53,53 @@ fn ticks(times: Timetable) -> List<Tick> {
   found
 }
 
-// Returns rows of gray levels, as wide as the picture.
-pub fn draw(times: Timetable) -> List<List<u8>> {
-  width = times.slots.size
-  var rows = List.filled(height, List.filled(width, paper)), free_from = 0
+data Label { left: Size, text: Text }
+data Stroke { x: Size, length: Size }
+
+// It's drawn a row at a time, since a wide picture's would take megabytes.
+pub type Ruler { strokes: List<Stroke>, labels: List<Label> }
+
+pub fn Ruler.new(times: Timetable) -> Ruler {
+  var strokes = List<Stroke>(), labels = List<Label>(), free_from = 0
   for tick in ticks(times) {
     var length = 4
-    if tick.label is some(label) {
+    if tick.label is some(text) {
       // A seam can bring two labels too close, and then the second is left out.
-      left = tick.x + 1 - label.size * glyph_advance / 2
-      right = left + label.size * glyph_advance
-      if free_from <= left and right <= width {
-        draw_label(edit rows, left, label)
+      left = tick.x + 1 - text.size * glyph_advance / 2
+      right = left + text.size * glyph_advance
+      if free_from <= left and right <= times.slots.size {
+        labels.push(Label { left, text })
         free_from = right + glyph_advance
         length = 8
       }
     }
 
-    for y in 0..length { rows[y][tick.x] = ink }
+    strokes.push(Stroke { x: tick.x, length })
   }
 
-  rows
+  Ruler { strokes, labels }
 }
 
-fn draw_label(edit rows: [List<u8>], left: Size, label: Str) {
-  for at, character in label.bytes {
-    for y in 0..10 {
-      for x in 0..6 {
-        is_inked = ((glyph(character) >> (14 - y / 2 * 3 - x / 2)) & 1) == 1
-        if is_inked { rows[label_top + y][left + at * glyph_advance + x] = ink }
-      }
+// `row` is gray levels, and is as wide as the picture.
+pub fn Ruler.draw_row(self, y: Size, edit row: [u8]) {
+  row.fill(paper)
+  for stroke in @strokes {
+    if y < stroke.length { row[stroke.x] = ink }
+  }
+
+  if label_top <= y < label_top + 10 {
+    for label in @labels {
+      draw_dots(label.text, (y - label_top) / 2, edit row[label.left..])
+    }
+  }
+}
+
+// Draws one of the five lines of dots in a label's glyphs.
+fn draw_dots(text: Str, line: Size, edit row: [u8]) {
+  for at, character in text.bytes {
+    for x in 0..6 {
+      is_inked = ((glyph(character) >> (14 - line * 3 - x / 2)) & 1) == 1
+      if is_inked { row[at * glyph_advance + x] = ink }
     }
   }
 }

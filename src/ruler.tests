@@ -11,6 +11,13 @@ fn columns(from_ms: Int, to_ms: Int) -> List<Slot> {
 
 fn timetable_of(slots: [Slot]) -> Timetable { Timetable { gun: 1_000_000_000, slots: copy slots } }
 
+fn draw(times: Timetable) -> List<List<u8>> {
+  ruler = Ruler.new(times)
+  var rows = List.filled(height, List.filled(times.slots.size, u8(0)))
+  for y, edit row in rows { ruler.draw_row(y, edit row) }
+  rows
+}
+
 test "a tick is on the last column of its hundredth, in either direction" {
   slots = columns(9885, 9915)
   expect ticks(timetable_of(slots))
