@@ -6,46 +6,49 @@ import ./timetable { Slot }
 // for a minute, or one bad counter, would bury the race.
 const max_gap_width = 64
 
-// A column that the camera delivered. Its stamp and its pixels always travel together.
+// A column that the camera delivered.
 pub data Column {
   stamp: Stamp,
   dropped_before: u64 = 0,  // how many columns the camera dropped just before this one
-  pixels: List<u8> = [],    // in bands, as pixels.stet describes
+  offset: Size = 0,         // where its record is in the capture
   changed: List<u32> = [],  // a bit for each changed row, or nothing if no lane needs them
   activity: Size = 0,       // how many rows differ from the empty track
 }
 
-// Whatever is missing between two columns, and wasn't dropped, was removed.
-pub fn lay_out(columns: [Column]) -> List<Slot> {
-  // Each column is shown once, in order, with its own stamp.
-  claim result.filter_map(slot => slot.stamp()) == columns.map(column => column.stamp)
-
+pub type Layout { pub readonly slots: List<Slot> = [] }
   // Columns only touch if the camera took one right after the other.
-  claim every x in 1..result.size {
-    if result[x - 1] is :column(earlier) and result[x] is :column(later) {
+  tested claim every x in 1..@slots.size {
+    if @slots[x - 1] is :column(earlier) and @slots[x] is :column(later) {
       later.counter == earlier.counter + 1
     }
   }
 
+pub fn Layout.new() -> Layout { Layout {} }
+
+// Whatever is missing between two columns, and wasn't dropped, was removed.
+pub fn Layout.add(edit self, column: Column) {
+  // The column is shown once, with its own stamp, after all that was there.
+  tested claim @slots.starts_with(old @slots)
+  tested claim @slots.filter_map(slot => slot.stamp())
+    == (old @slots).filter_map(slot => slot.stamp()) + [column.stamp]
+  tested claim @slots.last() == :column(column.stamp)
+
   // Every drop is shown as a gap, just before the column that follows it.
-  claim every column in columns {
-    if column.dropped_before > 0 {
-      any x in 1..result.size {
-        result[x - 1] == :gap(column.dropped_before) and result[x] == :column(column.stamp)
-      }
-    }
+  tested claim if column.dropped_before > 0 {
+    @slots.size >= 2 and @slots[@slots.size - 2] == :gap(column.dropped_before)
   }
 
-  var slots = List<Slot>()
-  for at, column in columns {
-    if at > 0 {
-      missing = column.stamp.counter - columns[at - 1].stamp.counter - 1
-      if missing > column.dropped_before { slots.push(:seam(missing - column.dropped_before)) }
-    }
-
-    slots.grow_by(Int(min(column.dropped_before, max_gap_width)), :gap(column.dropped_before))
-    slots.push(:column(column.stamp))
+  if @slots.last() is some(:column(previous)) {
+    missing = column.stamp.counter - previous.counter - 1
+    if missing > column.dropped_before { @slots.push(:seam(missing - column.dropped_before)) }
   }
 
-  slots
+  @slots.grow_by(Int(min(column.dropped_before, max_gap_width)), :gap(column.dropped_before))
+  @slots.push(:column(column.stamp))
+}
+
+pub fn Layout.into_slots(take self) -> List<Slot> {
+  tested claim result == (old self).slots
+
+  take @slots
 }

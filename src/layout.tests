@@ -4,6 +4,12 @@ fn column(counter: u64, dropped_before: u64 = 0) -> Column {
 
 fn slot(counter: u64) -> Slot { :column(Stamp { counter, time: counter }) }
 
+fn lay_out(columns: [Column]) -> List<Slot> {
+  var layout = Layout.new()
+  for next in columns { layout.add(next) }
+  layout.into_slots()
+}
+
 test "a gap is as wide as what was dropped" {
   expect lay_out([column(1), column(2), column(5, 2)])
     == [slot(1), slot(2), :gap(2), :gap(2), slot(5)]

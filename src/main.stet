@@ -2,16 +2,16 @@
 import cli
 import io
 import system
-import ./activity { Envelope }
 import ./capture { Damage, Header, Stamp }
 import ./demo
 import ./lanes
-import ./layout { Column }
 import ./marks
 import ./picture { Direction, Look, Picture, TooWide }
 import ./pixels { Color }
 import ./png
 import ./results { BadMark }
+import ./scan
+import ./shelf { Shelf }
 import ./shorten { Margin }
 import ./strip { Settings, Strip }
 import ./timetable { Timetable }
@@ -60,25 +60,6 @@ fn read_header(edit reader: io.Reader) -> Header {
   header
 }
 
-fn read_columns(
-  edit reader: io.Reader,
-  header: Header,
-  settings: Settings,
-) -> (List<Column>, List<Stamp?>) {
-  _ = reader.fill(strip.opening_size(header))
-  var columns = Strip.new(header, settings, reader.buffered())
-  var envelope = Envelope.new()
-  while reader.fill(header.record_size()) > 0 {
-    records = reader.buffered()[..reader.buffered().size.round_down(header.record_size())]
-    if records.is_empty() { fail Damage.cut_short(reader.position()) }
-    envelope.enclose(records, header.record_size())
-    columns.add(records, envelope)
-    reader.skip(records.size)
-  }
-
-  columns.finish()
-}
-
 fn chosen_lanes(options: PictureOptions, height: Size) -> List<lanes.Rows> {
   if options.lanes is some(count) {
     return lanes.even(count, height)
@@ -105,12 +86,16 @@ fn chosen_settings(options: PictureOptions, height: Size) -> Settings {
 }
 
 // Reads standard input if there's no `path`.
-fn read_capture(path: Path?, options: PictureOptions) -> (Picture, List<Stamp?>) {
+fn read_capture(path: Path?, options: PictureOptions) -> (Picture, Shelf, List<Stamp?>) {
   var reader = io.reader_or_stdin(path)
   header = read_header(edit reader)
-  (columns, arrivals) = read_columns(edit reader, header, chosen_settings(options, header.height))
+  settings = chosen_settings(options, header.height)
+  _ = reader.fill(strip.opening_size(header))
+  var columns = Strip.new(header, settings, reader.buffered())
+  panels = scan.in_order(edit reader, edit columns, options.color)
+  (layout, arrivals) = columns.finish()
   look = Look { direction: options.direction, color: options.color }
-  (Picture.new(header, columns, look), arrivals)
+  (Picture.new(header, layout, look), panels, arrivals)
 }
 
 fn make_picture(source: cli.FileOrDash, options: PictureOptions) {
@@ -123,11 +108,11 @@ fn make_picture(source: cli.FileOrDash, options: PictureOptions) {
     fail Refusal { message: "the picture would overwrite the capture" }
   }
 
-  (made, arrivals) = read_capture(source.path(), options) catch Damage(damage) {
+  (made, panels, arrivals) = read_capture(source.path(), options) catch Damage(damage) {
     fail Refusal { message: "{source.text()}: {damage.message()}" }
   }
 
-  io.save_with(options.out.path(), add => made.write(add)) catch TooWide(_) {
+  io.save_with(options.out.path(), add => made.write(panels, add)) catch TooWide(_) {
     fail Refusal { message: "the picture is too wide for a PNG" }
   }
 

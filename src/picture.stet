@@ -1,12 +1,14 @@
-// Turns columns into a PNG, a band of rows at a time.
+// Turns panels into a PNG. The file is a head, some *parts* and a tail. A part is some rows, and
+// can be painted by itself.
 import ./adler { Adler }
 import ./capture { Header, Stamp }
-import ./layout { Column }
+import ./layout { Layout }
 import ./marks { Mark }
-import ./pixels { Color, band_rows }
+import ./pixels { Color, band_rows, band_size, plane }
 import ./png
 import ./ruler { Ruler }
-import ./timetable { Slot, Timetable }
+import ./shelf { Panel, Shelf }
+import ./timetable { Timetable }
 
 // The way that the runners move, as the camera sees them. The winner is at that end of the picture.
 pub type Direction = left | right
@@ -17,107 +19,20 @@ pub data Look { direction: Direction, color: Color? }
 // The picture would have more columns than a PNG can hold.
 pub data TooWide {}
 
-// Writing the file is the slow part, so more painters than this would only take more memory.
-const painter_count = 4
+// A part is as many whole bands as fit in this, or else one.
+const part_bytes = 1 << 20
 
-// Gaps and seams are drawn as dashes of a color on black.
-table Marker | rgb: [u8; 3]  | dash_rows: Size {
-  gap        | [255, 0, 255] | 8
-  seam       | [0, 200, 255] | 2
-}
+pub type Picture { pub readonly timetable: Timetable, height: Size, look: Look }
 
-// In shades of gray, a marker is white and black whichever color is shown.
-fn Marker.column(self, height: Size, look: Look) -> List<u8> {
-  var column = List.filled(pixels.banded_size(height), u8(0))
-  for row in 0..height {
-    if row / @dash_rows % 2 == 1 { continue }
-    for color in Color.all {
-      column[pixels.position(row, color)] = if look.color is none { @rgb[Int(color)] } else { 255 }
-    }
-  }
+pub fn Picture.new(header: Header, take layout: Layout, look: Look) -> Picture {
+  // From the winner's end, the timetable is the layout.
+  tested claim result.timetable.gun == header.gun
+  tested claim result.timetable.slots
+    == if look.direction is :right { (old layout).slots.reversed() } else { (old layout).slots }
 
-  column
-}
-
-// Returns the pixels for each slot.
-fn sources(slots: [Slot], columns: [Column], gap: [u8], seam: [u8]) -> List<[u8]> {
-  var found = List<[u8]>(), next: Size = 0
-  for slot in slots {
-    match slot {
-      :column(stamp) => {
-        if columns[next].stamp != stamp { panic("the slots are those of these columns") }
-        found.push(columns[next].pixels)
-        next += 1
-      }
-      :gap(_) => found.push(gap)
-      :seam(_) => found.push(seam)
-    }
-  }
-
-  found
-}
-
-// One core's buffers, which it uses again for each band.
-type Painter {
-  planes: List<u8> = [],
-  rgb: List<u8> = [],
-  rows: png.Rows = png.Rows.new(),
-  checksum: Adler = Adler.new(),
-}
-
-fn Painter.paint(edit self, columns: [[u8]], band: Size, height: Size, look: Look) {
-  width = columns.size
-
-  // Rows that are an odd number of cache lines apart don't evict each other.
-  stride = width.round_up(128) + 64
-  @planes.grow_to(pixels.band_size * stride, 0)
-  @rgb.grow_to(3 * width, 0)
-  pixels.transpose(columns, band, edit @planes, u32(stride))
-
-  count = min(band_rows, height - band * band_rows)
-  @rows.start(count, if look.color is none { 3 * width } else { width })
-  for row in 0..count {
-    starts = Color.all.map(color => pixels.position(row, color) * stride)
-    if look.direction is :right {
-      for start in starts { pixels.mirror(edit @planes[start..start + width]) }
-    }
-
-    if look.color is some(color) {
-      @rows.put(row, 0, @planes[starts[Int(color)]..][..width])
-    } else {
-      pixels.weave(
-        @planes[starts[0]..][..width],
-        @planes[starts[1]..][..width],
-        @planes[starts[2]..][..width],
-        edit @rgb,
-      )
-      @rows.put(row, 0, @rgb)
-    }
-  }
-
-  @checksum = @rows.seal()
-}
-
-pub type Picture {
-  pub readonly timetable: Timetable,
-  height: Size,
-  look: Look,
-  columns: List<Column>,
-  slots: List<Slot>,  // in order of time, as `columns` is
-}
-
-pub fn Picture.new(header: Header, take columns: List<Column>, look: Look) -> Picture {
-  // From the winner's end, the timetable has each column's own stamp, in order, and every gap.
-  claim result.timetable.gun == header.gun
-  claim result.slots == layout.lay_out(old columns)
-  claim result.slots.filter_map(slot => slot.stamp()) == (old columns).map(column => column.stamp)
-  claim result.timetable.slots
-    == if look.direction is :right { result.slots.reversed() } else { result.slots }
-
-  slots = layout.lay_out(columns)
-  shown = if look.direction is :right { slots.reversed() } else { slots }
-  timetable = Timetable { gun: header.gun, slots: shown }
-  Picture { timetable, height: header.height, look, columns, slots }
+  var slots = layout.into_slots()
+  if look.direction is :right { slots.reverse() }
+  Picture { timetable: Timetable { gun: header.gun, slots }, height: header.height, look }
 }
 
 // Returns an unconfirmed mark for each lane, which has no x if nobody arrived there.
@@ -132,36 +47,110 @@ fn Picture.x_of(self, stamp: Stamp) -> Int {
   @timetable.slots.find(:column(stamp)) else panic("each column has a slot")
 }
 
-// Passes the file to `add`, a piece at a time.
-pub fn Picture.write<E>(self, add: fn([u8]) fails E) {
-  note = @timetable.encode()
-  if max(note.size, @slots.size) > png.max_size { fail TooWide {} }
-  pixel: png.Pixel = if @look.color is none { :rgb } else { :gray }
-  add(png.head(@slots.size, @height + ruler.height, pixel, note))
+pub fn Picture.width(self) -> Size { @timetable.slots.size }
 
-  (gap, seam) = (Marker.gap.column(@height, @look), Marker.seam.column(@height, @look))
-  columns = sources(@slots, @columns, gap, seam)
-  bands = pixels.band_count(@height)
-  var painters = List.filled(painter_count, Painter {}), checksum = Adler.new()
-  for first in 0..bands by painter_count {
-    painters.truncate(bands - first)
-    painters.parallel_each((i, edit painter) => painter.paint(columns, first + i, @height, @look))
-    for painter in painters {
-      add(painter.rows.bytes())
-      checksum = checksum.then(painter.checksum)
-    }
+fn Picture.pixel(self) -> png.Pixel {
+  if @look.color is none { :rgb } else { :gray }
+}
+
+// How many bytes of the file a row takes.
+pub fn Picture.row_size(self) -> Size { png.row_size(@pixel().size * @width()) }
+
+pub fn Picture.head(self) -> List<u8> {
+  note = @timetable.encode()
+  if max(note.size, @width()) > png.max_size { fail TooWide {} }
+  png.head(@width(), @height + ruler.height, @pixel(), note)
+}
+
+// `count` rows from `top`, which are either all the camera's or all the ruler's.
+pub data Part { top: Size, count: Size }
+
+// From the top of the picture.
+pub fn Picture.parts(self) -> List<Part> {
+  rows = max(part_bytes / (band_rows * @row_size()), 1) * band_rows
+  var parts = List<Part>()
+  for (start, end) in [(0, @height), (@height, @height + ruler.height)] {
+    for top in start..end by rows { parts.push(Part { top, count: min(rows, end - top) }) }
   }
 
-  width = @slots.size
-  scale = Ruler.new(@timetable)
-  var rows = png.Rows.new(), gray = List.filled(width, u8(0)), rgb = List.filled(3 * width, u8(0))
-  for y in 0..ruler.height {
-    scale.draw_row(y, edit gray)
-    pixels.weave(gray, gray, gray, edit rgb)
-    rows.start(1, pixel.size * width)
-    rows.put(0, 0, if pixel is :gray { gray[..] } else { rgb[..] })
-    checksum = checksum.then(rows.seal())
-    add(rows.bytes())
+  parts
+}
+
+// One core's buffers, which it uses again for each part.
+pub type Painter { bands: List<u8> = [], planes: List<u8>, rgb: List<u8>, rows: png.Rows }
+
+pub fn Painter.new() -> Painter {
+  planes = List.filled(pixels.planes_size, u8(0))
+  Painter { planes, rgb: List.filled(3 * pixels.max_width, u8(0)), rows: png.Rows.new() }
+}
+
+// Returns the part's checksum.
+pub fn Painter.paint(edit self, picture: Picture, shelf: Shelf, part: Part) -> Adler {
+  @rows.start(part.count, picture.pixel().size * picture.width())
+  if part.top < picture.height {
+    if not shelf.covers(picture.width()) { panic("the panels are those of this picture") }
+    for panel in shelf.panels { @paint_panel(picture, shelf, panel, part) }
+  } else {
+    @paint_ruler(picture, part)
+  }
+
+  @rows.seal()
+}
+
+// The last part that was painted, as it goes in the file.
+pub fn Painter.bytes(self) -> [u8] { @rows.bytes() }
+
+fn Painter.paint_panel(edit self, picture: Picture, shelf: Shelf, panel: Panel, part: Part) {
+  (width, is_reversed) = (panel.width, picture.look.direction is :right)
+  left = if is_reversed { picture.width() - panel.first - width } else { panel.first }
+  size = pixels.band_count(part.count) * width * band_size
+  @bands.grow_to(size + pixels.padded_size(1), 0)
+  shelf.read(panel, part.top / band_rows, edit @bands[..size])
+
+  for top in 0..part.count by band_rows {
+    pixels.transpose(@bands[3 * top * width..], width, is_reversed, edit @planes)
+    for row in 0..min(band_rows, part.count - top) {
+      if picture.look.color is some(color) {
+        @rows.put(top + row, left, plane(@planes, width, is_reversed, row, color))
+        continue
+      }
+
+      pixels.weave(
+        plane(@planes, width, is_reversed, row, :red),
+        plane(@planes, width, is_reversed, row, :green),
+        plane(@planes, width, is_reversed, row, :blue),
+        edit @rgb[..3 * width],
+      )
+      @rows.put(top + row, 3 * left, @rgb[..3 * width])
+    }
+  }
+}
+
+fn Painter.paint_ruler(edit self, picture: Picture, part: Part) {
+  scale = Ruler.new(picture.timetable)
+  var gray = List.filled(picture.width(), u8(0))
+  for y in 0..part.count {
+    scale.draw_row(part.top - picture.height + y, edit gray)
+    if picture.pixel() is :gray {
+      @rows.put(y, 0, gray)
+      continue
+    }
+
+    for left in 0..gray.size by pixels.max_width {
+      piece = gray[left..].first_items(pixels.max_width)
+      pixels.weave(piece, piece, piece, edit @rgb[..3 * piece.size])
+      @rows.put(y, 3 * left, @rgb[..3 * piece.size])
+    }
+  }
+}
+
+// Passes the file to `add`, a piece at a time.
+pub fn Picture.write<E>(self, shelf: Shelf, add: fn([u8]) fails E) {
+  add(@head())
+  var painter = Painter.new(), checksum = Adler.new()
+  for part in @parts() {
+    checksum = checksum.then(painter.paint(self, shelf, part))
+    add(painter.bytes())
   }
 
   add(png.tail(checksum))

@@ -5,40 +5,40 @@ fn noise(size: Size, seed: u8) -> List<u8> {
   List.filled_by(size, _ => u8(rng.below(256)))
 }
 
-test "separating puts each color in its place, and pads with zeros" {
-  height = each(0..100)
-  rgb = noise(3 * height, 1)
-  var expected = List.filled(banded_size(height), u8(0))
-  for row in 0..height {
-    for color in Color.all { expected[position(row, color)] = rgb[3 * row + Int(color)] }
-  }
-
-  var banded = noise(expected.size, 2)
-  separate(rgb, edit banded)
-  expect banded == expected
+test "separating gives each color a vector" {
+  rgb = noise(3 * vector_size, 1)
+  (red, green, blue) = separate_group(rgb)
+  for k in 0..vector_size { expect [red[k], green[k], blue[k]] == rgb[3 * k..3 * k + 3] }
 }
 
-test "transposing swaps rows and columns, and leaves the rest of each row alone" {
-  (width, band, spare) = (each(0..50), each(0..2), each(0, 5))
-  columns = List.filled_by(width, x => noise(2 * band_size, u8(x)))
-  stride = width + spare
-  var rows = noise(band_size * stride, 99)
-  var expected = copy rows
-  for x, column in columns {
-    for row in 0..band_size { expected[row * stride + x] = column[band * band_size + row] }
+test "cutting puts each level in its band, and pads with zeros" {
+  (width, height) = (each(1..10), each(0..50))
+  columns = List.filled_by(width, x => noise(3 * height, u8(x)))
+  var expected = List<u8>(), borrowed = List<[u8]>()
+  for top in 0..height by band_rows {
+    for column in columns {
+      for at in 3 * top..3 * top + band_size { expected.push(column.get(at) else 0) }
+    }
   }
 
-  var borrowed = List<[u8]>()
   for column in columns { borrowed.push(column) }
-  transpose(borrowed, band, edit rows, u32(stride))
-  expect rows == expected
+  var bands = noise(expected.size, 99)
+  cut_into_bands(borrowed, edit bands)
+  expect bands == expected
 }
 
-test "mirroring reverses a row" {
-  original = noise(each(0..200), 3)
-  var row = copy original
-  mirror(edit row)
-  expect row == original.reversed()
+test "transposing swaps rows and columns, separates the colors and may reverse" {
+  (width, is_reversed) = (each(0..=max_width), each(false, true))
+  band = noise(padded_size(width), 2)
+  var planes = List.filled(planes_size, u8(0))
+  transpose(band, width, is_reversed, edit planes)
+  for row in 0..band_rows {
+    for color in Color.all {
+      levels = List.filled_by(width, x => band[x * band_size + 3 * row + Int(color)])
+      expect plane(planes, width, is_reversed, row, color)
+        == if is_reversed { levels.reversed() } else { levels }
+    }
+  }
 }
 
 test "weaving makes triples" {

@@ -66,6 +66,9 @@ fn Shortener.end_stretch(edit self) {
   while @waiting.pop_front() is some(column) { @kept.push(column) }
 }
 
+// The earliest column that may yet be handed over.
+pub fn Shortener.first_held(self) -> read Column? { @kept.first() else @waiting.first() }
+
 // Hands over the columns that are sure to be kept by now.
 pub fn Shortener.take_kept(edit self) -> List<Column> {
   claim result + @held() == (old self).held() and @threshold == old @threshold

@@ -1,9 +1,10 @@
-// Takes a capture's columns as they arrive, and keeps those that the picture will show.
+// Takes a capture's columns as they arrive, and decides which ones the picture will show. It holds
+// no pixels, and its plans say where in the capture to find them.
 import ./activity { Background, Envelope }
 import ./capture { Damage, Header, Stamp, stamp_size }
 import ./lanes { Spotter }
-import ./layout { Column }
-import ./pixels
+import ./layout { Column, Layout }
+import ./panel { Plan, Source }
 import ./shorten { Margin, Shortener }
 
 // The background follows the light once in this many empty columns. That's several levels a second
@@ -20,16 +21,16 @@ pub data Settings {
 }
 
 pub type Strip {
-  header: Header,
-  settings: Settings,
+  pub readonly header: Header,
+  threshold: Size,
   background: Background,
   shortener: Shortener,
   spotter: Spotter,
-  kept: List<Column> = [],
-  offset: Int = capture.header_size,
+  layout: Layout = Layout.new(),
+  pub readonly offset: Size = capture.header_size,  // that of the next record
+  planned_at: Size = 0,                             // what `offset` was when plans were last made
   previous: Stamp? = none,
   empty_count: Int = 0,
-  spare: Column? = none,  // the last column that was removed, whose memory the next one takes
 }
 
 // How many bytes of the stream `Strip.new` has to see.
@@ -44,17 +45,19 @@ pub fn Strip.new(header: Header, settings: Settings, opening: [u8]) -> Strip {
   }
 
   if learned_from.is_empty() { fail Damage.cut_short(capture.header_size) }
-  shortener = Shortener.new(settings.threshold, settings.margin)
-  spotter = Spotter.new(settings.lanes, i128(header.gun) + i128(settings.after.micros()) * 1000)
-  background = Background.learn(learned_from, settings.tolerance)
-  Strip { header, settings, background, shortener, spotter }
+  Strip {
+    header,
+    threshold: settings.threshold,
+    background: Background.learn(learned_from, settings.tolerance),
+    shortener: Shortener.new(settings.threshold, settings.margin),
+    spotter: Spotter.new(settings.lanes, i128(header.gun) + i128(settings.after.micros()) * 1000),
+  }
 }
 
 // Takes the next whole records, and their envelope.
 pub fn Strip.add(edit self, records: [u8], envelope: Envelope) {
   @background.narrow_to(envelope)
   for record in records.chunks(@header.record_size()) { @add_record(record, envelope) }
-  @keep(@shortener.take_kept())
 }
 
 fn Strip.add_record(edit self, record: [u8], envelope: Envelope) {
@@ -65,39 +68,50 @@ fn Strip.add_record(edit self, record: [u8], envelope: Envelope) {
     0
   }
 
-  rgb = record[stamp_size..]
-  var column = @spare.take() else blank_column(@header.height)
-  column.stamp = stamp
-  column.dropped_before = dropped_before
-  pixels.separate(rgb, edit column.pixels)
-  column.activity = @background.compare(rgb)
-  column.changed = if @spotter.needs_rows(column.activity) { @background.changed } else { [] }
-  if column.activity < @settings.threshold {
+  activity = @background.compare(record[stamp_size..])
+  changed = if @spotter.needs_rows(activity) { copy @background.changed } else { [] }
+  if activity < @threshold {
     @empty_count += 1
-    if @empty_count % follow_interval == 0 { @background.follow(rgb, envelope) }
+    if @empty_count % follow_interval == 0 { @background.follow(record[stamp_size..], envelope) }
   }
 
-  @spare = @shortener.add(column)
+  _ = @shortener.add(Column { stamp, dropped_before, offset: @offset, changed, activity })
   @previous = stamp
   @offset += record.size
 }
 
-fn blank_column(height: Size) -> Column {
-  Column {
-    stamp: Stamp { counter: 0, time: 0 },
-    pixels: List.filled(pixels.banded_size(height), u8(0)),
-  }
-}
-
-fn Strip.keep(edit self, take columns: List<Column>) {
-  for column in take columns {
+// Plans panels for the columns that are sure to be kept by now, or at the end for all the rest.
+// A plan's columns were either all added since the last call, or all before it and in a row.
+pub fn Strip.plan(edit self, has_ended: Bool = false) -> List<Plan> {
+  var plans = List<Plan>(), was_earlier = false
+  most = panel.width_for(@header)
+  for column in if has_ended { @shortener.finish() } else { @shortener.take_kept() } {
     @spotter.see(column)
-    @kept.push(Column { ..column, changed: [] })
+    first = @layout.slots.size
+    @layout.add(column)
+    is_earlier = column.offset < @planned_at
+    for x in first..@layout.slots.size {
+      if (plans.last()?.sources.size else most) == most or is_earlier != was_earlier {
+        plans.push(Plan { first: x, sources: [] })
+      }
+
+      was_earlier = is_earlier
+      plans[plans.size - 1].sources.push(match @layout.slots[x] {
+        :column(stamp) => :column(column.offset, stamp)
+        :gap(_) => :gap
+        :seam(_) => :seam
+      })
+    }
   }
+
+  @planned_at = @offset
+  plans
 }
 
-// Returns the columns to show, and the one in which each lane's runner arrives.
-pub fn Strip.finish(take self) -> (List<Column>, List<Stamp?>) {
-  @keep(@shortener.finish())
-  (take @kept, (take @spotter).finish())
+// No later plan has a column from before this offset.
+pub fn Strip.needed_from(self) -> Size { @shortener.first_held()?.offset else @offset }
+
+// Returns the layout, and the column in which each lane's runner arrives.
+pub fn Strip.finish(take self) -> (Layout, List<Stamp?>) {
+  (take @layout, (take @spotter).finish())
 }

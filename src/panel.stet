@@ -1,0 +1,65 @@
+// A *panel* is the pixels of a few neighboring x's of the picture. It holds the first band of rows
+// of each, then the second band of each, and so on, so that a painter finds its rows in one piece.
+import ./capture { Header, Stamp, stamp_size }
+import ./pixels { Color, band_size }
+
+// About what fits in a core's cache along with the records that it's made from.
+const usual_bytes = 768 * 1024
+
+// The most x's in a panel, which is also how many records are read at a time.
+pub fn width_for(header: Header) -> Size {
+  (usual_bytes / (3 * header.height)).round_down(32).clamp(32, pixels.max_width)
+}
+
+// Where an x's pixels come from. `offset` is that of the column's record in the capture.
+pub type Source = column(offset: Size, stamp: Stamp) | gap | seam
+
+// What a panel shows. `first` is how many x's come before it in time.
+pub data Plan { first: Size, sources: List<Source> }
+
+// The part of the capture that has the plan's columns, if it has any.
+pub fn Plan.span(self, header: Header) -> (Size, Size)? {
+  :column(first, _) = try @sources.first_where(source => source is :column(_, _)) else return none
+  :column(last, _) = try @sources.last_where(source => source is :column(_, _)) else return none
+  (first, last + header.record_size())
+}
+
+// A record no longer has the stamp that it had when it was measured.
+pub data CaptureChanged {}
+
+// Gaps and seams are drawn as dashes of a color on black. In shades of gray, they're white and
+// black whichever color is shown.
+fn dashes(height: Size, shown: Color?, rgb: [u8; 3], dash_rows: Size) -> List<u8> {
+  ink = if shown is none { rgb } else { [u8(255); 3] }
+  List.filled_by(3 * height, at => if at / 3 / dash_rows % 2 == 0 { ink[at % 3] } else { 0 })
+}
+
+// Makes panels, each in the memory of the last.
+pub type Packer { header: Header, gap: List<u8>, seam: List<u8>, buffer: List<u8> = [] }
+
+pub fn Packer.new(header: Header, shown: Color?) -> Packer {
+  gap = dashes(header.height, shown, [255, 0, 255], 8)
+  Packer { header, gap, seam: dashes(header.height, shown, [0, 200, 255], 2) }
+}
+
+// `records` is a part of the capture that covers the plan's span, and begins at `records_at`.
+pub fn Packer.pack(edit self, plan: Plan, records: [u8], records_at: Size) -> edit [u8]
+    fails CaptureChanged {
+  var columns = List<[u8]>()
+  for source in plan.sources {
+    match source {
+      :column(offset, stamp) => {
+        record = records[offset - records_at..][..@header.record_size()]
+        if Stamp.decode(record) != stamp { fail CaptureChanged {} }
+        columns.push(record[stamp_size..])
+      }
+      :gap => columns.push(@gap)
+      :seam => columns.push(@seam)
+    }
+  }
+
+  size = pixels.band_count(@header.height) * columns.size * band_size
+  @buffer.grow_to(size, 0)
+  pixels.cut_into_bands(columns, edit @buffer[..size])
+  @buffer[..size]
+}
