@@ -79,12 +79,29 @@ pub fn Background.learn(columns: [[u8]], tolerance: u8) -> Background {
 pub simd fn Background.narrow_to(edit self, envelope: Envelope) {
   @changed.fill(0)
   @suspects.clear()
-  for group in 0..@changed.size {
+  whole = @levels.size / group_size
+  for group in 0..whole {
     at = group * group_size
-    below = changed_rows(envelope.lowest[at..], @levels[at..], @tolerance)
-    above = changed_rows(envelope.highest[at..], @levels[at..], @tolerance)
-    if (below | above) != 0 { @suspects.push(group) }
+    (lowest, highest) = (envelope.lowest[at..][..group_size], envelope.highest[at..][..group_size])
+    if strays(lowest, highest, @levels[at..][..group_size], @tolerance) { @suspects.push(group) }
   }
+
+  at = whole * group_size
+  if strays(envelope.lowest[at..], envelope.highest[at..], @levels[at..], @tolerance) {
+    @suspects.push(whole)
+  }
+}
+
+inline fn strays(lowest: [u8], highest: [u8], empty: [u8], tolerance: u8) -> Bool {
+  require lowest.size == empty.size, highest.size == empty.size
+
+  var farthest: u8 = 0
+  for k in 0..empty.size {
+    farthest =
+      max(farthest, max(empty[k].saturating_sub(lowest[k]), highest[k].saturating_sub(empty[k])))
+  }
+
+  farthest > tolerance
 }
 
 // Returns how many of a column's pixels have changed, which is its *activity*.
@@ -96,7 +113,12 @@ simd fn Background.compare_suspects(edit self, column: [u8]) -> Size {
   var activity: Size = 0
   for group in @suspects {
     at = group * group_size
-    rows = changed_rows(column[at..], @levels[at..], @tolerance)
+    rows = if at + group_size <= column.size {
+      changed_rows(column[at..][..group_size], @levels[at..][..group_size], @tolerance)
+    } else {
+      changed_rows(padded(column[at..]), padded(@levels[at..]), @tolerance)
+    }
+
     @changed[group] = rows
     activity += rows.count_ones()
   }
@@ -104,22 +126,21 @@ simd fn Background.compare_suspects(edit self, column: [u8]) -> Size {
   activity
 }
 
-// Returns a bit for each changed row of the first group, which may be a short one.
+inline fn padded(short: [u8]) -> [u8; group_size] {
+  var whole = [u8(0); group_size]
+  whole[..short.size].copy_from(short)
+  whole
+}
+
+// Returns a bit for each changed row of a group.
 inline fn changed_rows(seen: [u8], empty: [u8], tolerance: u8) -> u32 {
-  require seen.size == empty.size
+  require seen.size == group_size, empty.size == group_size
 
   var apart = [u8(0); group_size]
-  if seen.size >= group_size {
-    for k in 0..group_size { apart[k] = distance(seen[k], empty[k]) }
-  } else {
-    for k in 0..seen.size { apart[k] = distance(seen[k], empty[k]) }
-  }
-
+  for k in 0..group_size { apart[k] = max(seen[k], empty[k]) - min(seen[k], empty[k]) }
   (red, green, blue) = pixels.separate_group(apart)
   masks.bitmask_x32(k => max(red[k], max(green[k], blue[k])) > tolerance)
 }
-
-inline fn distance(a: u8, b: u8) -> u8 { max(a, b) - min(a, b) }
 
 // Moves each level one step toward that of an empty column, to keep up with the daylight.
 // `envelope` is that of the columns that are still to be compared.
