@@ -1,4 +1,4 @@
-// The command line, and all use of files and streams.
+// The command line.
 import cli
 import io
 import system
@@ -10,6 +10,7 @@ import ./picture { Direction, Look, Picture, TooWide }
 import ./pixels { Color }
 import ./png
 import ./results { BadMark }
+import ./save
 import ./scan
 import ./shelf { Shelf }
 import ./shorten { Margin }
@@ -112,7 +113,7 @@ fn make_picture(source: cli.FileOrDash, options: PictureOptions) {
     fail Refusal { message: "{source.text()}: {damage.message()}" }
   }
 
-  io.save_with(options.out.path(), add => made.write(panels, add)) catch TooWide(_) {
+  save.picture(options.out.path(), made, panels) catch TooWide(_) {
     fail Refusal { message: "the picture is too wide for a PNG" }
   }
 

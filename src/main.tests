@@ -280,6 +280,18 @@ test "whatever fails, the picture is the old one or the new one" with scenarios 
   })
 }
 
+test "a picture can be thrown away, but not saved in a missing folder" with scenarios {
+  with_tool(() => {
+    race = plain.any_race(1)
+    write_file("in", race.capture())
+    printed = run_command("picture in -o p {race.options()}")
+    expect_plain_answer(race, printed)
+    expect run_command("picture in -o /dev/null {race.options()}") == printed
+    expect run_command("picture in -o nowhere/p")
+      == CommandResult { exit_code: 2, stderr: "finish: nowhere/p: no such file or folder\n" }
+  })
+}
+
 test "help, and an output that can't be saved" with scenarios {
   with_tool(() => {
     expect run_command("--help").stdout.contains("usage")

@@ -23,3 +23,18 @@ END
 # A pipe gives the same picture as a file.
 "$PROGRAM" demo | "$PROGRAM" picture - -o piped.png
 cmp race.png piped.png
+
+# A picture is saved through a link, which stays.
+ln -s linked.png link
+"$PROGRAM" picture race.cap -o link
+test -L link
+cmp race.png linked.png
+
+# A new picture has the usual mode, one that's made again keeps its own, and nothing else is left.
+mkdir modes
+(umask 022 && "$PROGRAM" picture race.cap -o modes/p.png)
+test -n "$(find modes/p.png -perm 644)"
+chmod 640 modes/p.png
+"$PROGRAM" picture race.cap -o modes/p.png
+test -n "$(find modes/p.png -perm 640)"
+test "$(ls -A modes)" = p.png

@@ -1,0 +1,95 @@
+// Saves a picture. The disk is the slow part, so a few cores paint while another keeps it busy.
+import cores
+import io
+import tasks
+import ./adler { Adler }
+import ./draft { Draft }
+import ./picture { Painter, Part, Picture }
+import ./png
+import ./shelf { Shelf }
+
+// Writes to one file take turns, so more painters than this would only take more memory.
+const most_painters = 3
+
+const part_written = tasks.Notify.new()
+
+// Deals out the parts in order, and keeps the checksum of each that has been written.
+port type Dealer { checksums: List<Adler>, dealt: Size = 0, written: Size = 0 }
+
+locked port Parts = Dealer
+
+pub fn Dealer.deal(edit self) -> Size? {
+  if @dealt == @checksums.size { return none }
+  @dealt += 1
+  @dealt - 1
+}
+
+pub fn Dealer.note_written(edit self, part: Size, checksum: Adler) {
+  @checksums[part] = checksum
+  @written += 1
+  part_written.wake_all()
+}
+
+pub fn Dealer.written_count(self) -> Size { @written }
+
+pub fn Dealer.checksum(self) -> Adler {
+  var all = Adler.new()
+  for checksum in @checksums { all = all.then(checksum) }
+  all
+}
+
+// After a failure or a power cut, `path` has its old contents or the whole picture.
+pub fn picture(path: Path, made: Picture, shelf: Shelf) {
+  if Draft.create(path) is some(hidden) {
+    hidden.publish_after(path, file => fill(file, made, shelf))
+  } else {
+    io.save_with(path, add => made.write(shelf, add))
+  }
+}
+
+// Returns its size.
+fn write_head(file: io.File, made: Picture) -> Size {
+  head = made.head()
+  file.write_at(0, head)
+  head.size
+}
+
+fn fill(file: io.File, made: Picture, shelf: Shelf) {
+  parts = made.parts()
+  rows_at = write_head(file, made)
+  tail_at = rows_at + parts.sum(part => part.count) * made.row_size()
+
+  // This only makes the writes quicker. If there's no room, they'll say so.
+  _ = Disk.reserve(file.handle, 0, tail_at)
+  with Parts = Dealer { checksums: List.filled(parts.size, Adler.new()) } {
+    cores.each(1 + min(cores.count(), most_painters), core => {
+      if core == 0 {
+        keep_syncing(file, parts.size)
+      } else {
+        paint(file, rows_at, made, shelf, parts)
+      }
+    })
+
+    if Parts.written_count() < parts.size { fail file.error(:canceled) }
+    file.write_at(tail_at, png.tail(Parts.checksum()))
+  }
+}
+
+fn paint(file: io.File, rows_at: Size, made: Picture, shelf: Shelf, parts: [Part]) {
+  var painter = Painter.new()
+  while not tasks.is_canceled() and Parts.deal() is some(at) {
+    checksum = painter.paint(made, shelf, parts[at])
+    file.write_at(rows_at + parts[at].top * made.row_size(), painter.bytes())
+    Parts.note_written(at, checksum)
+  }
+}
+
+// Left alone, the system would start to write only at the last sync.
+fn keep_syncing(file: io.File, part_count: Size) {
+  var synced = 0
+  while part_written.wait_until(forever, () => Parts.written_count() > synced) {
+    synced = Parts.written_count()
+    if synced == part_count { return }
+    file.sync()
+  }
+}
