@@ -19,6 +19,12 @@ pub fn Draft.create(path: Path) -> Draft? {
   Draft { file: io.File.of(handle, shown), folder }
 }
 
+// Returns a scratch file beside `path`, which is gone once it's closed or the program ends.
+pub fn nameless(path: Path) -> io.File? {
+  Draft { file, .. } = try Draft.create(path)
+  if Disk.unlink(file.handle) is :done { file } else { none }
+}
+
 // Calls `fill`, and puts the draft in the place of `path` for good. If anything fails first, the
 // draft is removed.
 pub fn Draft.publish_after<E>(self, path: Path, fill: fn(io.File) fails E) {

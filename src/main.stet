@@ -93,7 +93,8 @@ fn read_capture(path: Path?, options: PictureOptions) -> (Picture, Shelf, List<S
   settings = chosen_settings(options, header.height)
   _ = reader.fill(strip.opening_size(header))
   var columns = Strip.new(header, settings, reader.buffered())
-  panels = scan.in_order(edit reader, edit columns, options.color)
+  var panels = Shelf.beside(options.out.path(), 1)
+  scan.in_order(edit reader, edit columns, options.color, edit panels)
   (layout, arrivals) = columns.finish()
   look = Look { direction: options.direction, color: options.color }
   (Picture.new(header, layout, look), panels, arrivals)

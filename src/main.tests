@@ -1,6 +1,6 @@
 // These tests run the real main on a simulated machine.
 import server/scenarios {
-  CommandResult, check_all_or_nothing, read_file_bytes, run_command, write_file,
+  CommandResult, check_all_or_nothing, main_host, read_file_bytes, run_command, write_file,
 }
 import ./helpers
 import ./plain
@@ -277,6 +277,23 @@ test "whatever fails, the picture is the old one or the new one" with scenarios 
     write_file("in", numbered_capture(2, [1, 2]))
     write_file("p", "the old picture")
     check_all_or_nothing("picture in -o p")
+  })
+}
+
+test "a disk only needs room for the picture itself" with scenarios {
+  (color, spare) = (each("", "--color red"), each(-1, 0, 20_000, 60_000))
+  with_tool(() => {
+    write_file("in", numbered_capture(100, List.filled_by(255, i => u8(i))))
+    expect run_command("picture in -o roomy --threshold 0 {color}") == CommandResult {}
+    room = saved("roomy").size + spare
+    main_host().edit_disk(disk => { disk.free_bytes = room })
+    ended = run_command("picture in -o p --threshold 0 {color}")
+    if spare < 0 {
+      expect ended == CommandResult { exit_code: 2, stderr: "finish: p: the disk is full\n" }
+      expect read_file_bytes("p") is none
+    } else {
+      expect ended == CommandResult {} and saved("p") == saved("roomy")
+    }
   })
 }
 

@@ -1,5 +1,6 @@
 // Turns panels into a PNG. The file is a head, some *parts* and a tail. A part is some rows, and
 // can be painted by itself.
+import io
 import ./adler { Adler }
 import ./capture { Header, Stamp }
 import ./layout { Layout }
@@ -145,7 +146,7 @@ fn Painter.paint_ruler(edit self, picture: Picture, part: Part) {
 }
 
 // Passes the file to `add`, a piece at a time.
-pub fn Picture.write<E>(self, shelf: Shelf, add: fn([u8]) fails E) {
+pub fn Picture.write(self, shelf: Shelf, add: fn([u8]) fails io.Error) {
   add(@head())
   var painter = Painter.new(), checksum = Adler.new()
   for part in @parts() {

@@ -49,6 +49,8 @@ pub fn head(width: Size, height: Size, pixel: Pixel, note: [u8]) -> List<u8> {
   out
 }
 
+pub const tail_size = tail(Adler.new()).size
+
 // `checksum` covers all of the picture's rows.
 pub fn tail(checksum: Adler) -> List<u8> {
   var out = List<u8>()

@@ -24,10 +24,12 @@ pub fn Dealer.deal(edit self) -> Size? {
   @dealt - 1
 }
 
-pub fn Dealer.note_written(edit self, part: Size, checksum: Adler) {
+// Returns true if it was the last.
+pub fn Dealer.note_written(edit self, part: Size, checksum: Adler) -> Bool {
   @checksums[part] = checksum
   @written += 1
   part_written.wake_all()
+  @written == @checksums.size
 }
 
 pub fn Dealer.written_count(self) -> Size { @written }
@@ -39,28 +41,31 @@ pub fn Dealer.checksum(self) -> Adler {
 }
 
 // After a failure or a power cut, `path` has its old contents or the whole picture.
-pub fn picture(path: Path, made: Picture, shelf: Shelf) {
+pub fn picture(path: Path, made: Picture, take shelf: Shelf) {
   if Draft.create(path) is some(hidden) {
-    hidden.publish_after(path, file => fill(file, made, shelf))
+    hidden.publish_after(path, file => fill(file, made, edit shelf))
   } else {
+    shelf.move_to_memory()
     io.save_with(path, add => made.write(shelf, add))
   }
 }
 
-// Returns its size.
-fn write_head(file: io.File, made: Picture) -> Size {
-  head = made.head()
-  file.write_at(0, head)
-  head.size
+// Reserving the room also makes the writes quicker.
+fn has_room(file: io.File, size: Size) -> Bool {
+  match Disk.reserve(file.handle, 0, size) {
+    :done => true
+    :failed(:unsupported) => Disk.free_space(file.handle) is :ok(free) and free >= size
+    :failed(_) => false
+  }
 }
 
-fn fill(file: io.File, made: Picture, shelf: Shelf) {
+fn fill(file: io.File, made: Picture, edit shelf: Shelf) {
   parts = made.parts()
-  rows_at = write_head(file, made)
+  head = made.head()
+  rows_at = head.size
   tail_at = rows_at + parts.sum(part => part.count) * made.row_size()
-
-  // This only makes the writes quicker. If there's no room, they'll say so.
-  _ = Disk.reserve(file.handle, 0, tail_at)
+  if not has_room(file, tail_at + png.tail_size) { shelf.move_to_memory() }
+  file.write_at(0, head)
   with Parts = Dealer { checksums: List.filled(parts.size, Adler.new()) } {
     cores.each(1 + min(cores.count(), most_painters), core => {
       if core == 0 {
@@ -80,7 +85,7 @@ fn paint(file: io.File, rows_at: Size, made: Picture, shelf: Shelf, parts: [Part
   while not tasks.is_canceled() and Parts.deal() is some(at) {
     checksum = painter.paint(made, shelf, parts[at])
     file.write_at(rows_at + parts[at].top * made.row_size(), painter.bytes())
-    Parts.note_written(at, checksum)
+    if Parts.note_written(at, checksum) { shelf.close_spools() }
   }
 }
 

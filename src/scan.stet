@@ -4,14 +4,14 @@ import ./activity { Envelope }
 import ./capture { Damage }
 import ./panel { CaptureChanged, Packer }
 import ./pixels { Color }
-import ./shelf { Panel, Shelf }
+import ./shelf { Shelf, Stock }
 import ./strip { Strip }
 
 // Reads to the end. The reader's buffer holds each column until it's packed or removed.
-pub fn in_order(edit reader: io.Reader, edit strip: Strip, shown: Color?) -> Shelf {
+pub fn in_order(edit reader: io.Reader, edit strip: Strip, shown: Color?, edit shelf: Shelf) {
   record_size = strip.header.record_size()
   batch_size = panel.width_for(strip.header) * record_size
-  var envelope = Envelope.new(), packer = Packer.new(strip.header, shown), panels = List<Panel>()
+  var envelope = Envelope.new(), packer = Packer.new(strip.header, shown), stock = Stock.new(0)
   loop {
     has_ended = add_batch(edit reader, edit strip, edit envelope, batch_size)
     for plan in strip.plan(has_ended) {
@@ -19,10 +19,10 @@ pub fn in_order(edit reader: io.Reader, edit strip: Strip, shown: Color?) -> She
         panic("a buffer doesn't change")
       }
 
-      panels.push(Panel { first: plan.first, width: plan.sources.size, bytes })
+      stock.store(shelf, plan.first, plan.sources.size, bytes)
     }
 
-    if has_ended { return Shelf.new(panels) }
+    if has_ended { return shelf.add(stock) }
     reader.skip(strip.needed_from() - reader.position())
   }
 }

@@ -1,15 +1,50 @@
 // Holds the panels from when their columns arrive until the picture is painted.
+//
+// The picture's first row needs every column, so all of it has to wait somewhere. It waits in
+// *spools*, which are nameless files beside the picture. They're never synced, so they stay in the
+// system's cache if it has room. A panel that no spool will take stays in memory.
+import io
+import ./draft
 import ./pixels { band_size }
 
+pub type Place = spool(number: Size, at: Size) | memory(List<u8>)
+
 // `first` is how many x's come before it in time.
-pub data Panel { first: Size, width: Size, bytes: List<u8> }
+pub data Panel { first: Size, width: Size, size: Size, place: Place }
 
-pub type Shelf { pub readonly panels: List<Panel> }
+pub type Shelf { spools: List<io.File>, pub readonly panels: List<Panel> = [] }
 
-// Takes the panels in any order.
-pub fn Shelf.new(take panels: List<Panel>) -> Shelf {
-  panels.sort_by_int(panel => panel.first)
-  Shelf { panels }
+// Writes to one file take turns, so there's a spool for each of `core_count` cores.
+pub fn Shelf.beside(path: Path, core_count: Size) -> Shelf {
+  var spools = List<io.File>()
+  while spools.size < core_count and take draft.nameless(path) is some(file) { spools.push(file) }
+  Shelf { spools }
+}
+
+// What one core has stored.
+pub type Stock { core: Size, spooled: Size = 0, has_failed: Bool = false, panels: List<Panel> = [] }
+
+pub fn Stock.new(core: Size) -> Stock { Stock { core } }
+
+pub fn Stock.store(edit self, shelf: Shelf, first: Size, width: Size, bytes: [u8]) {
+  place = @spool(shelf, bytes) else Place.memory(bytes)
+  @panels.push(Panel { first, width, size: bytes.size, place })
+}
+
+fn Stock.spool(edit self, shelf: Shelf, bytes: [u8]) -> Place? {
+  if @has_failed { return none }
+  (try shelf.spools.get(@core)).write_at(@spooled, bytes) catch io.Error(_) {
+    @has_failed = true
+    return none
+  }
+
+  @spooled += bytes.size
+  :spool(@core, @spooled - bytes.size)
+}
+
+pub fn Shelf.add(edit self, take stock: Stock) {
+  @panels.append(take stock.panels)
+  @panels.sort_by_int(panel => panel.first)
 }
 
 // Whether the panels have each of `width` x's, just once.
@@ -25,5 +60,31 @@ pub fn Shelf.covers(self, width: Size) -> Bool {
 
 // Fills `bands` from the panel, beginning with the band `first`.
 pub fn Shelf.read(self, panel: Panel, first: Size, edit bands: [u8]) {
-  bands.copy_from(panel.bytes[first * panel.width * band_size..][..bands.size])
+  skipped = first * panel.width * band_size
+  match panel.place {
+    :spool(number, at) => read_whole(@spools[number], at + skipped, edit bands)
+    :memory(bytes) => bands.copy_from(bytes[skipped..][..bands.size])
+  }
+}
+
+fn read_whole(spool: io.File, at: Size, edit bytes: [u8]) {
+  if spool.read_at(at, edit bytes) < bytes.size { fail spool.error(:changed) }
+}
+
+// Gives the spools' room back to the disk.
+pub fn Shelf.move_to_memory(edit self) {
+  for edit panel in @panels {
+    :spool(number, at) = panel.place else continue
+    var bytes = List.filled(panel.size, u8(0))
+    read_whole(@spools[number], at, edit bytes)
+    panel.place = :memory(bytes)
+  }
+
+  @spools.clear()
+}
+
+// Call this once nothing more will be read. Freeing a large spool takes a while, which is best
+// spent waiting for the disk.
+pub fn Shelf.close_spools(self) {
+  for spool in @spools { _ = Disk.close(spool.handle) }
 }
