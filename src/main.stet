@@ -88,13 +88,20 @@ fn chosen_settings(options: PictureOptions, height: Size) -> Settings {
 
 // Reads standard input if there's no `path`.
 fn read_capture(path: Path?, options: PictureOptions) -> (Picture, Shelf, List<Stamp?>) {
-  var reader = io.reader_or_stdin(path)
+  file = if path is some(named) { io.open(named) } else { io.open_stdin() }
+  var reader = if file is some(opened) { opened.reader() } else { io.stdin() }
   header = read_header(edit reader)
   settings = chosen_settings(options, header.height)
   _ = reader.fill(strip.opening_size(header))
   var columns = Strip.new(header, settings, reader.buffered())
-  var panels = Shelf.beside(options.out.path(), 1)
-  scan.in_order(edit reader, edit columns, options.color, edit panels)
+  core_count = scan.cores_for(header, reader.size())
+  var panels = Shelf.beside(options.out.path(), core_count)
+  if core_count > 1 and file is some(opened) and reader.size() is some(size) {
+    columns = scan.in_parallel(opened, size, core_count, columns, options.color, edit panels)
+  } else {
+    scan.in_order(edit reader, edit columns, options.color, edit panels)
+  }
+
   (layout, arrivals) = columns.finish()
   look = Look { direction: options.direction, color: options.color }
   (Picture.new(header, layout, look), panels, arrivals)

@@ -180,6 +180,45 @@ test "a damaged capture is refused, and no picture is saved" with scenarios {
   })
 }
 
+test "the first damage is reported, whichever core meets it" with scenarios {
+  (first, source) = (each(1, 255, 256, 700, 1199), each("in", "-"))
+  var input = Header { gun, height: 1 }.encode()
+  for n in 0..1200 {
+    is_damaged = n == first or n == first + 300
+    input.extend(concat([stamp_of(if is_damaged { n - 1 } else { n }).encode(), [0, 0, 0]]))
+  }
+
+  offset = 18 + 19 * first
+  with_tool(() => {
+    for (size, message) in [
+      (
+        input.size - 1 + Int(first == 1199),
+        "the counter at byte {offset} isn't above the one before",
+      ),
+      (offset + 18, "the column at byte {offset} is cut short"),
+    ] {
+      write_file("in", input[..size])
+      expect run_command("picture {source} -o p", input: input[..size])
+        == refused("{source}: {message}")
+    }
+
+    expect read_file_bytes("p") is none
+  })
+}
+
+test "cores that read and paint at once give the same picture, in any order" with scenarios {
+  drawing = "{"0".repeat(250)}4x{"0".repeat(262)}1234{"0".repeat(500)}{"3".repeat(30)}xx0"
+  with_tool(() => {
+    write_file("in", drawn_capture(drawing))
+    piped = run_command("picture - -o piped --margin 9 --lanes 2", input: drawn_capture(drawing))
+    simulate(only: [], () => {
+      expect run_command("picture in -o p --margin 9 --lanes 2") == piped
+    })
+
+    expect saved("p") == saved("piped")
+  })
+}
+
 test "times lists every x" with scenarios {
   with_tool(() => {
     _ = run_command("picture - -o p --margin 1", input: drawn_capture("0000x4"))

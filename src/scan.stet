@@ -1,19 +1,21 @@
 // Reads a capture's columns, and puts those that the picture will show on a shelf.
+import cores
 import io
+import tasks
 import ./activity { Envelope }
-import ./capture { Damage }
+import ./capture { Damage, Header }
 import ./panel { CaptureChanged, Packer }
 import ./pixels { Color }
 import ./shelf { Shelf, Stock }
 import ./strip { Strip }
 
+fn batch_size(header: Header) -> Size { panel.width_for(header) * header.record_size() }
+
 // Reads to the end. The reader's buffer holds each column until it's packed or removed.
 pub fn in_order(edit reader: io.Reader, edit strip: Strip, shown: Color?, edit shelf: Shelf) {
-  record_size = strip.header.record_size()
-  batch_size = panel.width_for(strip.header) * record_size
   var envelope = Envelope.new(), packer = Packer.new(strip.header, shown), stock = Stock.new(0)
   loop {
-    has_ended = add_batch(edit reader, edit strip, edit envelope, batch_size)
+    has_ended = add_batch(edit reader, edit strip, edit envelope)
     for plan in strip.plan(has_ended) {
       bytes = packer.pack(plan, reader.buffered(), reader.position()) catch CaptureChanged(_) {
         panic("a buffer doesn't change")
@@ -29,14 +31,9 @@ pub fn in_order(edit reader: io.Reader, edit strip: Strip, shown: Color?, edit s
 
 // Adds each record as soon as it's whole, so that damage is reported at once. Returns true if the
 // capture has ended.
-fn add_batch(
-  edit reader: io.Reader,
-  edit strip: Strip,
-  edit envelope: Envelope,
-  size: Size,
-) -> Bool {
+fn add_batch(edit reader: io.Reader, edit strip: Strip, edit envelope: Envelope) -> Bool {
   record_size = strip.header.record_size()
-  end = strip.offset + size
+  end = strip.offset + batch_size(strip.header)
   while strip.offset < end {
     added = strip.offset - reader.position()
     _ = reader.fill(added + record_size)
@@ -49,4 +46,116 @@ fn add_batch(
   }
 
   false
+}
+
+// The strip has to see the batches in order, since the background depends on all that came before.
+// So it's passed from core to core, and they do the rest of their work at the same time.
+port type Baton {
+  strip: Strip?,  // none while a core has it
+  batch_count: Size,
+  dealt: Size = 0,
+  turn: Size = 0,
+  stocks: List<Stock> = [],
+}
+
+locked port Relay = Baton
+
+const baton_passed = tasks.Notify.new()
+
+// A turn takes microseconds, which is less than it takes to wake a core that has gone to sleep.
+const tries_before_sleep = 2000
+
+pub fn Baton.deal(edit self) -> Size? {
+  if @dealt == @batch_count { return none }
+  @dealt += 1
+  @dealt - 1
+}
+
+pub fn Baton.turn_now(self) -> Size { @turn }
+
+pub fn Baton.take_strip(edit self) -> Strip? { @strip.take() }
+
+pub fn Baton.pass(edit self, take strip: Strip) {
+  @strip = strip
+  @turn += 1
+  baton_passed.wake_all()
+}
+
+pub fn Baton.hand_in(edit self, take stock: Stock) { @stocks.push(stock) }
+
+pub fn Baton.take_stocks(edit self) -> List<Stock> { replace(edit @stocks, []) }
+
+// Returns none if another core has failed.
+fn wait_for_turn(batch: Size) -> Strip? {
+  for _ in 0..tries_before_sleep {
+    if Relay.turn_now() == batch { return Relay.take_strip() }
+  }
+
+  if baton_passed.wait_until(forever, () => Relay.turn_now() == batch) {
+    Relay.take_strip()
+  } else {
+    none
+  }
+}
+
+// More would only wait for their turns.
+const most_cores = 8
+
+// `size` is none for a pipe.
+pub fn cores_for(header: Header, size: Size?) -> Size {
+  ((size else 0) / batch_size(header)).clamp(1, min(cores.count(), most_cores))
+}
+
+// Reads the first `size` bytes of a file, on `core_count` cores.
+pub fn in_parallel(
+  file: io.File,
+  size: Size,
+  core_count: Size,
+  take strip: Strip,
+  shown: Color?,
+  edit shelf: Shelf,
+) -> Strip {
+  header = strip.header
+  end = capture.header_size + (size - capture.header_size).round_down(header.record_size())
+  batch_count = (end - capture.header_size).ceil_div(batch_size(header))
+  with Relay = Baton { strip, batch_count } {
+    cores.each(core_count, core => take_batches(file, end, header, shown, shelf, core))
+    if Relay.turn_now() < batch_count { fail file.error(:canceled) }
+    if end < size { fail Damage.cut_short(end) }
+    for stock in take Relay.take_stocks() { shelf.add(stock) }
+    Relay.take_strip() else panic("the last core passed it on")
+  }
+}
+
+fn take_batches(file: io.File, end: Size, header: Header, shown: Color?, shelf: Shelf, core: Size) {
+  var buffer = List.filled(batch_size(header), u8(0)), envelope = Envelope.new()
+  var packer = Packer.new(header, shown), stock = Stock.new(core)
+  while Relay.deal() is some(batch) {
+    var at = capture.header_size + batch * buffer.size
+    size = min(buffer.size, end - at)
+    read_whole(file, at, edit buffer[..size])
+    envelope.enclose(buffer[..size], header.record_size())
+
+    var strip = wait_for_turn(batch) else return
+    strip.add(buffer[..size], envelope)
+    plans = strip.plan(has_ended: at + size == end)
+    Relay.pass(strip)
+
+    // The margin before a runner may be in earlier batches. It's read again, once this one is done.
+    for plan in reverse plans {
+      if plan.span(header) is some((from, to)) and from < at {
+        at = from
+        read_whole(file, at, edit buffer[..to - from])
+      }
+
+      bytes = packer.pack(plan, buffer, at) catch CaptureChanged(_) { fail file.error(:changed) }
+      stock.store(shelf, plan.first, plan.sources.size, bytes)
+    }
+  }
+
+  Relay.hand_in(stock)
+}
+
+fn read_whole(file: io.File, at: Size, edit bytes: [u8]) {
+  if file.read_at(at, edit bytes) < bytes.size { fail file.error(:busy) }
 }
