@@ -14,6 +14,7 @@ import ./save
 import ./scan
 import ./shelf { Shelf }
 import ./shorten { Margin }
+import ./stream
 import ./strip { Settings, Strip }
 import ./timetable { Timetable }
 
@@ -89,17 +90,22 @@ fn chosen_settings(options: PictureOptions, height: Size) -> Settings {
 // Reads standard input if there's no `path`.
 fn read_capture(path: Path?, options: PictureOptions) -> (Picture, Shelf, List<Stamp?>) {
   file = if path is some(named) { io.open(named) } else { io.open_stdin() }
-  var reader = if file is some(opened) { opened.reader() } else { io.stdin() }
+  var reader = if file is some(named) { named.reader() } else { io.stdin() }
   header = read_header(edit reader)
   settings = chosen_settings(options, header.height)
   _ = reader.fill(strip.opening_size(header))
-  var columns = Strip.new(header, settings, reader.buffered())
-  core_count = scan.cores_for(header, reader.size())
-  var panels = Shelf.beside(options.out.path(), core_count)
-  if core_count > 1 and file is some(opened) and reader.size() is some(size) {
-    columns = scan.in_parallel(opened, size, core_count, columns, options.color, edit panels)
+  opened = Strip.new(header, settings, reader.buffered())
+  core_count = if reader.size() is some(size) {
+    scan.cores_for(header, size)
   } else {
-    scan.in_order(edit reader, edit columns, options.color, edit panels)
+    stream.packer_count
+  }
+
+  var panels = Shelf.beside(options.out.path(), core_count)
+  columns = if file is some(whole) and reader.size() is some(size) {
+    scan.read(whole, size, core_count, opened, options.color, edit panels)
+  } else {
+    stream.read(file, reader.buffered(), opened, options.color, edit panels)
   }
 
   (layout, arrivals) = columns.finish()

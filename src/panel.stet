@@ -11,6 +11,8 @@ pub fn width_for(header: Header) -> Size {
   (usual_bytes / (3 * header.height)).round_down(32).clamp(32, pixels.max_width)
 }
 
+pub fn batch_size(header: Header) -> Size { width_for(header) * header.record_size() }
+
 // Where an x's pixels come from. `offset` is that of the column's record in the capture.
 pub type Source = column(offset: Size, stamp: Stamp) | gap | seam
 

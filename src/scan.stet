@@ -1,52 +1,13 @@
-// Reads a capture's columns, and puts those that the picture will show on a shelf.
+// Reads a capture from a file, a batch on each core.
 import cores
 import io
 import tasks
 import ./activity { Envelope }
 import ./capture { Damage, Header }
-import ./panel { CaptureChanged, Packer }
+import ./panel { CaptureChanged, Packer, batch_size }
 import ./pixels { Color }
-import ./shelf { Shelf, Stock }
+import ./shelf { Shelf, Stock, read_whole }
 import ./strip { Strip }
-
-fn batch_size(header: Header) -> Size { panel.width_for(header) * header.record_size() }
-
-// Reads to the end. The reader's buffer holds each column until it's packed or removed.
-pub fn in_order(edit reader: io.Reader, edit strip: Strip, shown: Color?, edit shelf: Shelf) {
-  var envelope = Envelope.new(), packer = Packer.new(strip.header, shown), stock = Stock.new(0)
-  loop {
-    has_ended = add_batch(edit reader, edit strip, edit envelope)
-    for plan in strip.plan(has_ended) {
-      bytes = packer.pack(plan, reader.buffered(), reader.position()) catch CaptureChanged(_) {
-        panic("a buffer doesn't change")
-      }
-
-      stock.store(shelf, plan.first, plan.sources.size, bytes)
-    }
-
-    if has_ended { return shelf.add(stock) }
-    reader.skip(strip.needed_from() - reader.position())
-  }
-}
-
-// Adds each record as soon as it's whole, so that damage is reported at once. Returns true if the
-// capture has ended.
-fn add_batch(edit reader: io.Reader, edit strip: Strip, edit envelope: Envelope) -> Bool {
-  record_size = strip.header.record_size()
-  end = strip.offset + batch_size(strip.header)
-  while strip.offset < end {
-    added = strip.offset - reader.position()
-    _ = reader.fill(added + record_size)
-    fresh = reader.buffered()[added..].first_items(end - strip.offset)
-    if fresh.is_empty() { return true }
-    if fresh.size < record_size { fail Damage.cut_short(strip.offset) }
-    records = fresh[..fresh.size.round_down(record_size)]
-    envelope.enclose(records, record_size)
-    strip.add(records, envelope)
-  }
-
-  false
-}
 
 // The strip has to see the batches in order, since the background depends on all that came before.
 // So it's passed from core to core, and they do the rest of their work at the same time.
@@ -101,13 +62,12 @@ fn wait_for_turn(batch: Size) -> Strip? {
 // More would only wait for their turns.
 const most_cores = 8
 
-// `size` is none for a pipe.
-pub fn cores_for(header: Header, size: Size?) -> Size {
-  ((size else 0) / batch_size(header)).clamp(1, min(cores.count(), most_cores))
+pub fn cores_for(header: Header, size: Size) -> Size {
+  (size / batch_size(header)).clamp(1, min(cores.count(), most_cores))
 }
 
 // Reads the first `size` bytes of a file, on `core_count` cores.
-pub fn in_parallel(
+pub fn read(
   file: io.File,
   size: Size,
   core_count: Size,
@@ -154,8 +114,4 @@ fn take_batches(file: io.File, end: Size, header: Header, shown: Color?, shelf: 
   }
 
   Relay.hand_in(stock)
-}
-
-fn read_whole(file: io.File, at: Size, edit bytes: [u8]) {
-  if file.read_at(at, edit bytes) < bytes.size { fail file.error(:busy) }
 }

@@ -67,8 +67,12 @@ pub fn Shelf.read(self, panel: Panel, first: Size, edit bands: [u8]) {
   }
 }
 
-fn read_whole(spool: io.File, at: Size, edit bytes: [u8]) {
-  if spool.read_at(at, edit bytes) < bytes.size { fail spool.error(:changed) }
+// Unlike `File.read_at`, this takes one system call, and never waits for a helper thread.
+pub fn read_whole(file: io.File, at: Size, edit bytes: [u8]) {
+  match Disk.read_at(file.handle, at, edit bytes) {
+    :ok(count) => if count < bytes.size { fail file.error(:busy) }
+    :failed(reason) => fail file.error(reason)
+  }
 }
 
 // Gives the spools' room back to the disk.

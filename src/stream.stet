@@ -1,0 +1,186 @@
+// Reads a capture from a pipe. A pipe holds very little, and its writer stops when it's full. So
+// one core only reads and measures, and hands the columns that are kept to others.
+import cores
+import io
+import system
+import tasks
+import ./activity { Envelope }
+import ./capture { Damage, Header }
+import ./panel { CaptureChanged, Packer, Plan }
+import ./pixels { Color }
+import ./shelf { Shelf, Stock }
+import ./strip { Strip }
+
+// One alone can't quite keep up with a pipe.
+pub const packer_count = 2
+
+// How many jobs may be waiting or under way.
+const most_jobs = packer_count + 1
+
+// `bytes[..size]` is the part of the capture that begins at `at`.
+data Window { bytes: List<u8>, at: Size, size: Size }
+
+data Job { window: Window, plans: List<Plan> }
+
+// What the cores share. A job's buffer comes back as a spare once it's done.
+port type Desk {
+  strip: Strip?,  // none while the reader has it
+  has_ended: Bool = false,
+  jobs: Deque<Job> = Deque(),
+  spares: List<List<u8>>,
+  stocks: List<Stock> = [],
+}
+
+locked port Work = Desk
+
+const job_added = tasks.Notify.new()
+const spare_added = tasks.Notify.new()
+
+pub fn Desk.take_strip(edit self) -> Strip? { @strip.take() }
+
+pub fn Desk.end(edit self, take strip: Strip) {
+  (@strip, @has_ended) = (strip, true)
+  job_added.wake_all()
+}
+
+pub fn Desk.add_job(edit self, take job: Job) {
+  @jobs.push_back(job)
+  job_added.wake_one()
+}
+
+pub fn Desk.is_idle(self) -> Bool { @jobs.is_empty() and not @has_ended }
+
+pub fn Desk.is_done(self) -> Bool { @jobs.is_empty() and @has_ended }
+
+pub fn Desk.take_job(edit self) -> Job? { @jobs.pop_front() }
+
+pub fn Desk.add_spare(edit self, take bytes: List<u8>) {
+  @spares.push(bytes)
+  spare_added.wake_all()
+}
+
+pub fn Desk.take_spare(edit self) -> List<u8>? { @spares.pop() }
+
+pub fn Desk.hand_in(edit self, take stock: Stock) { @stocks.push(stock) }
+
+pub fn Desk.take_stocks(edit self) -> List<Stock> { replace(edit @stocks, []) }
+
+// Reads standard input if there's no `file`. `opening` is what has been read after the header.
+pub fn read(
+  file: read io.File?,
+  opening: [u8],
+  take strip: Strip,
+  shown: Color?,
+  edit shelf: Shelf,
+) -> Strip {
+  header = strip.header
+  with Work = Desk { strip, spares: List.filled(most_jobs, List<u8>()) } {
+    cores.each(1 + packer_count, core => {
+      if core == 0 { read_all(file, opening) } else { pack_all(header, shown, shelf, core - 1) }
+    })
+
+    for stock in take Work.take_stocks() { shelf.add(stock) }
+    Work.take_strip() else fail error(file, :canceled)
+  }
+}
+
+fn error(file: read io.File?, reason: system.FsError) -> io.Error {
+  if file is some(opened) {
+    opened.error(reason)
+  } else {
+    io.Error { path: "standard input", reason }
+  }
+}
+
+// Reads what has arrived, and returns false if the capture has ended.
+fn Window.read_more(edit self, file: read io.File?) -> Bool {
+  edit room = @bytes[@size..]
+  count = if file is some(opened) {
+    match Disk.read_at_yielding(opened.handle, @at + @size, edit room) {
+      :ok(count) => count
+      :failed(reason) => fail error(file, reason)
+      else => fail error(file, :busy)
+    }
+  } else {
+    match Stdin.read_into(edit room) {
+      :ok(count) => count
+      :closed => 0
+      :failed(reason) => fail error(file, reason)
+      else => fail error(file, :busy)
+    }
+  }
+
+  @size += count
+  count > 0
+}
+
+// Fills the window, and returns false if the capture ends first. Each record is added as soon as
+// it's whole, so that damage is reported at once.
+fn Window.fill(edit self, file: read io.File?, edit strip: Strip, edit envelope: Envelope) -> Bool {
+  record_size = strip.header.record_size()
+  loop {
+    fresh = @bytes[strip.offset - @at..@size]
+    if fresh.size >= record_size {
+      records = fresh[..fresh.size.round_down(record_size)]
+      envelope.enclose(records, record_size)
+      strip.add(records, envelope)
+    }
+
+    if @size == @bytes.size { return true }
+    if not @read_more(file) { break }
+  }
+
+  if strip.offset < @at + @size { fail Damage.cut_short(strip.offset) }
+  false
+}
+
+// The window keeps the columns that may yet be shown. It has room for at least as many again, so
+// that a large margin isn't moved too often.
+fn window_size(held: Size, header: Header) -> Size { held + max(held, panel.batch_size(header)) }
+
+fn read_all(file: read io.File?, opening: [u8]) {
+  var strip = Work.take_strip() else panic("only the reader takes it")
+  var window = Window { bytes: opening, at: strip.offset, size: opening.size }
+  var envelope = Envelope.new()
+  window.bytes.grow_to(opening.size.round_up(panel.batch_size(strip.header)), 0)
+  while window.fill(file, edit strip, edit envelope) {
+    plans = strip.plan()
+    at = strip.needed_from()
+    (from, held) = (at - window.at, window.at + window.size - at)
+    if plans.is_empty() {
+      window.bytes.copy_items(from, 0, held)
+      (window.at, window.size) = (at, held)
+    } else {
+      :ok(spare) = take spare_added.wait_for_item(() => Work.take_spare()) else return
+      var next = Window { bytes: spare, at, size: held }
+      next.bytes.grow_to(held, 0)
+      next.bytes[..held].copy_from(window.bytes[from..])
+      Work.add_job(Job { window: replace(edit window, next), plans })
+    }
+
+    size = window_size(held, strip.header)
+    window.bytes.grow_to(size, 0)
+    window.bytes.truncate(size)
+  }
+
+  Work.add_job(Job { window, plans: strip.plan(has_ended: true) })
+  Work.end(strip)
+}
+
+fn pack_all(header: Header, shown: Color?, shelf: Shelf, core: Size) {
+  var packer = Packer.new(header, shown), stock = Stock.new(core)
+  while job_added.wait_until(forever, () => not Work.is_idle()) and not Work.is_done() {
+    Job { window, plans } = take Work.take_job() else continue
+    for plan in plans {
+      bytes = packer.pack(plan, window.bytes, window.at) catch CaptureChanged(_) {
+        panic("a window doesn't change")
+      }
+
+      stock.store(shelf, plan.first, plan.sources.size, bytes)
+    }
+
+    Work.add_spare(take window.bytes)
+  }
+
+  Work.hand_in(stock)
+}
