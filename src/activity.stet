@@ -62,17 +62,29 @@ pub type Background {
 
 // Takes each level's median, so that noise or a passing insect doesn't count.
 pub fn Background.learn(columns: [[u8]], tolerance: u8) -> Background {
-  require columns.size > 0
+  require 0 < columns.size <= learning_columns
 
-  var samples = List<u8>(), levels = List<u8>()
-  for at in 0..columns[0].size {
-    samples.clear()
-    for column in columns { samples.push(column[at]) }
-    samples.sort()
-    levels.push(samples[samples.size / 2])
+  levels = medians(columns)
+  Background { levels, tolerance, changed: List.filled(levels.size.ceil_div(group_size), u32(0)) }
+}
+
+// A median is the largest level that at most half of the samples are below. All of them are found
+// together, a bit at a time from the top.
+simd fn medians(columns: [[u8]]) -> List<u8> {
+  var levels = List.filled(columns[0].size, u8(0)), below = List.filled(columns[0].size, u8(0))
+  half = u8(columns.size / 2)
+  for bit in [u8(128), 64, 32, 16, 8, 4, 2, 1] {
+    below.fill(0)
+    for column in columns {
+      for at, edit count in below { count += u8(column[at] < (levels[at] | bit)) }
+    }
+
+    for at, edit level in levels {
+      level |= if below[at] <= half { bit } else { 0 }
+    }
   }
 
-  Background { levels, tolerance, changed: List.filled(levels.size.ceil_div(group_size), u32(0)) }
+  levels
 }
 
 // Gets ready to compare the columns that are within `envelope`.

@@ -14,6 +14,16 @@ test "the background is each level's median" {
   expect Background.learn([columns[0][..], columns[1][..], columns[2][..]], 0).levels == [11, 21, 2]
 }
 
+test "medians agree with sorting" {
+  (count, spread) = (each(1..=learning_columns), each(3, 256))
+  var rng = random.new(count)
+  columns = List.filled_by(count, _ => List.filled_by(70, _ => u8(255 - rng.below(spread))))
+  var borrowed = List<[u8]>()
+  for column in columns { borrowed.push(column) }
+  expect medians(borrowed)
+    == List.filled_by(70, at => columns.map(column => column[at]).sorted()[count / 2])
+}
+
 test "an envelope has each level's extremes" {
   (count, size) = (each(1..11), each(3, 96, 201))
   var rng = random.new(count)

@@ -4,7 +4,7 @@ import ./capture { Header, Stamp, stamp_size }
 import ./pixels { Color, band_size }
 
 // About what fits in a core's cache along with the records that it's made from.
-const usual_bytes = 768 * 1024
+const usual_bytes = 576 * 1024
 
 // The most x's in a panel, which is also how many records are read at a time.
 pub fn width_for(header: Header) -> Size {

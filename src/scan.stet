@@ -23,9 +23,6 @@ locked port Relay = Baton
 
 const baton_passed = tasks.Notify.new()
 
-// A turn takes microseconds, which is less than it takes to wake a core that has gone to sleep.
-const tries_before_sleep = 2000
-
 pub fn Baton.deal(edit self) -> Size? {
   if @dealt == @batch_count { return none }
   @dealt += 1
@@ -48,10 +45,6 @@ pub fn Baton.take_stocks(edit self) -> List<Stock> { replace(edit @stocks, []) }
 
 // Returns none if another core has failed.
 fn wait_for_turn(batch: Size) -> Strip? {
-  for _ in 0..tries_before_sleep {
-    if Relay.turn_now() == batch { return Relay.take_strip() }
-  }
-
   if baton_passed.wait_until(forever, () => Relay.turn_now() == batch) {
     Relay.take_strip()
   } else {
