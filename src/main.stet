@@ -127,22 +127,24 @@ fn make_picture(source: cli.FileOrDash, options: PictureOptions) {
     fail Refusal { message: "{source.text()}: {damage.message()}" }
   }
 
-  save.picture(options.out.path(), made, panels) catch TooWide(_) {
+  head = made.head() catch TooWide(_) {
     fail Refusal { message: "the picture is too wide for a PNG" }
   }
 
-  if not arrivals.is_empty() { io.write_stdout(marks.text(made.suggest(arrivals))) }
+  suggested = made.suggest(arrivals, timetable.picture_id(head))
+  save.picture(options.out.path(), made, head, panels)
+  if not suggested.is_empty() { io.write_stdout(marks.text(suggested)) }
 }
 
-// Reads only the head of the file, since the pixels aren't needed.
-fn read_timetable(picture_file: cli.File) -> Timetable {
+// Returns the picture's id too. Reads only the head of the file, since the pixels aren't needed.
+fn read_timetable(picture_file: cli.File) -> (Timetable, Text) {
   file = io.open(picture_file.path())
   if file.read_exact(0, png.lead_size) is some(lead)
       and png.note_end(lead) is some(end)
       and end <= file.size()
       and file.read_exact(0, end) is some(head)
       and Timetable.from_png(head) is some(found) {
-    return found
+    return (found, timetable.picture_id(head))
   }
 
   problem = "it has no times, so it was edited, is damaged or isn't a finish picture"
@@ -150,7 +152,7 @@ fn read_timetable(picture_file: cli.File) -> Timetable {
 }
 
 fn list_times(picture_file: cli.File) {
-  times = read_timetable(picture_file)
+  (times, _) = read_timetable(picture_file)
   io.with_stdout(add => {
     add(timetable.listing_header)
     for x in 0..times.slots.size { add(times.listing_line(x)) }
@@ -158,12 +160,12 @@ fn list_times(picture_file: cli.File) {
 }
 
 fn print_results(picture_file: cli.File, marks_file: cli.FileOrDash) {
-  times = read_timetable(picture_file)
+  (times, id) = read_timetable(picture_file)
   name = marks_file.text()
   text = io.reader_or_stdin(marks_file.path()).read_all().into_text()
     else fail Refusal { message: "{name}: it isn't UTF-8 text" }
   given = marks.parse(text) catch e { fail Refusal { message: "{name}: {e}" } }
-  placings = results.rank(times, given) catch bad {
+  placings = results.rank(times, id, given) catch bad {
     fail Refusal { message: "{name}: lane {bad.lane}'s mark {bad.fault.message}" }
   }
 

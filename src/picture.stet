@@ -37,8 +37,7 @@ pub fn Picture.new(header: Header, take layout: Layout, look: Look) -> Picture {
 }
 
 // Returns an unconfirmed mark for each lane, which has no x if nobody arrived there.
-pub fn Picture.suggest(self, arrivals: [Stamp?]) -> List<Mark> {
-  id = @timetable.id()
+pub fn Picture.suggest(self, arrivals: [Stamp?], id: Str) -> List<Mark> {
   List.filled_by(arrivals.size, i => {
     Mark { lane: i + 1, x: arrivals[i].map(stamp => @x_of(stamp)), confirmed: :no, picture: id }
   })
@@ -145,9 +144,8 @@ fn Painter.paint_ruler(edit self, picture: Picture, part: Part) {
   }
 }
 
-// Passes the file to `add`, a piece at a time.
-pub fn Picture.write(self, shelf: Shelf, add: fn([u8]) fails io.Error) {
-  add(@head())
+// Passes the rest of the file, after its head, to `add`, a piece at a time.
+pub fn Picture.write_rest(self, shelf: Shelf, add: fn([u8]) fails io.Error) {
   var painter = Painter.new(), checksum = Adler.new()
   for part in @parts() {
     checksum = checksum.then(painter.paint(self, shelf, part))

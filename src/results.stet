@@ -43,7 +43,7 @@ fn finish_at(times: Timetable, lane: Lane, x: Int) -> Finish {
   }
 }
 
-fn confirmed_finishes(times: Timetable, marks: [Mark]) -> List<Finish> {
+fn confirmed_finishes(times: Timetable, picture_id: Str, marks: [Mark]) -> List<Finish> {
   claim if succeeds { result.size == marks.count(mark => mark.confirmed is :yes) }
   claim if succeeds {
     every finish in result {
@@ -57,7 +57,6 @@ fn confirmed_finishes(times: Timetable, marks: [Mark]) -> List<Finish> {
     }
   }
 
-  picture_id = times.id()
   var finishes = List<Finish>(), lanes = Set<Int>()
   for mark in marks {
     if mark.confirmed is :no { continue }
@@ -97,7 +96,7 @@ fn give_places(take finishes: List<Finish>) -> List<Placing> {
 }
 
 // One bad mark fails them all, since leaving a runner out would change the others' places.
-pub fn rank(times: Timetable, marks: [Mark]) -> List<Placing> {
+pub fn rank(times: Timetable, picture_id: Str, marks: [Mark]) -> List<Placing> {
   // Only a confirmed mark gets a place, and its time is that of the column that was marked.
   claim if succeeds {
     every placing in result {
@@ -130,7 +129,7 @@ pub fn rank(times: Timetable, marks: [Mark]) -> List<Placing> {
     }
   }
 
-  give_places(confirmed_finishes(times, marks))
+  give_places(confirmed_finishes(times, picture_id, marks))
 }
 
 // The lanes that are in the marks, but have no place yet.

@@ -1,4 +1,5 @@
 import ./capture { Stamp }
+import ./png
 import ./timetable { Slot }
 
 fn column(time: u64) -> Slot { :column(Stamp { counter: time, time }) }
@@ -9,6 +10,12 @@ fn sample() -> Timetable {
   Timetable { gun: 10, slots: [column(9), column(10), :gap(1), column(12), :seam(5), column(18)] }
 }
 
+fn id_of(times: Timetable) -> Text {
+  timetable.picture_id(png.head(times.slots.size, 1, :rgb, times.encode()))
+}
+
+fn ranked(times: Timetable, marks: [Mark]) -> List<Placing> { rank(times, id_of(times), marks) }
+
 test "a confirmed mark has to be on a real column after the gun" {
   for (x, fault) in [
     (-1, Fault.outside),
@@ -17,22 +24,22 @@ test "a confirmed mark has to be on a real column after the gun" {
     (2, :in_gap),
     (4, :on_seam),
   ] {
-    expect rank(sample(), [confirmed(1, 1), confirmed(2, x)]) fails BadMark { lane: 2, fault }
+    expect ranked(sample(), [confirmed(1, 1), confirmed(2, x)]) fails BadMark { lane: 2, fault }
   }
 
-  expect rank(sample(), [confirmed(1, none)]) fails BadMark { lane: 1, fault: :no_x }
+  expect ranked(sample(), [confirmed(1, none)]) fails BadMark { lane: 1, fault: :no_x }
 }
 
 test "a lane is confirmed once, and on this picture" {
-  expect rank(sample(), [confirmed(1, 1), confirmed(1, 3)]) fails BadMark {
+  expect ranked(sample(), [confirmed(1, 1), confirmed(1, 3)]) fails BadMark {
     lane: 1,
     fault: :repeated,
   }
 
-  mark = Mark { ..confirmed(1, 1), picture: sample().id() }
-  expect rank(sample(), [mark]).size == 1
+  mark = Mark { ..confirmed(1, 1), picture: id_of(sample()) }
+  expect ranked(sample(), [mark]).size == 1
   mirrored = Timetable { ..sample(), slots: sample().slots.reversed() }
-  expect rank(mirrored, [mark]) fails BadMark { lane: 1, fault: :other_picture }
+  expect ranked(mirrored, [mark]) fails BadMark { lane: 1, fault: :other_picture }
 }
 
 test "unconfirmed marks count for nothing, wherever they are" {
@@ -41,7 +48,7 @@ test "unconfirmed marks count for nothing, wherever they are" {
     Mark { lane: 2, x: 99, confirmed: :no },
     confirmed(2, 5),
   ]
-  expect report(rank(sample(), given)) == "place,lane,time,seconds,x\n1,2,0.01,0.000000008,5\n"
+  expect report(ranked(sample(), given)) == "place,lane,time,seconds,x\n1,2,0.01,0.000000008,5\n"
   expect unconfirmed_lanes(given) == [1]
 }
 
@@ -54,7 +61,7 @@ test "a place is one more than the runners in earlier columns" (
 ) {
   slots = List.filled_by(4, x => column(u64(if is_mirrored { 4 - x } else { 1 + x })))
   placings =
-    rank(Timetable { gun: 0, slots }, List.filled_by(xs.size, i => confirmed(xs.size - i, xs[i])))
+    ranked(Timetable { gun: 0, slots }, List.filled_by(xs.size, i => confirmed(xs.size - i, xs[i])))
   expect placings.size == xs.size
   expect placings.map(placing => (placing.place, placing.finish.lane)).is_sorted()
   for Placing { place, finish } in placings {

@@ -41,12 +41,15 @@ pub fn Dealer.checksum(self) -> Adler {
 }
 
 // After a failure or a power cut, `path` has its old contents or the whole picture.
-pub fn picture(path: Path, made: Picture, take shelf: Shelf) {
+pub fn picture(path: Path, made: Picture, take head: List<u8>, take shelf: Shelf) {
   if Draft.create(path) is some(hidden) {
-    hidden.publish_after(path, file => fill(file, made, edit shelf))
+    hidden.publish_after(path, file => fill(file, made, edit head, edit shelf))
   } else {
     shelf.move_to_memory()
-    io.save_with(path, add => made.write(shelf, add))
+    io.save_with(path, add => {
+      add(head)
+      made.write_rest(shelf, add)
+    })
   }
 }
 
@@ -59,13 +62,12 @@ fn has_room(file: io.File, size: Size) -> Bool {
   }
 }
 
-fn fill(file: io.File, made: Picture, edit shelf: Shelf) {
+fn fill(file: io.File, made: Picture, edit head: List<u8>, edit shelf: Shelf) {
   parts = made.parts()
-  head = made.head()
   rows_at = head.size
   tail_at = rows_at + parts.sum(part => part.count) * made.row_size()
   if not has_room(file, tail_at + png.tail_size) { shelf.move_to_memory() }
-  file.write_at(0, head)
+  file.write_at(0, replace(edit head, []))  // The painters can use its memory.
   with Parts = Dealer { checksums: List.filled(parts.size, Adler.new()) } {
     cores.each(1 + min(cores.count(), most_painters), core => {
       if core == 0 {

@@ -23,8 +23,11 @@ Timetable is Bytes { is_saved = true }
 pub fn Timetable.encode(self) -> List<u8> { bytes.encode(self) }
 
 // Tells pictures apart if any x means something else in them. The letter keeps a spreadsheet from
-// taking it for a number.
-pub fn Timetable.id(self) -> Text { "p{crc.crc32(0, @encode()).hex(8)}" }
+// taking it for a number. `file` is the start of a picture that's known to have a timetable.
+pub fn picture_id(file: [u8]) -> Text {
+  noted = png.read_note(file) else panic("it has a timetable")
+  "p{crc.crc32(0, noted.note).hex(8)}"
+}
 
 // Reads the start of a picture's file. Returns none if it has no timetable that fits it.
 pub fn Timetable.from_png(file: [u8]) -> Timetable? {
