@@ -4,14 +4,15 @@ import ./capture { Header, Stamp, stamp_size }
 import ./pixels { Color, band_size }
 
 // About what fits in a core's cache along with the records that it's made from.
-const usual_bytes = 576 * 1024
+pub const usual_bytes = 576 * 1024
 
-// The most x's in a panel, which is also how many records are read at a time.
+// The most x's in a panel.
 pub fn width_for(header: Header) -> Size {
   (usual_bytes / (3 * header.height)).round_down(32).clamp(32, pixels.max_width)
 }
 
-pub fn batch_size(header: Header) -> Size { width_for(header) * header.record_size() }
+// How many bytes of the capture fill a panel.
+pub fn records_size(header: Header) -> Size { width_for(header) * header.record_size() }
 
 // Where an x's pixels come from. `offset` is that of the column's record in the capture.
 pub type Source = column(offset: Size, stamp: Stamp) | gap | seam

@@ -4,7 +4,7 @@ import io
 import tasks
 import ./activity { Envelope }
 import ./capture { Damage, Header }
-import ./panel { CaptureChanged, Packer, batch_size }
+import ./panel { CaptureChanged, Packer }
 import ./pixels { Color }
 import ./shelf { Shelf, Stock, read_whole }
 import ./strip { Strip }
@@ -22,6 +22,9 @@ port type Baton {
 locked port Relay = Baton
 
 const baton_passed = tasks.Notify.new()
+
+// A turn takes microseconds, which is less than it takes to wake a core that has gone to sleep.
+const tries_before_sleep = 10_000
 
 pub fn Baton.deal(edit self) -> Size? {
   if @dealt == @batch_count { return none }
@@ -45,6 +48,10 @@ pub fn Baton.take_stocks(edit self) -> List<Stock> { replace(edit @stocks, []) }
 
 // Returns none if another core has failed.
 fn wait_for_turn(batch: Size) -> Strip? {
+  for _ in 0..tries_before_sleep {
+    if Relay.turn_now() == batch { return Relay.take_strip() }
+  }
+
   if baton_passed.wait_until(forever, () => Relay.turn_now() == batch) {
     Relay.take_strip()
   } else {
@@ -52,11 +59,18 @@ fn wait_for_turn(batch: Size) -> Strip? {
   }
 }
 
+// A batch has a panel's worth of records. If those are short and the file is long, it has several
+// panels' worth, or the cores would spend their time on taking turns.
+fn batch_size(header: Header, file_size: Size) -> Size {
+  one = panel.records_size(header)
+  max(min(file_size / 64, panel.usual_bytes).round_down(one), one)
+}
+
 // More would only wait for their turns.
 const most_cores = 8
 
 pub fn cores_for(header: Header, size: Size) -> Size {
-  (size / batch_size(header)).clamp(1, min(cores.count(), most_cores))
+  (size / batch_size(header, size)).clamp(1, min(cores.count(), most_cores))
 }
 
 // Reads the first `size` bytes of a file, on `core_count` cores.
@@ -70,7 +84,7 @@ pub fn read(
 ) -> Strip {
   header = strip.header
   end = capture.header_size + (size - capture.header_size).round_down(header.record_size())
-  batch_count = (end - capture.header_size).ceil_div(batch_size(header))
+  batch_count = (end - capture.header_size).ceil_div(batch_size(header, end))
   with Relay = Baton { strip, batch_count } {
     cores.each(core_count, core => take_batches(file, end, header, shown, shelf, core))
     if Relay.turn_now() < batch_count { fail file.error(:canceled) }
@@ -81,7 +95,7 @@ pub fn read(
 }
 
 fn take_batches(file: io.File, end: Size, header: Header, shown: Color?, shelf: Shelf, core: Size) {
-  var buffer = List.filled(batch_size(header), u8(0)), envelope = Envelope.new()
+  var buffer = List.filled(batch_size(header, end), u8(0)), envelope = Envelope.new()
   var packer = Packer.new(header, shown), stock = Stock.new(core)
   while Relay.deal() is some(batch) {
     var at = capture.header_size + batch * buffer.size

@@ -136,19 +136,19 @@ fn Window.fill(edit self, file: read io.File?, edit strip: Strip, edit envelope:
 
 // The window keeps the columns that may yet be shown. It has room for at least as many again, so
 // that a large margin isn't moved too often.
-fn window_size(held: Size, header: Header) -> Size { held + max(held, panel.batch_size(header)) }
+fn window_size(held: Size, header: Header) -> Size { held + max(held, panel.records_size(header)) }
 
 fn read_all(file: read io.File?, opening: [u8]) {
   var strip = Work.take_strip() else panic("only the reader takes it")
   var window = Window { bytes: opening, at: strip.offset, size: opening.size }
   var envelope = Envelope.new()
-  window.bytes.grow_to(opening.size.round_up(panel.batch_size(strip.header)), 0)
+  window.bytes.grow_to(opening.size.round_up(panel.records_size(strip.header)), 0)
   while window.fill(file, edit strip, edit envelope) {
     plans = strip.plan()
     at = strip.needed_from()
     (from, held) = (at - window.at, window.at + window.size - at)
     if plans.is_empty() {
-      window.bytes.copy_items(from, 0, held)
+      if from > 0 { window.bytes.copy_items(from, 0, held) }
       (window.at, window.size) = (at, held)
     } else {
       :ok(spare) = take spare_added.wait_for_item(() => Work.take_spare()) else return
