@@ -2,10 +2,10 @@
 import cli
 import io
 import system
-import ./capture { Damage, Header, Stamp }
+import ./capture { Damage, Header }
 import ./demo
 import ./lanes
-import ./marks
+import ./marks { Mark }
 import ./picture { Direction, Look, Picture, TooWide }
 import ./pixels { Color }
 import ./png
@@ -88,29 +88,41 @@ fn chosen_settings(options: PictureOptions, height: Size) -> Settings {
 }
 
 // Reads standard input if there's no `path`.
-fn read_capture(path: Path?, options: PictureOptions) -> (Picture, Shelf, List<Stamp?>) {
+fn read_capture(path: Path?, options: PictureOptions) -> (Strip, Shelf) {
   file = if path is some(named) { io.open(named) } else { io.open_stdin() }
-  var reader = if file is some(named) { named.reader() } else { io.stdin() }
+  var reader = if file is some(opened) { opened.reader() } else { io.stdin() }
   header = read_header(edit reader)
+
+  // A mistake shouldn't wait for the race to end.
   settings = chosen_settings(options, header.height)
   _ = reader.fill(strip.opening_size(header))
-  opened = Strip.new(header, settings, reader.buffered())
-  core_count = if reader.size() is some(size) {
-    scan.cores_for(header, size)
-  } else {
-    stream.packer_count
+  (begun, opening) = (Strip.new(header, settings, reader.buffered()), reader.buffered())
+
+  // Some special files can be read at any offset, but don't know their size.
+  if file is some(opened) and reader.size() is some(size) and size > opening.size {
+    core_count = scan.cores_for(header, size)
+    var panels = Shelf.beside(options.out.path(), core_count)
+    ended = scan.read(opened, size, core_count, begun, options.color, edit panels)
+    return (ended, panels)
   }
 
-  var panels = Shelf.beside(options.out.path(), core_count)
-  columns = if file is some(whole) and reader.size() is some(size) {
-    scan.read(whole, size, core_count, opened, options.color, edit panels)
-  } else {
-    stream.read(file, reader.buffered(), opened, options.color, edit panels)
-  }
+  var panels = Shelf.beside(options.out.path(), stream.packer_count)
+  ended = stream.read(file, opening, begun, options.color, edit panels)
+  (ended, panels)
+}
 
+// Returns the picture, the head of its file and the suggested marks.
+fn compose(take columns: Strip, look: Look) -> (Picture, List<u8>, List<Mark>) {
+  header = columns.header
   (layout, arrivals) = columns.finish()
-  look = Look { direction: options.direction, color: options.color }
-  (Picture.new(header, layout, look), panels, arrivals)
+  times = picture.timetable_of(header.gun, layout, look.direction)
+  made = Picture.new(times, header.height, look)
+  head = made.head(times) catch TooWide(_) {
+    fail Refusal { message: "the picture is too wide for a PNG" }
+  }
+
+  suggested = picture.suggest(times, timetable.picture_id(head), arrivals)
+  (made, head, suggested)
 }
 
 fn make_picture(source: cli.FileOrDash, options: PictureOptions) {
@@ -123,15 +135,12 @@ fn make_picture(source: cli.FileOrDash, options: PictureOptions) {
     fail Refusal { message: "the picture would overwrite the capture" }
   }
 
-  (made, panels, arrivals) = read_capture(source.path(), options) catch Damage(damage) {
+  (columns, panels) = read_capture(source.path(), options) catch Damage(damage) {
     fail Refusal { message: "{source.text()}: {damage.message()}" }
   }
 
-  head = made.head() catch TooWide(_) {
-    fail Refusal { message: "the picture is too wide for a PNG" }
-  }
-
-  suggested = made.suggest(arrivals, timetable.picture_id(head))
+  look = Look { direction: options.direction, color: options.color }
+  (made, head, suggested) = compose(columns, look)
   save.picture(options.out.path(), made, head, panels)
   if not suggested.is_empty() { io.write_stdout(marks.text(suggested)) }
 }

@@ -2,6 +2,7 @@
 import server/scenarios {
   CommandResult, check_all_or_nothing, main_host, read_file_bytes, run_command, write_file,
 }
+import ./capture { Stamp }
 import ./helpers
 import ./plain
 import ./ruler

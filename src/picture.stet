@@ -2,7 +2,7 @@
 // can be painted by itself.
 import io
 import ./adler { Adler }
-import ./capture { Header, Stamp }
+import ./capture { Stamp }
 import ./layout { Layout }
 import ./marks { Mark }
 import ./pixels { Color, band_rows, band_size, plane }
@@ -23,43 +23,45 @@ pub data TooWide {}
 // A part is as many whole bands as fit in this, or else one.
 const part_bytes = 1 << 20
 
-pub type Picture { pub readonly timetable: Timetable, height: Size, look: Look }
-
-pub fn Picture.new(header: Header, take layout: Layout, look: Look) -> Picture {
+pub fn timetable_of(gun: u64, take layout: Layout, direction: Direction) -> Timetable {
   // From the winner's end, the timetable is the layout.
-  tested claim result.timetable.gun == header.gun
-  tested claim result.timetable.slots
-    == if look.direction is :right { (old layout).slots.reversed() } else { (old layout).slots }
+  tested claim result.gun == gun
+  tested claim result.slots
+    == if direction is :right { (old layout).slots.reversed() } else { (old layout).slots }
 
   var slots = layout.into_slots()
-  if look.direction is :right { slots.reverse() }
-  Picture { timetable: Timetable { gun: header.gun, slots }, height: header.height, look }
+  if direction is :right { slots.reverse() }
+  Timetable { gun, slots }
 }
 
 // Returns an unconfirmed mark for each lane, which has no x if nobody arrived there.
-pub fn Picture.suggest(self, arrivals: [Stamp?], id: Str) -> List<Mark> {
+pub fn suggest(times: Timetable, id: Str, arrivals: [Stamp?]) -> List<Mark> {
   List.filled_by(arrivals.size, i => {
-    Mark { lane: i + 1, x: arrivals[i].map(stamp => @x_of(stamp)), confirmed: :no, picture: id }
+    x = arrivals[i].map(stamp => times.slots.find(:column(stamp)) else panic("it was kept"))
+    Mark { lane: i + 1, x, confirmed: :no, picture: id }
   })
 }
 
-fn Picture.x_of(self, stamp: Stamp) -> Int {
-  @timetable.slots.find(:column(stamp)) else panic("each column has a slot")
-}
+// `height` leaves out the ruler. A Picture doesn't keep its timetable, which takes megabytes.
+pub type Picture { width: Size, height: Size, look: Look, ruler: Ruler }
 
-pub fn Picture.width(self) -> Size { @timetable.slots.size }
+pub fn Picture.new(times: Timetable, height: Size, look: Look) -> Picture {
+  Picture { width: times.slots.size, height, look, ruler: Ruler.new(times) }
+}
 
 fn Picture.pixel(self) -> png.Pixel {
   if @look.color is none { :rgb } else { :gray }
 }
 
 // How many bytes of the file a row takes.
-pub fn Picture.row_size(self) -> Size { png.row_size(@pixel().size * @width()) }
+pub fn Picture.row_size(self) -> Size { png.row_size(@pixel().size * @width) }
 
-pub fn Picture.head(self) -> List<u8> {
-  note = @timetable.encode()
-  if max(note.size, @width()) > png.max_size { fail TooWide {} }
-  png.head(@width(), @height + ruler.height, @pixel(), note)
+pub fn Picture.head(self, times: Timetable) -> List<u8> {
+  require times.slots.size == @width
+
+  note = times.encode()
+  if max(note.size, @width) > png.max_size { fail TooWide {} }
+  png.head(@width, @height + ruler.height, @pixel(), note)
 }
 
 // `count` rows from `top`, which are either all the camera's or all the ruler's.
@@ -86,9 +88,9 @@ pub fn Painter.new() -> Painter {
 
 // Returns the part's checksum.
 pub fn Painter.paint(edit self, picture: Picture, shelf: Shelf, part: Part) -> Adler {
-  @rows.start(part.count, picture.pixel().size * picture.width())
+  @rows.start(part.count, picture.pixel().size * picture.width)
   if part.top < picture.height {
-    if not shelf.covers(picture.width()) { panic("the panels are those of this picture") }
+    if not shelf.covers(picture.width) { panic("the panels are those of this picture") }
     for panel in shelf.panels { @paint_panel(picture, shelf, panel, part) }
   } else {
     @paint_ruler(picture, part)
@@ -102,7 +104,7 @@ pub fn Painter.bytes(self) -> [u8] { @rows.bytes() }
 
 fn Painter.paint_panel(edit self, picture: Picture, shelf: Shelf, panel: Panel, part: Part) {
   (width, is_reversed) = (panel.width, picture.look.direction is :right)
-  left = if is_reversed { picture.width() - panel.first - width } else { panel.first }
+  left = if is_reversed { picture.width - panel.first - width } else { panel.first }
   size = pixels.band_count(part.count) * width * band_size
   @bands.grow_to(size + pixels.padded_size(1), 0)
   shelf.read(panel, part.top / band_rows, edit @bands[..size])
@@ -127,10 +129,9 @@ fn Painter.paint_panel(edit self, picture: Picture, shelf: Shelf, panel: Panel, 
 }
 
 fn Painter.paint_ruler(edit self, picture: Picture, part: Part) {
-  scale = Ruler.new(picture.timetable)
-  var gray = List.filled(picture.width(), u8(0))
+  var gray = List.filled(picture.width, u8(0))
   for y in 0..part.count {
-    scale.draw_row(part.top - picture.height + y, edit gray)
+    picture.ruler.draw_row(part.top - picture.height + y, edit gray)
     if picture.pixel() is :gray {
       @rows.put(y, 0, gray)
       continue
