@@ -1,6 +1,7 @@
 // These tests run the real main on a simulated machine.
 import server/scenarios {
-  CommandResult, check_all_or_nothing, main_host, read_file_bytes, run_command, write_file,
+  CommandResult, check_all_or_nothing, main_host, read_file_bytes, run_command, start_command, wait,
+  write_file,
 }
 import ./capture { Stamp }
 import ./helpers
@@ -207,16 +208,43 @@ test "the first damage is reported, whichever core meets it" with scenarios {
   })
 }
 
-test "cores that read and paint at once give the same picture, in any order" with scenarios {
-  drawing = "{"0".repeat(250)}4x{"0".repeat(262)}1234{"0".repeat(500)}{"3".repeat(30)}xx0"
+test "cores that work at once give the same picture, in any order" with scenarios {
+  source = each("in", "-")
+  input = drawn_capture("{"0".repeat(250)}4x{"0".repeat(262)}1234{"0".repeat(500)}3333xx0")
+  options = "--margin 9 --lanes 2"
   with_tool(() => {
-    write_file("in", drawn_capture(drawing))
-    piped = run_command("picture - -o piped --margin 9 --lanes 2", input: drawn_capture(drawing))
+    write_file("in", input)
+    piped = run_command("picture - -o piped {options}", input: input)
     simulate(only: [], () => {
-      expect run_command("picture in -o p --margin 9 --lanes 2") == piped
+      expect run_command("picture {source} -o p {options}", input: input) == piped
     })
 
     expect saved("p") == saved("piped")
+  })
+}
+
+test "a capture may arrive in pieces of any size" (seed: u32) with scenarios {
+  race = plain.any_race(seed)
+  input = race.capture()
+  with_tool(() => {
+    running = start_command("picture - -o p {race.options()}")
+    for piece in input.chunks(1 + input.size / 50) {
+      running.type_bytes(piece)
+      wait(1ms)
+    }
+
+    running.close_input()
+    exit_code = running.wait_for_exit(10s) else panic("it ends with its input")
+    printed = CommandResult { exit_code, stdout: running.stdout(), stderr: running.stderr() }
+    expect_plain_answer(race, printed)
+  })
+}
+
+test "damage is reported while the camera is still sending" with scenarios {
+  with_tool(() => {
+    running = start_command("picture - -o p")
+    running.type_bytes(numbered_capture(1, List.filled_by(40, i => u8(min(i, 38)))))
+    expect running.wait_for_exit(10s) == 1
   })
 }
 
@@ -313,10 +341,11 @@ test "lanes that don't fit the capture are refused" with scenarios {
 }
 
 test "whatever fails, the picture is the old one or the new one" with scenarios {
+  (source, input) = (each("in", "-"), numbered_capture(2, [1, 2]))
   with_tool(() => {
-    write_file("in", numbered_capture(2, [1, 2]))
+    write_file("in", input)
     write_file("p", "the old picture")
-    check_all_or_nothing("picture in -o p")
+    check_all_or_nothing("picture {source} -o p", input: input)
   })
 }
 

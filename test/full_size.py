@@ -1,6 +1,10 @@
 #!/usr/bin/env python3
-"""Pipes full-size captures through the built program, and checks the pictures with Python's zlib."""
+"""Runs full-size captures through the built program, from a pipe and a file.
+
+It checks the pictures with Python's zlib.
+"""
 import csv
+import filecmp
 import os
 import random
 import struct
@@ -43,15 +47,25 @@ def check(height, count, is_active, direction):
     def pixels(counter):
         return busy[counter % 11] if is_active(counter) else empty[counter % 7]
 
-    start = time.monotonic()
-    command = [PROGRAM, "picture", "-", "-o", "p.png", "--direction", direction]
-    with subprocess.Popen(command, stdin=subprocess.PIPE, bufsize=1 << 20) as program:
-        program.stdin.write(b"FINISH01" + struct.pack("<QH", GUN, height))
+    def send(out):
+        out.write(b"FINISH01" + struct.pack("<QH", GUN, height))
         for counter in range(count):
             if counter not in dropped:
-                program.stdin.write(struct.pack("<QQ", counter, timestamp(counter)) + pixels(counter))
+                out.write(struct.pack("<QQ", counter, timestamp(counter)) + pixels(counter))
+
+    start = time.monotonic()
+    command = [PROGRAM, "picture", "--direction", direction]
+    with subprocess.Popen([*command, "-", "-o", "p.png"], stdin=subprocess.PIPE, bufsize=1 << 20) as program:
+        send(program.stdin)
     assert program.returncode == 0
     print(f"{count} columns of {height} pixels took {time.monotonic() - start:.1f} s")
+
+    with open("in.cap", "wb", buffering=1 << 20) as file:
+        send(file)
+    for cores in ["1", "7"]:
+        subprocess.run([*command, "in.cap", "-o", "q.png"], env={**os.environ, "STET_CORES": cores}, check=True)
+        assert filecmp.cmp("p.png", "q.png", shallow=False)
+    os.remove("in.cap")
 
     width, rows = read_png("p.png")
     slots = list(csv.DictReader(subprocess.check_output([PROGRAM, "times", "p.png"], text=True).splitlines()))

@@ -24,6 +24,15 @@ END
 "$PROGRAM" demo | "$PROGRAM" picture - -o piped.png
 cmp race.png piped.png
 
+# So do a named pipe and a redirected file.
+mkfifo camera
+cat race.cap > camera &
+"$PROGRAM" picture camera -o named.png
+wait
+cmp race.png named.png
+"$PROGRAM" picture - -o redirected.png < race.cap
+cmp race.png redirected.png
+
 # A picture is saved through a link, which stays.
 ln -s linked.png link
 "$PROGRAM" picture race.cap -o link
