@@ -14,7 +14,7 @@ pub fn Draft.create(path: Path) -> Draft? {
   if is_device or (existing is some(stat) and stat.kind is not :file) { return none }
 
   :ok(folder) = take Disk.open_to_change(:path(path)) else return none
-  name = shown.cut_last('/').1 else shown
+  name = try system.encode_file_name(shown.cut_last('/').1 else shown)
   :ok(handle) = take Disk.draft(folder, name, :writable, 0o666) else return none
   Draft { file: io.File.of(handle, shown), folder }
 }

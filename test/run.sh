@@ -47,3 +47,8 @@ chmod 640 modes/p.png
 "$PROGRAM" picture race.cap -o modes/p.png
 test -n "$(find modes/p.png -perm 640)"
 test "$(ls -A modes)" = p.png
+
+# A name doesn't have to be UTF-8.
+name=$(printf '\377.png')
+test -z "$("$PROGRAM" picture race.cap -o "$name" 2>&1)"
+cmp race.png "$name"
