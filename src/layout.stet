@@ -17,7 +17,7 @@ pub data Column {
 
 pub type Layout { pub readonly slots: List<Slot> = [] }
   // Columns only touch if the camera took one right after the other.
-  tested claim every x in 1..@slots.size {
+  claim every x in 1..@slots.size {
     if @slots[x - 1] is :column(earlier) and @slots[x] is :column(later) {
       later.counter == earlier.counter + 1
     }
@@ -28,13 +28,13 @@ pub fn Layout.new() -> Layout { Layout {} }
 // Whatever is missing between two columns, and wasn't dropped, was removed.
 pub fn Layout.add(edit self, column: Column) {
   // The column is shown once, with its own stamp, after all that was there.
-  tested claim @slots.starts_with(old @slots)
-  tested claim @slots.filter_map(slot => slot.stamp())
+  claim @slots.starts_with(old @slots)
+  claim @slots.filter_map(slot => slot.stamp())
     == (old @slots).filter_map(slot => slot.stamp()) + [column.stamp]
-  tested claim @slots.last() == :column(column.stamp)
+  claim @slots.last() == :column(column.stamp)
 
   // Every drop is shown as a gap, just before the column that follows it.
-  tested claim if column.dropped_before > 0 {
+  claim if column.dropped_before > 0 {
     @slots.size >= 2 and @slots[@slots.size - 2] == :gap(column.dropped_before)
   }
 
@@ -48,7 +48,7 @@ pub fn Layout.add(edit self, column: Column) {
 }
 
 pub fn Layout.into_slots(take self) -> List<Slot> {
-  tested claim result == (old self).slots
+  claim result == (old self).slots
 
   take @slots
 }

@@ -25,8 +25,8 @@ const part_bytes = 1 << 20
 
 pub fn timetable_of(gun: u64, take layout: Layout, direction: Direction) -> Timetable {
   // From the winner's end, the timetable is the layout.
-  tested claim result.gun == gun
-  tested claim result.slots
+  claim result.gun == gun
+  claim result.slots
     == if direction is :right { (old layout).slots.reversed() } else { (old layout).slots }
 
   var slots = layout.into_slots()
