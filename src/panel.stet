@@ -2,6 +2,7 @@
 // of each, then the second band of each, and so on, so that a painter finds its rows in one piece.
 import ./capture { Header, Stamp, stamp_size }
 import ./pixels { Color, band_size }
+import ./timetable { Slot }
 
 // About what fits in a core's cache along with the records that it's made from.
 pub const usual_bytes = 576 * 1024
@@ -16,6 +17,14 @@ pub fn records_size(header: Header) -> Size { width_for(header) * header.record_
 
 // Where an x's pixels come from. `offset` is that of the column's record in the capture.
 pub type Source = column(offset: Size, stamp: Stamp) | gap | seam
+
+pub fn Source.of(slot: Slot, offset: Size) -> Source {
+  match slot {
+    :column(stamp) => :column(offset, stamp)
+    :gap(_) => :gap
+    :seam(_) => :seam
+  }
+}
 
 // What a panel shows. `first` is how many x's come before it in time.
 pub data Plan { first: Size, sources: List<Source> }

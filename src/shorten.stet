@@ -22,7 +22,7 @@ spec fn is_removable(column: Column, threshold: Int) -> Bool {
 }
 
 // All that has been added and not removed, in order.
-spec fn Shortener.held(self) -> [Column] { @kept + @waiting.stand_in() }
+pub spec fn Shortener.held(self) -> [Column] { @kept + @waiting.stand_in() }
 
 pub fn Shortener.new(threshold: Size, margin: Margin) -> Shortener {
   claim result.held().is_empty() and result.threshold == threshold
@@ -78,7 +78,7 @@ pub fn Shortener.take_kept(edit self) -> List<Column> {
 
 // Hands over the rest, once the capture has ended.
 pub fn Shortener.finish(edit self) -> List<Column> {
-  claim result == (old self).held()
+  claim result == (old self).held() and @held().is_empty()
 
   @end_stretch()
   @take_kept()

@@ -23,6 +23,7 @@ pub data Settings {
 pub type Strip {
   pub readonly header: Header,
   threshold: Size,
+  panel_width: Size,
   background: Background,
   shortener: Shortener,
   spotter: Spotter,
@@ -48,6 +49,7 @@ pub fn Strip.new(header: Header, settings: Settings, opening: [u8]) -> Strip {
   Strip {
     header,
     threshold: settings.threshold,
+    panel_width: panel.width_for(header),
     background: Background.learn(learned_from, settings.tolerance),
     shortener: Shortener.new(settings.threshold, settings.margin),
     spotter: Spotter.new(settings.lanes, i128(header.gun) + i128(settings.after.micros()) * 1000),
@@ -83,29 +85,38 @@ fn Strip.add_record(edit self, record: [u8], envelope: Envelope) {
 // Plans panels for the columns that are sure to be kept by now, or at the end for all the rest.
 // A plan's columns were either all added since the last call, or all before it and in a row.
 pub fn Strip.plan(edit self, has_ended: Bool = false) -> List<Plan> {
+  // Each column that leaves the shortener enters the layout, once and in order.
+  claim @stamps() == (old self).stamps()
+  claim if has_ended { @shortener.held().is_empty() }
+
   var plans = List<Plan>(), was_earlier = false
-  most = panel.width_for(@header)
-  for column in if has_ended { @shortener.finish() } else { @shortener.take_kept() } {
-    @spotter.see(column)
+  kept = if has_ended { @shortener.finish() } else { @shortener.take_kept() }
+  for column in kept {
     first = @layout.slots.size
     @layout.add(column)
+    @spotter.see(column)
     is_earlier = column.offset < @planned_at
     for x in first..@layout.slots.size {
-      if (plans.last()?.sources.size else most) == most or is_earlier != was_earlier {
-        plans.push(Plan { first: x, sources: [] })
+      source = Source.of(@layout.slots[x], column.offset)
+      if is_earlier == was_earlier
+          and edit plans.last() is some(plan)
+          and plan.sources.size < @panel_width {
+        plan.sources.push(source)
+      } else {
+        plans.push(Plan { first: x, sources: [source] })
       }
 
       was_earlier = is_earlier
-      plans[plans.size - 1].sources.push(match @layout.slots[x] {
-        :column(stamp) => :column(column.offset, stamp)
-        :gap(_) => :gap
-        :seam(_) => :seam
-      })
     }
   }
 
   @planned_at = @offset
   plans
+}
+
+// Those of all the columns that have been added and not removed.
+spec fn Strip.stamps(self) -> [Stamp] {
+  @layout.slots.filter_map(slot => slot.stamp()) + @shortener.held().map(column => column.stamp)
 }
 
 // No later plan has a column from before this offset.
