@@ -62,22 +62,28 @@ Numbers are unsigned and little-endian, and times are nanoseconds on the camera'
 Counters and timestamps must rise. A counter that skips means that the camera dropped columns. **The line has to be empty for the first 31 columns,** since the empty track is learned from them.
 
 ## Speed
-The capture is read once, and only the columns that will be shown stay in memory. Vector code separates the colors, measures activity, transposes and reverses. The PNG isn't compressed. On four cores with AVX2, from a cached file of 2,048-pixel columns at 10,000 a second:
+A file is read on all cores, and a pipe as fast as it can be written. Vector code measures activity, separates the colors, transposes and reverses. The PNG isn't compressed, and goes to the disk while it's being painted.
 
-| Capture | Time | Memory |
-|-|-|-|
-| A minute with 8 runners (3.7 GB) | 0.6 s | 70 MB |
-| 10 seconds with nothing to remove (0.6 GB) | 1.5 s, of which 1.2 s is saving the file | 750 MB |
+Until the capture ends, the columns that will be shown wait in nameless scratch files beside the picture. Those take about as much room as a color picture, and the system usually keeps them in its cache, which the memory below leaves out. The columns wait in memory instead if the disk has no room for both, or if `-o` names a link or a device.
+
+These are for 2,048-pixel columns at 10,000 a second, from `picture --lanes 8` through to `results`, on four cores with a disk that writes 2 GB a second. `slow/meet.py` makes the captures and times them.
+
+| Capture | From a cached file | From a pipe | Memory |
+|-|-|-|-|
+| A minute with 8 runners (3.7 GB) | 0.25 s | 1.8 s | 11 MB |
+| Two minutes with 120 runners (7.4 GB) | 1.25 s | 4.6 s | 31 MB |
+
+The second picture is 1.1 GB, and saving it takes 0.6 s. Just emptying the two pipes takes 1.7 s and 3.8 s.
 
 ## How it's checked
 **Proved:**
 - Shortening removes only columns whose measured activity is below the threshold, and never the one after a drop. It keeps the others unchanged and in order.
-- The picture's list of times has each kept column's own timestamp, once and in order, in either direction.
+- Each kept column adds its own timestamp to the picture's list of times, once and in order. For runners who move right, the list is then reversed and otherwise unchanged.
 - In that list, two columns touch only if their counters are consecutive, and a column that follows a drop has a gap beside it.
 - If a set of marks is accepted, just the confirmed ones get a place, and each has the exact time of the column at its x.
 - Marks in the same column tie, and a place is one more than the number of faster runners.
 - Rounding to hundredths never makes a time faster, and adds less than a hundredth.
 
-**Checked on every run:** counters and timestamps rise, each column that goes to be drawn is the one whose stamp is listed at that place, and the stored times match their checksum and the picture's width.
+**Checked on every run:** counters and timestamps rise, each column that's set aside to be drawn has the stamp that's listed at its place, those columns and the markers fill the picture's width exactly, and the stored times match their checksum and the picture's width.
 
-**Only tested:** the vector code, against plain versions; reading a capture and measuring activity; that empty stretches do get shortened; drawing gaps, seams and the ruler; the PNG, and saving the times in it; the suggestions, on made-up runners only; reading marks, and which are refused; and the printed text.
+**Only tested:** the vector code, against plain versions; reading a capture on several cores and measuring activity; that empty stretches do get shortened; the scratch files; drawing the pixels, gaps, seams and the ruler; the PNG, saving it whole or not at all, and the times in it; the suggestions, on made-up runners only; reading marks, and which are refused; and the printed text. The whole `picture` command is also compared with a plain version, src/plain.tests, on generated races.
