@@ -121,7 +121,8 @@ fn compose(take columns: Strip, look: Look) -> (Picture, List<u8>, List<Mark>) {
     fail Refusal { message: "the picture is too wide for a PNG" }
   }
 
-  suggested = picture.suggest(times, timetable.picture_id(head), arrivals)
+  id = timetable.picture_id(head) else panic("the head was just made")
+  suggested = picture.suggest(times, id, arrivals)
   (made, head, suggested)
 }
 
@@ -152,8 +153,9 @@ fn read_timetable(picture_file: cli.File) -> (Timetable, Text) {
       and png.note_end(lead) is some(end)
       and end <= file.size()
       and file.read_exact(0, end) is some(head)
-      and Timetable.from_png(head) is some(found) {
-    return (found, timetable.picture_id(head))
+      and Timetable.from_png(head) is some(found)
+      and timetable.picture_id(head) is some(id) {
+    return (found, id)
   }
 
   problem = "it has no times, so it was edited, is damaged or isn't a finish picture"

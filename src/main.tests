@@ -310,7 +310,7 @@ test "suggestions point at each lane's runner, and count once they're confirmed"
       ("--lanes 2 --after 1m", "", ""),
     ] {
       suggested = run_command("picture in -o p --margin 1 {options}").stdout
-      id = timetable.picture_id(saved("p"))
+      id = timetable.picture_id(saved("p")) else panic("it has a timetable")
       expect suggested == "lane,x,confirmed,picture\n1,{first},no,{id}\n2,{second},no,{id}\n"
       expect run_command("results p -", input: suggested).stdout == "place,lane,time,seconds,x\n"
     }

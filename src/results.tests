@@ -11,7 +11,7 @@ fn sample() -> Timetable {
 }
 
 fn id_of(times: Timetable) -> Text {
-  timetable.picture_id(png.head(times.slots.size, 1, :rgb, times.encode()))
+  timetable.picture_id(png.head(times.slots.size, 1, :rgb, times.encode())) else panic("it's whole")
 }
 
 fn ranked(times: Timetable, marks: [Mark]) -> List<Placing> { rank(times, id_of(times), marks) }

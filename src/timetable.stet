@@ -23,9 +23,9 @@ Timetable is Bytes { is_saved = true }
 pub fn Timetable.encode(self) -> List<u8> { bytes.encode(self) }
 
 // Tells pictures apart if any x means something else in them. The letter keeps a spreadsheet from
-// taking it for a number. `file` is the start of a picture that's known to have a timetable.
-pub fn picture_id(file: [u8]) -> Text {
-  noted = png.read_note(file) else panic("it has a timetable")
+// taking it for a number. Reads the start of a picture's file, and returns none if it's damaged.
+pub fn picture_id(file: [u8]) -> Text? {
+  noted = try png.read_note(file)
   "p{crc.crc32(0, noted.note).hex(8)}"
 }
 

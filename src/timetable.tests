@@ -10,3 +10,10 @@ test "a timetable reads back from a picture" (gun: u64, first: Slot, rest: List<
   saved = Timetable { gun, slots: [first] + rest }
   expect Timetable.from_png(png.head(saved.slots.size, 1, :rgb, saved.encode())) == saved
 }
+
+test "an id is the note's checksum, and a damaged picture has none" {
+  var file = png.head(1, 1, :rgb, "123456789")
+  expect picture_id(file) == "pcbf43926"
+  file[png.lead_size] ^= 1
+  expect picture_id(file) is none
+}
