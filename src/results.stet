@@ -28,6 +28,25 @@ spec fn confirms(mark: Mark, finish: Finish) -> Bool {
   mark.confirmed is :yes and mark.lane == finish.lane and mark.x == finish.x
 }
 
+// The mark is on a real column of this picture, which wasn't taken before the gun.
+spec fn is_good(mark: Mark, times: Timetable, picture_id: Str) -> Bool {
+  (mark.picture is none or mark.picture == picture_id)
+    and mark.x is some(x)
+    and times.slots.get(x) is some(:column(stamp))
+    and stamp.time >= times.gun
+}
+
+// Each confirmed mark is good, and no lane has two.
+spec fn are_acceptable(marks: [Mark], times: Timetable, picture_id: Str) -> Bool {
+  every at, mark in marks {
+    if mark.confirmed is :yes {
+      is_good(mark, times, picture_id) and every before in 0..at {
+        marks[before].confirmed is :no or marks[before].lane != mark.lane
+      }
+    }
+  }
+}
+
 fn finish_at(times: Timetable, lane: Lane, x: Int) -> Finish {
   claim succeeds == (times.slots.get(x) is some(:column(stamp)) and stamp.time >= times.gun)
   claim if succeeds {
@@ -44,6 +63,7 @@ fn finish_at(times: Timetable, lane: Lane, x: Int) -> Finish {
 }
 
 fn confirmed_finishes(times: Timetable, picture_id: Str, marks: [Mark]) -> List<Finish> {
+  claim succeeds == are_acceptable(marks, times, picture_id)
   claim if succeeds { result.size == marks.count(mark => mark.confirmed is :yes) }
   claim if succeeds {
     every finish in result {
@@ -58,7 +78,13 @@ fn confirmed_finishes(times: Timetable, picture_id: Str, marks: [Mark]) -> List<
   }
 
   var finishes = List<Finish>(), lanes = Set<Int>()
-  for mark in marks {
+  for at, mark in marks {
+    invariant are_acceptable(marks[..at], times, picture_id)
+    invariant every i in 0..at { marks[i].confirmed is :no or lanes.has(marks[i].lane) }
+    invariant every lane in lanes {
+      any i in 0..at { marks[i].confirmed is :yes and marks[i].lane == lane }
+    }
+
     if mark.confirmed is :no { continue }
     lane = mark.lane
     if mark.picture is some(id) and id != picture_id {
@@ -97,6 +123,9 @@ fn give_places(take finishes: List<Finish>) -> List<Placing> {
 
 // One bad mark fails them all, since leaving a runner out would change the others' places.
 pub fn rank(times: Timetable, picture_id: Str, marks: [Mark]) -> List<Placing> {
+  // Good marks are accepted, and no others.
+  claim succeeds == are_acceptable(marks, times, picture_id)
+
   // Only a confirmed mark gets a place, and its time is that of the column that was marked.
   claim if succeeds {
     every placing in result {
