@@ -42,7 +42,18 @@ pub fn Header.decode(bytes: [u8]) -> Header {
 
 pub fn Header.encode(self) -> List<u8> { concat([magic, @gun.le_bytes(), u16(@height).le_bytes()]) }
 
-pub fn Header.record_size(self) -> Size { stamp_size + 3 * @height }
+pub fn Header.record_size(self) -> Size {
+  claim result == 16 + 3 * @height
+
+  stamp_size + 3 * @height
+}
+
+// The record that has `n` others before it.
+pub spec fn record_at(records: [u8], record_size: Int, n: Int) -> [u8] {
+  require 0 <= n, 0 < record_size, n * record_size + record_size <= records.size
+
+  records[n * record_size..n * record_size + record_size]
+}
 
 // Reads the stamp from the start of a column's record.
 pub fn Stamp.decode(record: [u8]) -> Stamp {

@@ -33,6 +33,7 @@ pub type Strip {
   previous: Stamp? = none,
   empty_count: Int = 0,
 }
+  claim @background.levels.size == 3 * @header.height
 
 // How many bytes of the stream `Strip.new` has to see.
 pub fn opening_size(header: Header) -> Size { activity.learning_columns * header.record_size() }
@@ -58,11 +59,25 @@ pub fn Strip.new(header: Header, settings: Settings, opening: [u8]) -> Strip {
 
 // Takes the next whole records, and their envelope.
 pub fn Strip.add(edit self, records: [u8], envelope: Envelope) {
+  require envelope.record_size() == @header.record_size()
+  require records.size % @header.record_size() == 0
+  proved require envelope.encloses(records)
+
+  size = @header.record_size()
   @background.narrow_to(envelope)
-  for record in records.chunks(@header.record_size()) { @add_record(record, envelope) }
+  for n in 0..records.size / size {
+    invariant @background.is_narrowed_to(envelope) and @header == old @header
+
+    prove envelope.holds(capture.record_at(records, size, n)[stamp_size..])
+    @add_record(records[n * size..n * size + size], envelope)
+  }
 }
 
 fn Strip.add_record(edit self, record: [u8], envelope: Envelope) {
+  proved require record.size == @header.record_size()
+  proved require envelope.holds(record[stamp_size..]) and @background.is_narrowed_to(envelope)
+  claim @background.is_narrowed_to(envelope) and @header == old @header
+
   stamp = Stamp.decode(record)
   dropped_before = if @previous is some(previous) {
     capture.dropped_between(previous, stamp, @offset)
