@@ -55,9 +55,21 @@ pub spec fn record_at(records: [u8], record_size: Int, n: Int) -> [u8] {
   records[n * record_size..n * record_size + record_size]
 }
 
+// Where the record begins that has `number` others before it.
+pub fn Header.offset_of(self, number: Size) -> Size {
+  claim result == 18 + number * @record_size()
+
+  header_size + number * @record_size()
+}
+
+pub spec fn stamp_in(record: [u8]) -> Stamp {
+  Stamp { counter: record.le64(0) else 0, time: record.le64(8) else 0 }
+}
+
 // Reads the stamp from the start of a column's record.
 pub fn Stamp.decode(record: [u8]) -> Stamp {
   require record.size >= stamp_size
+  claim result == stamp_in(record)
 
   Stamp { counter: record.load_le64(0), time: record.load_le64(8) }
 }

@@ -10,12 +10,15 @@ const max_gap_width = 64
 pub data Column {
   stamp: Stamp,
   dropped_before: u64 = 0,  // how many columns the camera dropped just before this one
-  offset: Size = 0,         // where its record is in the capture
+  number: Size = 0,         // how many columns it delivered before this one
   changed: List<u32> = [],  // a bit for each changed row, or nothing if no lane needs them
   activity: Size = 0,       // how many rows differ from the empty track
 }
 
-pub type Layout { pub readonly slots: List<Slot> = [] }
+pub type Layout {
+  pub readonly slots: List<Slot> = [],
+  pub readonly columns: ProofOnly<List<Column>> = proof_only([]),
+}
   // Columns only touch if the camera took one right after the other.
   claim every x in 1..@slots.size {
     if @slots[x - 1] is :column(earlier) and @slots[x] is :column(later) {
@@ -27,6 +30,8 @@ pub fn Layout.new() -> Layout { Layout {} }
 
 // Whatever is missing between two columns, and wasn't dropped, was removed.
 pub fn Layout.add(edit self, column: Column) {
+  claim @columns == old @columns + [column]
+
   // The column is shown once, with its own stamp, after all that was there.
   claim @slots.starts_with(old @slots)
   claim @slots.filter_map(slot => slot.stamp())
@@ -45,6 +50,7 @@ pub fn Layout.add(edit self, column: Column) {
 
   @slots.grow_by(Int(min(column.dropped_before, max_gap_width)), :gap(column.dropped_before))
   @slots.push(:column(column.stamp))
+  @columns = proof_only(@columns + [column])
 }
 
 pub fn Layout.into_slots(take self) -> List<Slot> {

@@ -89,6 +89,13 @@ fn chosen_settings(options: PictureOptions, height: Size) -> Settings {
 
 // Reads standard input if there's no `path`.
 fn read_capture(path: Path?, options: PictureOptions) -> (Strip, Shelf) {
+  // Activity is judged as the user asked. The usual threshold is 1% of the height, rounded up.
+  claim before Strip.new(header, settings, _) {
+    settings.tolerance == options.tolerance
+      and settings.margin == options.margin
+      and settings.threshold == (options.threshold else (header.height + 99) / 100)
+  }
+
   file = if path is some(named) { io.open(named) } else { io.open_stdin() }
   var reader = if file is some(opened) { opened.reader() } else { io.stdin() }
   header = read_header(edit reader)

@@ -111,6 +111,22 @@ test "empty stretches are shortened, and the rest keep their stamps" with scenar
   })
 }
 
+test "the usual threshold is 1% of the height, rounded up" with scenarios {
+  (height, least) = each((100, 1), (101, 2), (300, 3))
+  changed = each(least - 1, least)
+  var input = Header { gun, height }.encode()
+  for n in 0..40 {
+    rgb = List.filled_by(3 * height, at => u8(if n == 35 and at / 3 < changed { 0 } else { 200 }))
+    input.extend(concat([stamp_of(n).encode(), rgb]))
+  }
+
+  with_tool(() => {
+    expect run_command("picture - -o p --margin 1", input: input) == CommandResult {}
+    times = Timetable.from_png(saved("p")) else panic("it has a timetable")
+    expect times.slots.has(:column(stamp_of(35))) == (changed == least)
+  })
+}
+
 // Checks the picture `p`, and the marks that were printed with it.
 fn expect_plain_answer(race: plain.Race, printed: CommandResult) {
   expected = race.expected()

@@ -7,7 +7,7 @@ import ./layout { Column }
 pub type Margin = Int where it >= 1
 
 pub type Shortener {
-  threshold: Size,
+  pub readonly threshold: Size,
   margin: Margin,
   owed: Int,  // how many more columns the start of this stretch keeps
   kept: List<Column> = [],
@@ -22,10 +22,15 @@ spec fn is_removable(column: Column, threshold: Int) -> Bool {
 }
 
 // All that has been added and not removed, in order.
-pub spec fn Shortener.held(self) -> [Column] { @kept + @waiting.stand_in() }
+pub spec fn Shortener.held(self) -> [Column] { @decided() + @undecided() }
+pub spec fn Shortener.decided(self) -> [Column] { @kept }
+pub spec fn Shortener.undecided(self) -> [Column] { @waiting.stand_in() }
+
+// The first column that it holds, or else the next one that it's given, is sure to be kept.
+pub spec fn Shortener.keeps_first(self) -> Bool { @owed > 0 or not @kept.is_empty() }
 
 pub fn Shortener.new(threshold: Size, margin: Margin) -> Shortener {
-  claim result.held().is_empty() and result.threshold == threshold
+  claim result.held().is_empty() and result.threshold == threshold and result.keeps_first()
 
   Shortener { threshold, margin, owed: margin }
 }
@@ -37,10 +42,14 @@ pub fn Shortener.add(edit self, take column: Column) -> Column? {
   // Nothing is lost, changed or reordered, apart from the result, which is below the threshold.
   claim if result is some(removed) {
     is_removable(removed, @threshold)
-      and @kept + [removed] + @waiting.stand_in() == (old self).held() + [old column]
+      and @decided() + [removed] + @undecided() == (old self).held() + [old column]
   } else {
     @held() == (old self).held() + [old column]
   }
+
+  // A stretch keeps its ends.
+  claim if (old self).keeps_first() { not @decided().is_empty() }
+  claim if result is not none { not @undecided().is_empty() }
 
   is_active = column.activity >= @threshold
   if is_active or column.dropped_before > 0 {
@@ -71,7 +80,7 @@ pub fn Shortener.first_held(self) -> read Column? { @kept.first() else @waiting.
 
 // Hands over the columns that are sure to be kept by now.
 pub fn Shortener.take_kept(edit self) -> List<Column> {
-  claim result + @held() == (old self).held() and @threshold == old @threshold
+  claim result == (old self).decided() and identical(self, Shortener { ..old self, kept: [] })
 
   replace(edit @kept, [])
 }
@@ -79,6 +88,8 @@ pub fn Shortener.take_kept(edit self) -> List<Column> {
 // Hands over the rest, once the capture has ended.
 pub fn Shortener.finish(edit self) -> List<Column> {
   claim result == (old self).held() and @held().is_empty()
+  claim @threshold == old @threshold
+  claim if (old self).keeps_first() { @keeps_first() or not result.is_empty() }
 
   @end_stretch()
   @take_kept()

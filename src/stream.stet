@@ -119,7 +119,7 @@ fn Window.read_more(edit self, file: read io.File?) -> Bool {
 fn Window.fill(edit self, file: read io.File?, edit strip: Strip, edit envelope: Envelope) -> Bool {
   record_size = strip.header.record_size()
   loop {
-    fresh = @bytes[strip.offset - @at..@size]
+    fresh = @bytes[strip.offset() - @at..@size]
     if fresh.size >= record_size {
       records = fresh[..fresh.size.round_down(record_size)]
       envelope.enclose(records, record_size)
@@ -130,7 +130,7 @@ fn Window.fill(edit self, file: read io.File?, edit strip: Strip, edit envelope:
     if not @read_more(file) { break }
   }
 
-  if strip.offset < @at + @size { fail Damage.cut_short(strip.offset) }
+  if strip.offset() < @at + @size { fail Damage.cut_short(strip.offset()) }
   false
 }
 
@@ -140,7 +140,7 @@ fn window_size(held: Size, header: Header) -> Size { held + max(held, panel.reco
 
 fn read_all(file: read io.File?, opening: [u8]) {
   var strip = Work.take_strip() else panic("only the reader takes it")
-  var window = Window { bytes: opening, at: strip.offset, size: opening.size }
+  var window = Window { bytes: opening, at: strip.offset(), size: opening.size }
   var envelope = Envelope.new()
   window.bytes.grow_to(opening.size.round_up(panel.records_size(strip.header)), 0)
   while window.fill(file, edit strip, edit envelope) {

@@ -1,7 +1,8 @@
 // Takes a capture's columns as they arrive, and decides which ones the picture will show. It holds
 // no pixels, and its plans say where in the capture to find them.
-import ./activity { Background, Envelope }
-import ./capture { Damage, Header, Stamp, stamp_size }
+import ./activity { Background, Envelope, are_medians }
+import ./capture { Damage, Header, Stamp, record_at, stamp_size }
+import ./history { Delivery, History }
 import ./lanes { Spotter }
 import ./layout { Column, Layout }
 import ./panel { Plan, Source }
@@ -22,36 +23,82 @@ pub data Settings {
 
 pub type Strip {
   pub readonly header: Header,
-  threshold: Size,
   panel_width: Size,
   background: Background,
   shortener: Shortener,
   spotter: Spotter,
   layout: Layout = Layout.new(),
-  pub readonly offset: Size = capture.header_size,  // that of the next record
-  planned_at: Size = 0,                             // what `offset` was when plans were last made
+  count: Size = 0,       // how many records have been added
+  planned_at: Size = 0,  // what `count` was when plans were last made
   previous: Stamp? = none,
   empty_count: Int = 0,
+  pub readonly history: ProofOnly<History>,
+  pub readonly learned: ProofOnly<List<u8>>,  // the first background
 }
+  // No column is lost unless it's below the threshold, and each has its own record's stamp.
+  claim @history.shortens_to(@kept())
+  claim @history.has_followed(@learned, @background.levels)
+
+  // The rest agrees with the history.
+  claim @history.threshold == @shortener.threshold and @history.tolerance == @background.tolerance
+  claim @count == @history.deliveries.size
+  claim @previous == if @count == 0 { none } else { @history.deliveries[@count - 1].stamp() }
   claim @background.levels.size == 3 * @header.height
+  claim @shortener.keeps_first() or not @layout.columns.is_empty()
+
+  claim every method {
+    @header == old @header
+      and @learned == old @learned
+      and @history.threshold == old @history.threshold
+      and @history.tolerance == old @history.tolerance
+  }
+
+// All the columns that have been added and not removed.
+spec fn Strip.kept(self) -> [Column] { @layout.columns + @shortener.held() }
+
+// Where the next record is in the capture.
+pub fn Strip.offset(self) -> Size { @header.offset_of(@count) }
 
 // How many bytes of the stream `Strip.new` has to see.
 pub fn opening_size(header: Header) -> Size { activity.learning_columns * header.record_size() }
 
 // `opening` is what follows the header. It's only looked at, and still has to be passed to `add`.
 pub fn Strip.new(header: Header, settings: Settings, opening: [u8]) -> Strip {
+  claim succeeds == (opening.size >= header.record_size())
+  claim if succeeds {
+    result.header == header
+      and result.history.deliveries.is_empty()
+      and result.history.threshold == settings.threshold
+      and result.history.tolerance == settings.tolerance
+  }
+
+  // The empty track is learned from the first 31 columns, or from all if there are fewer.
+  spec size = header.record_size()
+  claim if succeeds {
+    are_medians(
+      result.learned,
+      range_list(0, min(opening.size / size, 31))
+        .map(n => record_at(opening, size, n)[stamp_size..]),
+    )
+  }
+
   if opening.is_empty() { fail Damage.no_columns }
+  record_size = header.record_size()
   var learned_from = List<[u8]>()
-  for record in opening.first_items(opening_size(header)).chunks(header.record_size()) {
-    if record.size == header.record_size() { learned_from.push(record[stamp_size..]) }
+  for n in 0..min(opening.size / record_size, activity.learning_columns) {
+    learned_from.push(opening[n * record_size + stamp_size..n * record_size + record_size])
   }
 
   if learned_from.is_empty() { fail Damage.cut_short(capture.header_size) }
+  background = Background.learn(learned_from, settings.tolerance)
   Strip {
     header,
-    threshold: settings.threshold,
+    history: proof_only(
+      History { tolerance: settings.tolerance, threshold: settings.threshold, deliveries: [] }
+    ),
+    learned: proof_only(background.levels),
     panel_width: panel.width_for(header),
-    background: Background.learn(learned_from, settings.tolerance),
+    background,
     shortener: Shortener.new(settings.threshold, settings.margin),
     spotter: Spotter.new(settings.lanes, i128(header.gun) + i128(settings.after.micros()) * 1000),
   }
@@ -63,12 +110,20 @@ pub fn Strip.add(edit self, records: [u8], envelope: Envelope) {
   require records.size % @header.record_size() == 0
   proved require envelope.encloses(records)
 
+  // The history gains these records, and nothing else.
+  claim if succeeds {
+    @history.deliveries.flat_map(delivery => delivery.record)
+      == (old @history.deliveries).flat_map(delivery => delivery.record) + records
+  }
+
   size = @header.record_size()
   @background.narrow_to(envelope)
   for n in 0..records.size / size {
     invariant @background.is_narrowed_to(envelope) and @header == old @header
+    invariant @history.deliveries.flat_map(delivery => delivery.record)
+      == (old @history.deliveries).flat_map(delivery => delivery.record) + records[..n * size]
 
-    prove envelope.holds(capture.record_at(records, size, n)[stamp_size..])
+    prove envelope.holds(record_at(records, size, n)[stamp_size..])
     @add_record(records[n * size..n * size + size], envelope)
   }
 }
@@ -76,43 +131,64 @@ pub fn Strip.add(edit self, records: [u8], envelope: Envelope) {
 fn Strip.add_record(edit self, record: [u8], envelope: Envelope) {
   proved require record.size == @header.record_size()
   proved require envelope.holds(record[stamp_size..]) and @background.is_narrowed_to(envelope)
-  claim @background.is_narrowed_to(envelope) and @header == old @header
+  claim @background.is_narrowed_to(envelope)
+  spec delivery = Delivery { record, track: (old @background).levels }
+  claim if succeeds { @history.deliveries == old @history.deliveries + [delivery] }
 
   stamp = Stamp.decode(record)
   dropped_before = if @previous is some(previous) {
-    capture.dropped_between(previous, stamp, @offset)
+    capture.dropped_between(previous, stamp, @offset())
   } else {
     0
   }
 
   activity = @background.compare(record[stamp_size..])
   changed = if @spotter.needs_rows(activity) { copy @background.changed } else { [] }
-  if activity < @threshold {
+  if activity < @shortener.threshold {
     @empty_count += 1
     if @empty_count % follow_interval == 0 { @background.follow(record[stamp_size..], envelope) }
   }
 
-  _ = @shortener.add(Column { stamp, dropped_before, offset: @offset, changed, activity })
+  column = Column { stamp, dropped_before, number: @count, changed, activity }
+  proof history.adding_keeps_shortened(
+    @history,
+    @layout.columns + @shortener.held(),
+    delivery,
+    column,
+  )
+  proof history.adding_keeps_followed(@history, @learned, delivery, @background.levels)
+  @history = proof_only(@history.then(delivery))
+  if @shortener.add(column) is some(removed) {
+    proof history.removing_keeps_shortened(
+      @history,
+      @layout.columns + @shortener.decided(),
+      removed,
+      @shortener.undecided(),
+    )
+  }
+
   @previous = stamp
-  @offset += record.size
+  @count += 1
 }
 
 // Plans panels for the columns that are sure to be kept by now, or at the end for all the rest.
 // A plan's columns were either all added since the last call, or all before it and in a row.
 pub fn Strip.plan(edit self, has_ended: Bool = false) -> List<Plan> {
   // Each column that leaves the shortener enters the layout, once and in order.
-  claim @stamps() == (old self).stamps()
+  claim @kept() == (old self).kept() and identical(@history, old @history)
   claim if has_ended { @shortener.held().is_empty() }
 
   var plans = List<Plan>(), was_earlier = false
   kept = if has_ended { @shortener.finish() } else { @shortener.take_kept() }
-  for column in kept {
+  for at, column in kept {
+    invariant @layout.columns == old @layout.columns + kept[..at]
+
     first = @layout.slots.size
     @layout.add(column)
     @spotter.see(column)
-    is_earlier = column.offset < @planned_at
+    is_earlier = column.number < @planned_at
     for x in first..@layout.slots.size {
-      source = Source.of(@layout.slots[x], column.offset)
+      source = Source.of(@layout.slots[x], @header.offset_of(column.number))
       if is_earlier == was_earlier
           and edit plans.last() is some(plan)
           and plan.sources.size < @panel_width {
@@ -125,17 +201,14 @@ pub fn Strip.plan(edit self, has_ended: Bool = false) -> List<Plan> {
     }
   }
 
-  @planned_at = @offset
+  @planned_at = @count
   plans
 }
 
-// Those of all the columns that have been added and not removed.
-spec fn Strip.stamps(self) -> [Stamp] {
-  @layout.slots.filter_map(slot => slot.stamp()) + @shortener.held().map(column => column.stamp)
-}
-
 // No later plan has a column from before this offset.
-pub fn Strip.needed_from(self) -> Size { @shortener.first_held()?.offset else @offset }
+pub fn Strip.needed_from(self) -> Size {
+  @header.offset_of(@shortener.first_held()?.number else @count)
+}
 
 // Returns the layout, and the column in which each lane's runner arrives.
 pub fn Strip.finish(take self) -> (Layout, List<Stamp?>) {
