@@ -5,6 +5,7 @@ part proofs/history
 import ./activity { is_step_toward, true_activity }
 import ./capture { Stamp, stamp_in, stamp_size }
 import ./layout { Column }
+import ./timetable { is_before }
 
 // A column's record, and the empty track as it was known when that arrived.
 pub spec data Delivery { record: List<u8>, track: List<u8> }
@@ -23,6 +24,12 @@ pub spec fn Delivery.activity(self, tolerance: Int) -> Int {
 
 pub spec fn History.then(self, next: Delivery) -> History {
   History { ..self, deliveries: @deliveries + [next] }
+}
+
+pub spec fn History.is_in_order(self) -> Bool {
+  every n in 1..@deliveries.size {
+    is_before(@deliveries[n - 1].stamp(), @deliveries[n].stamp())
+  }
 }
 
 // How many columns the camera dropped just before the one that it delivered as number `n`.

@@ -1,6 +1,6 @@
 // Lays columns side by side in order of time, and marks wherever some are missing.
 import ./capture { Stamp }
-import ./timetable { Slot }
+import ./timetable { Slot, is_before, rises }
 
 // A gap is as wide as the columns that were dropped, up to this. Otherwise a camera that was away
 // for a minute, or one bad counter, would bury the race.
@@ -19,6 +19,9 @@ pub type Layout {
   pub readonly slots: List<Slot> = [],
   pub readonly columns: ProofOnly<List<Column>> = proof_only([]),
 }
+  claim @slots == laid_out(@columns)
+  claim rises(@slots)
+
   // Columns only touch if the camera took one right after the other.
   claim every x in 1..@slots.size {
     if @slots[x - 1] is :column(earlier) and @slots[x] is :column(later) {
@@ -26,10 +29,33 @@ pub type Layout {
     }
   }
 
-pub fn Layout.new() -> Layout { Layout {} }
+// Before each column come a seam that counts the columns removed there, if any were, and then a gap
+// with an x for each column that was dropped, up to 64.
+pub spec fn laid_out(columns: [Column]) -> [Slot] {
+  last = columns.last() else return []
+  earlier = columns[..columns.size - 1]
+  removed = if earlier.last() is some(previous) { last.number - previous.number - 1 } else { 0 }
+  seam: [Slot] = if removed > 0 { [:seam(u64(removed))] } else { [] }
+  gap = range_list(0, Int(min(last.dropped_before, 64))).map(_ => Slot.gap(last.dropped_before))
+  laid_out(earlier) + seam + gap + [:column(last.stamp)]
+}
+
+// The camera dropped none between these two, unless it was just before the later one.
+pub spec fn Column.may_follow(self, earlier: Column) -> Bool {
+  is_before(earlier.stamp, @stamp)
+    and earlier.number < @number
+    and @stamp.counter - earlier.stamp.counter == @number - earlier.number + @dropped_before
+}
+
+pub fn Layout.new() -> Layout {
+  claim result.columns.is_empty()
+
+  Layout {}
+}
 
 // Whatever is missing between two columns, and wasn't dropped, was removed.
 pub fn Layout.add(edit self, column: Column) {
+  proved require if @columns.last() is some(previous) { column.may_follow(previous) }
   claim @columns == old @columns + [column]
 
   // The column is shown once, with its own stamp, after all that was there.

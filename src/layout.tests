@@ -1,5 +1,9 @@
 fn column(counter: u64, dropped_before: u64 = 0) -> Column {
-  Column { stamp: Stamp { counter, time: counter }, dropped_before }
+  Column {
+    stamp: Stamp { counter, time: counter },
+    dropped_before,
+    number: Int(counter - dropped_before),
+  }
 }
 
 fn slot(counter: u64) -> Slot { :column(Stamp { counter, time: counter }) }

@@ -36,7 +36,7 @@ pub type Strip {
   pub readonly learned: ProofOnly<List<u8>>,  // the first background
 }
   // No column is lost unless it's below the threshold, and each has its own record's stamp.
-  claim @history.shortens_to(@kept())
+  claim @history.is_in_order() and @history.shortens_to(@kept())
   claim @history.has_followed(@learned, @background.levels)
 
   // The rest agrees with the history.
@@ -178,6 +178,8 @@ pub fn Strip.plan(edit self, has_ended: Bool = false) -> List<Plan> {
   claim @kept() == (old self).kept() and identical(@history, old @history)
   claim if has_ended { @shortener.held().is_empty() }
 
+  spec all = @kept()
+  proof history.kept_columns_follow(@history, all)
   var plans = List<Plan>(), was_earlier = false
   kept = if has_ended { @shortener.finish() } else { @shortener.take_kept() }
   for at, column in kept {

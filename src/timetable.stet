@@ -15,6 +15,19 @@ pub fn Slot.stamp(self) -> Stamp? {
   if self is :column(stamp) { stamp } else { none }
 }
 
+pub spec fn is_before(earlier: Stamp, later: Stamp) -> Bool {
+  earlier.counter < later.counter and earlier.time < later.time
+}
+
+// From left to right, the columns are in the order that the camera took them.
+pub spec fn rises(slots: [Slot]) -> Bool {
+  every right in 0..slots.size {
+    every left in 0..right {
+      if slots[left] is :column(a) and slots[right] is :column(b) { is_before(a, b) }
+    }
+  }
+}
+
 // `slots` goes from left to right.
 pub data Timetable { gun: u64, slots: List<Slot> }
 

@@ -27,3 +27,23 @@ pub proof fn adding_keeps_followed(past: History, learned: [u8], next: Delivery,
   require past.then(next).may_lead_to(past.deliveries.size, track)
   claim past.then(next).has_followed(learned, track)
 }
+
+pub proof fn kept_columns_follow(past: History, kept: [Column]) {
+  require past.is_in_order(), past.shortens_to(kept)
+  claim every i in 1..kept.size { kept[i].may_follow(kept[i - 1]) } by {
+    joined_columns_follow(past, kept[i - 1], kept[i])
+  }
+}
+
+proof fn joined_columns_follow(past: History, earlier: Column, later: Column) {
+  require past.is_in_order(),
+    past.describes(earlier),
+    past.describes(later),
+    past.may_join(earlier, later)
+  claim later.may_follow(earlier)
+
+  prove every n in earlier.number..later.number {
+    past.deliveries[n].stamp().counter == earlier.stamp.counter + n - earlier.number
+      and past.deliveries[n].stamp().time >= earlier.stamp.time
+  }
+}
