@@ -5,6 +5,7 @@ import system
 import ./capture { Damage, Header }
 import ./demo
 import ./lanes
+import ./layout
 import ./marks { Mark }
 import ./picture { Direction, Look, Picture, TooWide }
 import ./pixels { Color }
@@ -15,7 +16,7 @@ import ./scan
 import ./shelf { Shelf }
 import ./shorten { Margin }
 import ./stream
-import ./strip { Settings, Strip }
+import ./strip { Finished, Settings, Strip }
 import ./timetable { Timetable }
 
 // Makes finish pictures from a race camera's columns, and reads times from an official's marks.
@@ -88,7 +89,7 @@ fn chosen_settings(options: PictureOptions, height: Size) -> Settings {
 }
 
 // Reads standard input if there's no `path`.
-fn read_capture(path: Path?, options: PictureOptions) -> (Strip, Shelf) {
+fn read_capture(path: Path?, options: PictureOptions) -> (Finished, Shelf) {
   // Activity is judged as the user asked. The usual threshold is 1% of the height, rounded up.
   claim before Strip.new(header, settings, _) {
     settings.tolerance == options.tolerance
@@ -119,10 +120,17 @@ fn read_capture(path: Path?, options: PictureOptions) -> (Strip, Shelf) {
 }
 
 // Returns the picture, the head of its file and the suggested marks.
-fn compose(take columns: Strip, look: Look) -> (Picture, List<u8>, List<Mark>) {
-  header = columns.header
-  (layout, arrivals) = columns.finish()
-  times = picture.timetable_of(header.gun, layout, look.direction)
+fn compose(take finished: Finished, look: Look) -> (Picture, List<u8>, List<Mark>) {
+  // The times that are saved are those of every kept column, with its gap and seam.
+  spec slots = layout.laid_out((old finished).layout.columns)
+  claim if succeeds {
+    Timetable.from_png(result.1) is some(saved)
+      and saved.gun == (old finished).header.gun
+      and saved.slots == if look.direction is :right { slots.reversed() } else { slots }
+  }
+
+  (header, arrivals) = (finished.header, finished.arrivals)
+  times = picture.timetable_of(header.gun, finished.into_layout(), look.direction)
   made = Picture.new(times, header.height, look)
   head = made.head(times) catch TooWide(_) {
     fail Refusal { message: "the picture is too wide for a PNG" }
@@ -143,12 +151,12 @@ fn make_picture(source: cli.FileOrDash, options: PictureOptions) {
     fail Refusal { message: "the picture would overwrite the capture" }
   }
 
-  (columns, panels) = read_capture(source.path(), options) catch Damage(damage) {
+  (finished, panels) = read_capture(source.path(), options) catch Damage(damage) {
     fail Refusal { message: "{source.text()}: {damage.message()}" }
   }
 
   look = Look { direction: options.direction, color: options.color }
-  (made, head, suggested) = compose(columns, look)
+  (made, head, suggested) = compose(finished, look)
   save.picture(options.out.path(), made, head, panels)
   if not suggested.is_empty() { io.write_stdout(marks.text(suggested)) }
 }

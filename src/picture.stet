@@ -58,6 +58,7 @@ pub fn Picture.row_size(self) -> Size { png.row_size(@pixel().size * @width) }
 
 pub fn Picture.head(self, times: Timetable) -> List<u8> {
   require times.slots.size == @width
+  claim if succeeds { Timetable.from_png(result) == times }
 
   note = times.encode()
   if max(note.size, @width) > png.max_size { fail TooWide {} }

@@ -40,6 +40,7 @@ fn add_chunk(edit out: List<u8>, name: Str, contents: [u8]) {
 
 pub fn head(width: Size, height: Size, pixel: Pixel, note: [u8]) -> List<u8> {
   require 1 <= width <= max_size, 1 <= height <= max_size, note.size <= max_size
+  claim read_note(result) is some(noted) and noted.width == width and noted.note == note
 
   var out = copy signature[..]
   shape = concat([u32(width).be_bytes(), u32(height).be_bytes(), [8, pixel.code, 0, 0, 0]])

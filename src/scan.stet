@@ -4,15 +4,16 @@ import io
 import tasks
 import ./activity { Envelope }
 import ./capture { Damage, Header }
-import ./panel { CaptureChanged, Packer }
+import ./panel { CaptureChanged, Packer, Plan }
 import ./pixels { Color }
 import ./shelf { Shelf, Stock, read_whole }
-import ./strip { Strip }
+import ./strip { Finished, Strip }
 
 // The strip has to see the batches in order, since the background depends on all that came before.
 // So it's passed from core to core, and they do the rest of their work at the same time.
 port type Baton {
   strip: Strip?,  // none while a core has it
+  finished: Finished? = none,
   batch_count: Size,
   dealt: Size = 0,
   turn: Size = 0,
@@ -42,6 +43,10 @@ pub fn Baton.pass(edit self, take strip: Strip) {
   baton_passed.wake_all()
 }
 
+pub fn Baton.end(edit self, take finished: Finished) { @finished = finished }
+
+pub fn Baton.take_finished(edit self) -> Finished? { @finished.take() }
+
 pub fn Baton.hand_in(edit self, take stock: Stock) { @stocks.push(stock) }
 
 pub fn Baton.take_stocks(edit self) -> List<Stock> { replace(edit @stocks, []) }
@@ -57,6 +62,18 @@ fn wait_for_turn(batch: Size) -> Strip? {
   } else {
     none
   }
+}
+
+fn end_turn(take strip: Strip, is_last: Bool) -> List<Plan> {
+  if is_last {
+    (finished, rest) = strip.finish()
+    Relay.end(finished)
+    return rest
+  }
+
+  plans = strip.plan()
+  Relay.pass(strip)
+  plans
 }
 
 // A batch has a panel's worth of records. If those are short and the file is long, it has several
@@ -81,16 +98,15 @@ pub fn read(
   take strip: Strip,
   shown: Color?,
   edit shelf: Shelf,
-) -> Strip {
+) -> Finished {
   header = strip.header
   end = capture.header_size + (size - capture.header_size).round_down(header.record_size())
   batch_count = (end - capture.header_size).ceil_div(batch_size(header, end))
   with Relay = Baton { strip, batch_count } {
     cores.each(core_count, core => take_batches(file, end, header, shown, shelf, core))
-    if Relay.turn_now() < batch_count { fail file.error(:canceled) }
     if end < size { fail Damage.cut_short(end) }
     for stock in take Relay.take_stocks() { shelf.add(stock) }
-    Relay.take_strip() else panic("the last core passed it on")
+    Relay.take_finished() else fail file.error(:canceled)
   }
 }
 
@@ -105,8 +121,7 @@ fn take_batches(file: io.File, end: Size, header: Header, shown: Color?, shelf: 
 
     var strip = wait_for_turn(batch) else return
     strip.add(buffer[..size], envelope)
-    plans = strip.plan(has_ended: at + size == end)
-    Relay.pass(strip)
+    plans = end_turn(strip, at + size == end)
 
     // The margin before a runner may be in earlier batches. It's read again, once this one is done.
     for plan in reverse plans {

@@ -69,8 +69,10 @@ pub fn Shortener.add(edit self, take column: Column) -> Column? {
   if @waiting.size > @margin { @waiting.pop_front() } else { none }
 }
 
-fn Shortener.end_stretch(edit self) {
-  claim @kept == (old self).held() and @waiting.is_empty()
+// Keeps all that's waiting. Call it once the capture has ended.
+pub fn Shortener.end_stretch(edit self) {
+  claim @decided() == (old self).held() and @undecided().is_empty()
+  claim @threshold == old @threshold and @owed == old @owed
 
   while @waiting.pop_front() is some(column) { @kept.push(column) }
 }
@@ -83,14 +85,4 @@ pub fn Shortener.take_kept(edit self) -> List<Column> {
   claim result == (old self).decided() and identical(self, Shortener { ..old self, kept: [] })
 
   replace(edit @kept, [])
-}
-
-// Hands over the rest, once the capture has ended.
-pub fn Shortener.finish(edit self) -> List<Column> {
-  claim result == (old self).held() and @held().is_empty()
-  claim @threshold == old @threshold
-  claim if (old self).keeps_first() { @keeps_first() or not result.is_empty() }
-
-  @end_stretch()
-  @take_kept()
 }

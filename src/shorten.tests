@@ -58,5 +58,6 @@ test "just the middles of empty stretches are removed" (events: List<Event>, mar
     }
   }
 
-  expect kept + shortener.finish() == expected_kept and removed == expected_removed
+  shortener.end_stretch()
+  expect kept + shortener.take_kept() == expected_kept and removed == expected_removed
 }

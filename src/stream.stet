@@ -9,7 +9,7 @@ import ./capture { Damage, Header }
 import ./panel { CaptureChanged, Packer, Plan }
 import ./pixels { Color }
 import ./shelf { Shelf, Stock }
-import ./strip { Strip }
+import ./strip { Finished, Strip }
 
 // One alone can't quite keep up with a pipe.
 pub const packer_count = 2
@@ -24,8 +24,8 @@ data Job { window: Window, plans: List<Plan> }
 
 // What the cores share. A job's buffer comes back as a spare once it's done.
 port type Desk {
-  strip: Strip?,  // none while the reader has it
-  has_ended: Bool = false,
+  strip: Strip?,  // none once the reader has it
+  finished: Finished? = none,
   jobs: Deque<Job> = Deque(),
   spares: List<List<u8>>,
   stocks: List<Stock> = [],
@@ -38,19 +38,21 @@ const spare_added = tasks.Notify.new()
 
 pub fn Desk.take_strip(edit self) -> Strip? { @strip.take() }
 
-pub fn Desk.end(edit self, take strip: Strip) {
-  (@strip, @has_ended) = (strip, true)
+pub fn Desk.end(edit self, take finished: Finished) {
+  @finished = finished
   job_added.wake_all()
 }
+
+pub fn Desk.take_finished(edit self) -> Finished? { @finished.take() }
 
 pub fn Desk.add_job(edit self, take job: Job) {
   @jobs.push_back(job)
   job_added.wake_one()
 }
 
-pub fn Desk.is_idle(self) -> Bool { @jobs.is_empty() and not @has_ended }
+pub fn Desk.is_idle(self) -> Bool { @jobs.is_empty() and @finished is none }
 
-pub fn Desk.is_done(self) -> Bool { @jobs.is_empty() and @has_ended }
+pub fn Desk.is_done(self) -> Bool { @jobs.is_empty() and @finished is not none }
 
 pub fn Desk.take_job(edit self) -> Job? { @jobs.pop_front() }
 
@@ -72,7 +74,7 @@ pub fn read(
   take strip: Strip,
   shown: Color?,
   edit shelf: Shelf,
-) -> Strip {
+) -> Finished {
   header = strip.header
   with Work = Desk { strip, spares: List.filled(most_jobs, List<u8>()) } {
     cores.each(1 + packer_count, core => {
@@ -80,7 +82,7 @@ pub fn read(
     })
 
     for stock in take Work.take_stocks() { shelf.add(stock) }
-    Work.take_strip() else fail error(file, :canceled)
+    Work.take_finished() else fail error(file, :canceled)
   }
 }
 
@@ -163,8 +165,9 @@ fn read_all(file: read io.File?, opening: [u8]) {
     window.bytes.truncate(size)
   }
 
-  Work.add_job(Job { window, plans: strip.plan(has_ended: true) })
-  Work.end(strip)
+  (finished, plans) = strip.finish()
+  Work.add_job(Job { window, plans })
+  Work.end(finished)
 }
 
 fn pack_all(header: Header, shown: Color?, shelf: Shelf, core: Size) {

@@ -171,17 +171,16 @@ fn Strip.add_record(edit self, record: [u8], envelope: Envelope) {
   @count += 1
 }
 
-// Plans panels for the columns that are sure to be kept by now, or at the end for all the rest.
-// A plan's columns were either all added since the last call, or all before it and in a row.
-pub fn Strip.plan(edit self, has_ended: Bool = false) -> List<Plan> {
+// Plans panels for the columns that are sure to be kept by now. A plan's columns were either all
+// added since the last call, or all before it and in a row.
+pub fn Strip.plan(edit self) -> List<Plan> {
   // Each column that leaves the shortener enters the layout, once and in order.
-  claim @kept() == (old self).kept() and identical(@history, old @history)
-  claim if has_ended { @shortener.held().is_empty() }
+  claim @layout.columns == old @layout.columns + (old @shortener).decided()
+  claim @shortener.held() == (old @shortener).undecided() and identical(@history, old @history)
 
-  spec all = @kept()
-  proof history.kept_columns_follow(@history, all)
   var plans = List<Plan>(), was_earlier = false
-  kept = if has_ended { @shortener.finish() } else { @shortener.take_kept() }
+  proof history.kept_columns_follow(@history, @kept())
+  kept = @shortener.take_kept()
   for at, column in kept {
     invariant @layout.columns == old @layout.columns + kept[..at]
 
@@ -212,7 +211,24 @@ pub fn Strip.needed_from(self) -> Size {
   @header.offset_of(@shortener.first_held()?.number else @count)
 }
 
-// Returns the layout, and the column in which each lane's runner arrives.
-pub fn Strip.finish(take self) -> (Layout, List<Stamp?>) {
-  (take @layout, (take @spotter).finish())
+// A whole capture's layout, and the column in which each lane's runner arrives.
+pub type Finished {
+  pub readonly header: Header,
+  pub readonly layout: Layout,
+  pub readonly arrivals: List<Stamp?>,
+  pub readonly history: ProofOnly<History>,
 }
+  // The layout runs from the first column to the last, and has all that may not be removed.
+  claim @history.shortens_to(@layout.columns)
+
+// Call this once the capture has ended. It also returns the plans for all the rest.
+pub fn Strip.finish(take self) -> (Finished, List<Plan>) {
+  claim result.0.header == (old self).header and identical(result.0.history, (old self).history)
+
+  @shortener.end_stretch()
+  plans = @plan()
+  Strip { header, layout, spotter, history: past, .. } = take self
+  (Finished { header, layout, arrivals: spotter.finish(), history: past }, plans)
+}
+
+pub fn Finished.into_layout(take self) -> Layout { take @layout }
