@@ -62,7 +62,8 @@ pub fn Layout.add(edit self, column: Column) {
   claim @slots.starts_with(old @slots)
   claim @slots.filter_map(slot => slot.stamp())
     == (old @slots).filter_map(slot => slot.stamp()) + [column.stamp]
-  claim @slots.last() == :column(column.stamp)
+  claim every x in (old @slots).size..@slots.size - 1 { @slots[x] is not :column(_) }
+  claim @slots.size > (old @slots).size and @slots.last() == :column(column.stamp)
 
   // Every drop is shown as a gap, just before the column that follows it.
   claim if column.dropped_before > 0 {

@@ -1,6 +1,7 @@
 // A *panel* is the pixels of a few neighboring x's of the picture. It holds the first band of rows
 // of each, then the second band of each, and so on, so that a painter finds its rows in one piece.
 import ./capture { Header, Stamp, stamp_size }
+import ./history { History }
 import ./pixels { Color, band_size }
 import ./timetable { Slot }
 
@@ -9,6 +10,8 @@ pub const usual_bytes = 576 * 1024
 
 // The most x's in a panel.
 pub fn width_for(header: Header) -> Size {
+  claim 1 <= result <= pixels.max_width
+
   (usual_bytes / (3 * header.height)).round_down(32).clamp(32, pixels.max_width)
 }
 
@@ -28,6 +31,34 @@ pub fn Source.of(slot: Slot, offset: Size) -> Source {
 
 // What a panel shows. `first` is how many x's come before it in time.
 pub data Plan { first: Size, sources: List<Source> }
+
+// One after another, the plans have each x from `from` up to `to`, and none is too wide to paint.
+pub spec fn tile(plans: [Plan], from: Int, to: Int) -> Bool {
+  (plans.last()?.end() else from) == to and every i, plan in plans {
+    plan.first == (if i == 0 { from } else { plans[i - 1].end() })
+      and 1 <= plan.sources.size <= pixels.max_width
+  }
+}
+
+spec fn Plan.end(self) -> Int { @first + @sources.size }
+
+// Each source is the one for the slot at its x.
+pub spec fn Plan.shows(self, slots: [Slot], header: Header, past: History) -> Bool {
+  every i, source in @sources {
+    @first + i < slots.size and source.is_for(slots[@first + i], header, past)
+  }
+}
+
+// A column's pixels come from the record that was delivered with its stamp.
+pub spec fn Source.is_for(self, slot: Slot, header: Header, past: History) -> Bool {
+  match self {
+    :column(offset, stamp) => slot == :column(stamp) and any n, delivery in past.deliveries {
+      delivery.stamp() == stamp and offset == capture.header_size + n * header.record_size()
+    }
+    :gap => slot is :gap(_)
+    :seam => slot is :seam(_)
+  }
+}
 
 // The part of the capture that has the plan's columns, if it has any.
 pub fn Plan.span(self, header: Header) -> (Size, Size)? {

@@ -6,6 +6,7 @@ import ./history { Delivery, History }
 import ./lanes { Spotter }
 import ./layout { Column, Layout }
 import ./panel { Plan, Source }
+import ./pixels
 import ./shorten { Margin, Shortener }
 
 // The background follows the light once in this many empty columns. That's several levels a second
@@ -44,6 +45,7 @@ pub type Strip {
   claim @count == @history.deliveries.size
   claim @previous == if @count == 0 { none } else { @history.deliveries[@count - 1].stamp() }
   claim @background.levels.size == 3 * @header.height
+  claim 1 <= @panel_width <= pixels.max_width
   claim @shortener.keeps_first() or not @layout.columns.is_empty()
 
   claim every method {
@@ -174,22 +176,35 @@ fn Strip.add_record(edit self, record: [u8], envelope: Envelope) {
 // Plans panels for the columns that are sure to be kept by now. A plan's columns were either all
 // added since the last call, or all before it and in a row.
 pub fn Strip.plan(edit self) -> List<Plan> {
+  claim @layout.slots.starts_with((old @layout).slots)
+
   // Each column that leaves the shortener enters the layout, once and in order.
   claim @layout.columns == old @layout.columns + (old @shortener).decided()
   claim @shortener.held() == (old @shortener).undecided() and identical(@history, old @history)
+
+  // Each new x is planned once, from the record whose stamp is listed there.
+  claim panel.tile(result, (old @layout).slots.size, @layout.slots.size)
+  claim every plan in result { plan.shows(@layout.slots, @header, @history) }
 
   var plans = List<Plan>(), was_earlier = false
   proof history.kept_columns_follow(@history, @kept())
   kept = @shortener.take_kept()
   for at, column in kept {
     invariant @layout.columns == old @layout.columns + kept[..at]
+    invariant panel.tile(plans, (old @layout).slots.size, @layout.slots.size)
+    invariant every plan in plans { plan.shows(@layout.slots, @header, @history) }
 
     first = @layout.slots.size
     @layout.add(column)
     @spotter.see(column)
     is_earlier = column.number < @planned_at
     for x in first..@layout.slots.size {
+      invariant panel.tile(plans, (old @layout).slots.size, x)
+      invariant every plan in plans { plan.shows(@layout.slots, @header, @history) }
+
       source = Source.of(@layout.slots[x], @header.offset_of(column.number))
+      prove @history.describes(column)
+      prove source.is_for(@layout.slots[x], @header, @history)
       if is_earlier == was_earlier
           and edit plans.last() is some(plan)
           and plan.sources.size < @panel_width {
@@ -224,6 +239,10 @@ pub type Finished {
 // Call this once the capture has ended. It also returns the plans for all the rest.
 pub fn Strip.finish(take self) -> (Finished, List<Plan>) {
   claim result.0.header == (old self).header and identical(result.0.history, (old self).history)
+  claim panel.tile(result.1, (old self).layout.slots.size, result.0.layout.slots.size)
+  claim every plan in result.1 {
+    plan.shows(result.0.layout.slots, result.0.header, result.0.history)
+  }
 
   @shortener.end_stretch()
   plans = @plan()
