@@ -163,12 +163,17 @@ fn make_picture(source: cli.FileOrDash, options: PictureOptions) {
 
 // Returns the picture's id too. Reads only the head of the file, since the pixels aren't needed.
 fn read_timetable(picture_file: cli.File) -> (Timetable, Text) {
+  claim if succeeds {
+    timetable.rises(result.0.slots) or timetable.falls(result.0.slots)
+  }
+
   file = io.open(picture_file.path())
   if file.read_exact(0, png.lead_size) is some(lead)
       and png.note_end(lead) is some(end)
       and end <= file.size()
       and file.read_exact(0, end) is some(head)
       and Timetable.from_png(head) is some(found)
+      and found.is_in_order()
       and timetable.picture_id(head) is some(id) {
     return (found, id)
   }

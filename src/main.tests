@@ -290,6 +290,16 @@ test "a picture whose times are missing or don't fit it is refused" with scenari
   })
 }
 
+test "a picture whose times are out of order is refused" with scenarios {
+  order = each([1, 3, 2], [3, 1, 2], [1, 2, 2])
+  note = Timetable { gun, slots: order.map(n => :column(stamp_of(n))) }.encode()
+  with_tool(() => {
+    write_file("p", png.head(3, 1, :rgb, note))
+    expect run_command("results p -", input: "lane,x,confirmed\n1,1,yes\n2,2,yes\n")
+      == refused("p: it has no times, so it was edited, is damaged or isn't a finish picture")
+  })
+}
+
 test "confirmed marks become times and places" with scenarios {
   with_tool(() => {
     // From the left, the picture shows columns 45, 44, a gap, 42, 41, 40 and 39, a seam and 0.

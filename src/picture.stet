@@ -9,7 +9,7 @@ import ./pixels { Color, band_rows, band_size, plane }
 import ./png
 import ./ruler { Ruler }
 import ./shelf { Panel, Shelf }
-import ./timetable { Timetable }
+import ./timetable { Timetable, falls, rises }
 
 // The way that the runners move, as the camera sees them. The winner is at that end of the picture.
 pub type Direction = left | right
@@ -28,6 +28,7 @@ pub fn timetable_of(gun: u64, take layout: Layout, direction: Direction) -> Time
   claim result.gun == gun
   claim result.slots
     == if direction is :right { (old layout).slots.reversed() } else { (old layout).slots }
+  claim if direction is :right { falls(result.slots) } else { rises(result.slots) }
 
   var slots = layout.into_slots()
   if direction is :right { slots.reverse() }

@@ -1,7 +1,7 @@
 // Turns confirmed marks into times and places.
 import ./clock { exact_seconds, official_time }
 import ./marks { Lane, Mark }
-import ./timetable { Timetable }
+import ./timetable { Timetable, falls, rises }
 
 pub table Fault | message: Str {
   no_x          | "has no x"
@@ -123,6 +123,8 @@ fn give_places(take finishes: List<Finish>) -> List<Placing> {
 
 // One bad mark fails them all, since leaving a runner out would change the others' places.
 pub fn rank(times: Timetable, picture_id: Str, marks: [Mark]) -> List<Placing> {
+  proved require rises(times.slots) or falls(times.slots)
+
   // Good marks are accepted, and no others.
   claim succeeds == are_acceptable(marks, times, picture_id)
 
@@ -154,6 +156,16 @@ pub fn rank(times: Timetable, picture_id: Str, marks: [Mark]) -> List<Placing> {
       every b in result {
         (a.place < b.place) == (a.finish.elapsed < b.finish.elapsed)
           and if a.finish.x == b.finish.x { a.place == b.place }
+      }
+    }
+  }
+
+  // A mark that's nearer the winner's end beats one that's farther, so no other marks tie.
+  claim if succeeds {
+    every a in result {
+      every b in result {
+        (if rises(times.slots) { (a.place < b.place) == (a.finish.x < b.finish.x) })
+          and (if falls(times.slots) { (a.place < b.place) == (a.finish.x > b.finish.x) })
       }
     }
   }

@@ -28,12 +28,52 @@ pub spec fn rises(slots: [Slot]) -> Bool {
   }
 }
 
+// The same, from right to left.
+pub spec fn falls(slots: [Slot]) -> Bool {
+  every right in 0..slots.size {
+    every left in 0..right {
+      if slots[left] is :column(a) and slots[right] is :column(b) { is_before(b, a) }
+    }
+  }
+}
+
 // `slots` goes from left to right.
 pub data Timetable { gun: u64, slots: List<Slot> }
 
 Timetable is Bytes { is_saved = true }
 
 pub fn Timetable.encode(self) -> List<u8> { bytes.encode(self) }
+
+// Whether time runs one way across the whole picture.
+pub fn Timetable.is_in_order(self) -> Bool {
+  claim result == (rises(@slots) or falls(@slots))
+
+  var is_rising = true, is_falling = true, previous: Stamp? = none
+  spec var previous_x = 0
+  for x, slot in @slots {
+    invariant is_rising == rises(@slots[..x]) and is_falling == falls(@slots[..x])
+    invariant if previous is some(stamp) {
+      0 <= previous_x < x and @slots[previous_x] == :column(stamp)
+    } else {
+      previous_x == 0
+    }
+
+    invariant every between in previous_x + Int(previous is not none)..x {
+      @slots[between] is not :column(_)
+    }
+
+    :column(right) = slot else continue
+    if previous is some(left) {
+      is_rising = is_rising and left.counter < right.counter and left.time < right.time
+      is_falling = is_falling and left.counter > right.counter and left.time > right.time
+    }
+
+    previous = right
+    spec previous_x = x
+  }
+
+  is_rising or is_falling
+}
 
 // Tells pictures apart if any x means something else in them. The letter keeps a spreadsheet from
 // taking it for a number. Reads the start of a picture's file, and returns none if it's damaged.
