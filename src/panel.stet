@@ -79,6 +79,7 @@ fn dashes(height: Size, shown: Color?, rgb: [u8; 3], dash_rows: Size) -> List<u8
 
 // Makes panels, each in the memory of the last.
 pub type Packer { header: Header, gap: List<u8>, seam: List<u8>, buffer: List<u8> = [] }
+  claim @gap.size == 3 * @header.height and @seam.size == 3 * @header.height
 
 pub fn Packer.new(header: Header, shown: Color?) -> Packer {
   gap = dashes(header.height, shown, [255, 0, 255], 8)
