@@ -1,6 +1,6 @@
 // A *panel* is the pixels of a few neighboring x's of the picture. It holds the first band of rows
 // of each, then the second band of each, and so on, so that a painter finds its rows in one piece.
-import ./capture { Header, Stamp, stamp_size }
+import ./capture { Header, Stamp, stamp_in, stamp_size }
 import ./history { History }
 import ./pixels { Color, band_size }
 import ./timetable { Slot }
@@ -78,7 +78,14 @@ fn dashes(height: Size, shown: Color?, rgb: [u8; 3], dash_rows: Size) -> List<u8
 }
 
 // Makes panels, each in the memory of the last.
-pub type Packer { header: Header, gap: List<u8>, seam: List<u8>, buffer: List<u8> = [] }
+pub type Packer {
+  pub readonly header: Header,
+  gap: List<u8>,
+  seam: List<u8>,
+  buffer: List<u8> = [],
+  size: Size = 0,
+}
+  claim @size <= @buffer.size
   claim @gap.size == 3 * @header.height and @seam.size == 3 * @header.height
 
 pub fn Packer.new(header: Header, shown: Color?) -> Packer {
@@ -86,11 +93,47 @@ pub fn Packer.new(header: Header, shown: Color?) -> Packer {
   Packer { header, gap, seam: dashes(header.height, shown, [0, 200, 255], 2) }
 }
 
+// Whether `bands` has the pixels of each of the plan's sources, at its own x. A column's come from
+// a record that has its stamp.
+pub spec fn Packer.has_packed(
+  self,
+  bands: [u8],
+  plan: Plan,
+  records: [u8],
+  records_at: Int,
+) -> Bool {
+  every x, source in plan.sources {
+    @pixels_of(source, records, records_at) is some(rgb) and every at, level in rgb {
+      pixels.banded_level(bands, plan.sources.size, x, at) == level
+    }
+  }
+}
+
+spec fn Packer.pixels_of(self, source: Source, records: [u8], records_at: Int) -> [u8]? {
+  match source {
+    :column(offset, stamp) => {
+      (from, to) = (offset - records_at, offset - records_at + stamp_size + 3 * @header.height)
+      if from < 0 or to > records.size or stamp_in(records[from..to]) != stamp { return none }
+      records[from + stamp_size..to]
+    }
+    :gap => @gap
+    :seam => @seam
+  }
+}
+
 // `records` is a part of the capture that covers the plan's span, and begins at `records_at`.
-pub fn Packer.pack(edit self, plan: Plan, records: [u8], records_at: Size) -> edit [u8]
-    fails CaptureChanged {
+pub fn Packer.pack(edit self, plan: Plan, records: [u8], records_at: Size) {
+  claim if succeeds { (old self).has_packed(@bytes(), plan, records, records_at) }
+
+  claim @header == old @header and @gap == old @gap and @seam == old @seam
+
   var columns = List<[u8]>()
-  for source in plan.sources {
+  for x, source in plan.sources {
+    invariant columns.size == x
+    invariant every i, column in columns {
+      @pixels_of(plan.sources[i], records, records_at) == column
+    }
+
     match source {
       :column(offset, stamp) => {
         record = records[offset - records_at..][..@header.record_size()]
@@ -102,8 +145,10 @@ pub fn Packer.pack(edit self, plan: Plan, records: [u8], records_at: Size) -> ed
     }
   }
 
-  size = pixels.band_count(@header.height) * columns.size * band_size
-  @buffer.grow_to(size, 0)
-  pixels.cut_into_bands(columns, edit @buffer[..size])
-  @buffer[..size]
+  @size = pixels.band_count(@header.height) * columns.size * band_size
+  @buffer.grow_to(@size, 0)
+  pixels.cut_into_bands(columns, edit @buffer[..@size])
 }
+
+// The last panel that was packed.
+pub fn Packer.bytes(self) -> [u8] { @buffer[..@size] }

@@ -10,7 +10,8 @@ test "a span runs from the first column to the end of the last" {
 test "a column is only packed if it still has its stamp" {
   var packer = Packer.new(header, none)
   plan = Plan { first: 0, sources: [:column(100, stamp)] }
-  expect packer.pack(plan, concat([stamp.encode(), [7, 8, 9]]), 100)[..4] == [7, 8, 9, 0]
+  packer.pack(plan, concat([stamp.encode(), [7, 8, 9]]), 100)
+  expect packer.bytes()[..4] == [7, 8, 9, 0]
   other = Stamp { ..stamp, time: 7 }
   expect packer.pack(plan, concat([other.encode(), [7, 8, 9]]), 100) fails CaptureChanged {}
 }

@@ -130,8 +130,9 @@ fn take_batches(file: io.File, end: Size, header: Header, shown: Color?, shelf: 
         read_whole(file, at, edit buffer[..to - from])
       }
 
-      bytes = packer.pack(plan, buffer, at) catch CaptureChanged(_) { fail file.error(:changed) }
-      stock.store(shelf, plan.first, plan.sources.size, bytes)
+      stock.store(shelf, edit packer, plan, buffer, at) catch CaptureChanged(_) {
+        fail file.error(:changed)
+      }
     }
   }
 

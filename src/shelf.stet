@@ -5,12 +5,16 @@
 // system's cache if it has room. A panel that no spool will take stays in memory.
 import io
 import ./draft
+import ./panel { Packer, Plan }
 import ./pixels { band_size }
 
 pub type Place = spool(number: Size, at: Size) | memory(List<u8>)
 
-// `first` is how many x's come before it in time.
-pub data Panel { first: Size, width: Size, size: Size, place: Place }
+// `first` is how many x's come before it in time. `packed` is what was put in its place.
+pub data Panel { first: Size, width: Size, size: Size, place: Place, packed: ProofOnly<List<u8>> }
+
+// It can't have been changed by anything outside the program.
+pub spec fn Panel.is_in_memory(self) -> Bool { @place is :memory(bytes) and bytes == @packed }
 
 pub type Shelf { spools: List<io.File>, pub readonly panels: List<Panel> = [] }
 
@@ -26,9 +30,29 @@ pub type Stock { core: Size, spooled: Size = 0, has_failed: Bool = false, panels
 
 pub fn Stock.new(core: Size) -> Stock { Stock { core } }
 
-pub fn Stock.store(edit self, shelf: Shelf, first: Size, width: Size, bytes: [u8]) {
+// Packs the plan's panel and stores it. `records` and `records_at` are as for `Packer.pack`.
+pub fn Stock.store(
+  edit self,
+  shelf: Shelf,
+  edit packer: Packer,
+  plan: Plan,
+  records: [u8],
+  records_at: Size,
+) {
+  claim if succeeds {
+    @panels.last() is some(stored)
+      and identical(@panels, old @panels + [stored])
+      and stored.first == plan.first
+      and stored.width == plan.sources.size
+      and (old packer).has_packed(stored.packed, plan, records, records_at)
+      and (stored.place is :spool(_, _) or stored.is_in_memory())
+  }
+
+  packer.pack(plan, records, records_at)
+  bytes = packer.bytes()
   place = @spool(shelf, bytes) else Place.memory(bytes)
-  @panels.push(Panel { first, width, size: bytes.size, place })
+  (first, width) = (plan.first, plan.sources.size)
+  @panels.push(Panel { first, width, size: bytes.size, place, packed: proof_only(bytes) })
 }
 
 fn Stock.spool(edit self, shelf: Shelf, bytes: [u8]) -> Place? {

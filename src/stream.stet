@@ -175,11 +175,9 @@ fn pack_all(header: Header, shown: Color?, shelf: Shelf, core: Size) {
   while job_added.wait_until(forever, () => not Work.is_idle()) and not Work.is_done() {
     Job { window, plans } = take Work.take_job() else continue
     for plan in plans {
-      bytes = packer.pack(plan, window.bytes, window.at) catch CaptureChanged(_) {
+      stock.store(shelf, edit packer, plan, window.bytes, window.at) catch CaptureChanged(_) {
         panic("a window doesn't change")
       }
-
-      stock.store(shelf, plan.first, plan.sources.size, bytes)
     }
 
     Work.add_spare(take window.bytes)
