@@ -3,6 +3,8 @@
 //
 // The head carries a *note* for this program. By the PNG standard, the capital at the end of its
 // chunk's name tells an editor to drop it if the pixels are changed, as by a crop.
+part proofs/png
+
 import crc
 import ./adler { Adler }
 
@@ -79,43 +81,129 @@ pub fn row_size(level_count: Size) -> Size {
 
 // Some consecutive rows, as they go in the file. Call `start`, `put` every level in any order, and
 // then `seal`. The memory is kept for the next rows.
-pub type Rows { buffer: List<u8> = [], count: Size = 0, level_count: Size = 0, row_size: Size = 0 }
+pub type Rows {
+  buffer: List<u8> = [],
+  pub readonly count: Size = 0,
+  pub readonly level_count: Size = 0,
+  row_size: Size = row_size(0),
+}
+  claim @row_size == row_size(@level_count) and @count * @row_size <= @buffer.size
+
+// What a reader of the file finds in row `y`, after its filter's number and `at` other levels.
+pub spec fn Rows.level(self, y: Int, at: Int) -> u8? {
+  opaque
+
+  @bytes().get(y * @row_size + place_of(at))
+}
+
+spec fn place_of(at: Int) -> Int { 1 + at + before_block + (1 + at) / block_size * around_block }
+
+pub spec fn Rows.has_shape_of(self, other: Rows) -> Bool {
+  @count == other.count and @level_count == other.level_count
+}
 
 pub fn Rows.new() -> Rows { Rows {} }
 
 pub fn Rows.start(edit self, count: Size, level_count: Size) {
+  claim @count == count and @level_count == level_count
+
   (@count, @level_count, @row_size) = (count, level_count, row_size(level_count))
   if @buffer.size < count * @row_size { @buffer = List.filled(count * @row_size, u8(0)) }
 }
 
 pub inline fn Rows.put(edit self, y: Size, first: Size, levels: [u8]) {
   require y < @count, first + levels.size <= @level_count
+  claim @has_shape_of(old self)
+  claim every row in 0..@count {
+    every at in 0..@level_count {
+      @level(row, at)
+        == if row == y and first <= at < first + levels.size {
+          levels[at - first]
+        } else {
+          (old self).level(row, at)
+        }
+    }
+  }
+
+  put_in_row(edit @buffer[y * @row_size..][..@row_size], first, levels)
+  proof rows_are_apart(@row_size, y)
+  prove every at in 0..@level_count { 0 <= place_of(at) < @row_size }
+}
+
+inline fn put_in_row(edit row: [u8], first: Size, levels: [u8]) {
+  claim every at in 0..row.size {
+    row.get(place_of(at))
+      == if first <= at < first + levels.size {
+        levels[at - first]
+      } else {
+        (old row).get(place_of(at))
+      }
+  }
 
   var at: Size = 1 + first, rest = levels
   while not rest.is_empty() {
+    invariant 1 + first <= at <= 1 + first + levels.size and rest == levels[at - 1 - first..]
+    invariant every k in 0..row.size {
+      row.get(place_of(k))
+        == if first <= k < at - 1 { levels[k - first] } else { (old row).get(place_of(k)) }
+    }
+
     size = min(rest.size, block_size - at % block_size)
-    to = y * @row_size + at / block_size * around_block + before_block + at
-    @buffer[to..to + size].copy_from(rest[..size])
+    to = at / block_size * around_block + before_block + at
+    row[to..to + size].copy_from(rest[..size])
     (at, rest) = (at + size, rest[size..])
   }
 }
 
 // Fills in all that's around the levels, and returns the rows' checksum.
 pub fn Rows.seal(edit self) -> Adler {
+  claim @has_shape_of(old self)
+  claim every y in 0..@count {
+    every at in 0..@level_count { @level(y, at) == (old self).level(y, at) }
+  }
+
+  prove every at in 0..@level_count { is_level(place_of(at), @row_size) }
   var checksum = Adler.new()
   for y in 0..@count {
-    edit row = @buffer[y * @row_size..][..@row_size]
-    row[before_block] = 0  // No filter.
-    for at in 0..row.size by block_size + around_block {
-      checksum =
-        checksum.then(seal_chunk(edit row[at..min(at + block_size + around_block, row.size)]))
+    invariant @buffer.size == (old @buffer).size
+    invariant every row in 0..@count {
+      every at in 0..@row_size {
+        if is_level(at, @row_size) {
+          @buffer.get(row * @row_size + at) == (old @buffer).get(row * @row_size + at)
+        }
+      }
     }
+
+    proof rows_are_apart(@row_size, y)
+    checksum = checksum.then(seal_row(edit @buffer[y * @row_size..][..@row_size]))
+  }
+
+  checksum
+}
+
+fn seal_row(edit row: [u8]) -> Adler {
+  claim every at in 0..row.size {
+    if is_level(at, row.size) { row[at] == (old row)[at] }
+  }
+
+  var checksum = Adler.new()
+  row[before_block] = 0  // No filter.
+  for at in 0..row.size by block_size + around_block {
+    invariant at % (block_size + around_block) == 0
+    invariant every k in 0..row.size {
+      if is_level(k, row.size) { row[k] == (old row)[k] }
+    }
+
+    checksum =
+      checksum.then(seal_chunk(edit row[at..min(at + block_size + around_block, row.size)]))
   }
 
   checksum
 }
 
 fn seal_chunk(edit chunk: [u8]) -> Adler {
+  claim every at in before_block..chunk.size - 4 { chunk[at] == (old chunk)[at] }
+
   end = chunk.size - 4
   chunk.store_be32(0, u32(end - 8))
   chunk[4..8].copy_from("IDAT")
