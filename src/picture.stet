@@ -1,5 +1,7 @@
 // Turns panels into a PNG. The file is a head, some *parts* and a tail. A part is some rows, and
 // can be painted by itself.
+part proofs/picture
+
 import io
 import ./adler { Adler }
 import ./capture { Stamp }
@@ -80,8 +82,54 @@ pub fn Picture.parts(self) -> List<Part> {
   parts
 }
 
+// How many x's come before the one that has level `at` of a row, in order of time. The winner is at
+// the end that the runners move toward.
+spec fn Picture.order_of(self, at: Int) -> Int {
+  x = if @look.color is none { at / 3 } else { at }
+  if @look.direction is :right { @width - 1 - x } else { x }
+}
+
+spec fn Picture.color_of(self, at: Int) -> Int {
+  match @look.color {
+    none => at % 3
+    some(:red) => 0
+    some(:green) => 1
+    some(:blue) => 2
+  }
+}
+
+spec fn Picture.level_count(self) -> Int {
+  if @look.color is none { 3 * @width } else { @width }
+}
+
+spec fn Picture.is_in(self, panel: Panel, at: Int) -> Bool {
+  panel.first <= @order_of(at) < panel.first + panel.width
+}
+
+// What level `at` of row `y` should be, if it's in this panel.
+spec fn Picture.level_from(self, panel: Panel, bands: [u8], y: Int, at: Int) -> u8? {
+  pixels.banded_level(bands, panel.width, @order_of(at) - panel.first, 3 * y + @color_of(at))
+}
+
+// At each of the panel's x's, the rows have the pixels that were packed for that x.
+spec fn Picture.shows(self, rows: png.Rows, part: Part, panel: Panel) -> Bool {
+  every y in 0..part.count {
+    every at in 0..@level_count() {
+      if @is_in(panel, at) {
+        rows.level(y, at) == @level_from(panel, panel.packed, part.top + y, at)
+      }
+    }
+  }
+}
+
 // One core's buffers, which it uses again for each part.
-pub type Painter { bands: List<u8> = [], planes: List<u8>, rgb: List<u8>, rows: png.Rows }
+pub type Painter {
+  bands: List<u8> = [],
+  planes: List<u8>,
+  rgb: List<u8>,
+  rows: png.Rows,
+  has_read_back: ProofOnly<Bool> = proof_only(true),  // whether the shelf gave back what was stored
+}
 
 pub fn Painter.new() -> Painter {
   planes = List.filled(pixels.planes_size, u8(0))
@@ -90,10 +138,30 @@ pub fn Painter.new() -> Painter {
 
 // Returns the part's checksum.
 pub fn Painter.paint(edit self, picture: Picture, shelf: Shelf, part: Part) -> Adler {
+  require part.top >= picture.height or part.top % band_rows == 0
+
+  // Each x has the pixels that were packed for it, unless a spool gave back something else.
+  claim if succeeds and part.top < picture.height {
+    shelf.tiles(picture.width)
+      and (if shelf.panels.all(panel => panel.is_in_memory()) { @has_read_back })
+      and if @has_read_back {
+        every panel in shelf.panels { picture.shows(@rows, part, panel) }
+      }
+  }
+
+  @has_read_back = proof_only(true)
   @rows.start(part.count, picture.pixel().size * picture.width)
   if part.top < picture.height {
     if not shelf.covers(picture.width) { panic("the panels are those of this picture") }
-    for panel in shelf.panels { @paint_panel(picture, shelf, panel, part) }
+    for done, panel in shelf.panels {
+      invariant @rows.count == part.count and @rows.level_count == picture.level_count()
+      invariant if every i in 0..done { shelf.panels[i].is_in_memory() } { @has_read_back }
+      invariant if @has_read_back {
+        every i in 0..done { picture.shows(@rows, part, shelf.panels[i]) }
+      }
+
+      @paint_panel(picture, shelf, panel, part)
+    }
   } else {
     @paint_ruler(picture, part)
   }
@@ -105,29 +173,94 @@ pub fn Painter.paint(edit self, picture: Picture, shelf: Shelf, part: Part) -> A
 pub fn Painter.bytes(self) -> [u8] { @rows.bytes() }
 
 fn Painter.paint_panel(edit self, picture: Picture, shelf: Shelf, panel: Panel, part: Part) {
+  proved require @rows.count == part.count, @rows.level_count == picture.level_count()
+  proved require part.top % band_rows == 0, panel.first + panel.width <= picture.width
+  claim @rows.has_shape_of(old @rows)
+  claim if succeeds and @has_read_back { old @has_read_back and picture.shows(@rows, part, panel) }
+  claim if succeeds and old @has_read_back and panel.is_in_memory() { @has_read_back }
+  claim every y in 0..part.count {
+    every at in 0..picture.level_count() {
+      picture.is_in(panel, at) or @rows.level(y, at) == (old @rows).level(y, at)
+    }
+  }
+
   (width, is_reversed) = (panel.width, picture.look.direction is :right)
-  left = if is_reversed { picture.width - panel.first - width } else { panel.first }
   size = pixels.band_count(part.count) * width * band_size
   @bands.grow_to(size + pixels.padded_size(1), 0)
   shelf.read(panel, part.top / band_rows, edit @bands[..size])
+  spec skipped = part.top / band_rows * width * band_size
+  @has_read_back = proof_only(@has_read_back and appears_at(panel.packed, @bands[..size], skipped))
 
   for top in 0..part.count by band_rows {
+    invariant top % band_rows == 0
+    invariant picture.has_painted(old @rows, @rows, panel, @bands, top)
+
     pixels.transpose(@bands[3 * top * width..], width, is_reversed, edit @planes)
     for row in 0..min(band_rows, part.count - top) {
-      if picture.look.color is some(color) {
-        @rows.put(top + row, left, plane(@planes, width, is_reversed, row, color))
-        continue
-      }
+      invariant picture.has_painted(old @rows, @rows, panel, @bands, top + row)
 
-      pixels.weave(
-        plane(@planes, width, is_reversed, row, :red),
-        plane(@planes, width, is_reversed, row, :green),
-        plane(@planes, width, is_reversed, row, :blue),
-        edit @rgb[..3 * width],
-      )
-      @rows.put(top + row, 3 * left, @rgb[..3 * width])
+      proof turned_band_has_row(picture, panel, @bands, @planes, top, row)
+      paint_row(edit @rows, edit @rgb, @planes, picture, panel, top + row, row)
     }
   }
+
+  prove every y in 0..part.count {
+    every at in 0..picture.level_count() {
+      if @has_read_back and picture.is_in(panel, at) {
+        picture.level_from(panel, @bands, y, at)
+          == picture.level_from(panel, panel.packed, part.top + y, at)
+      }
+    }
+  } by {
+    bands_are_a_part(
+      panel.packed,
+      @bands,
+      width,
+      part.top / band_rows,
+      pixels.band_count(part.count),
+      picture.order_of(at) - panel.first,
+      3 * y + picture.color_of(at),
+    )
+  }
+}
+
+// Paints the panel's share of row `y`, from a row of the planes. `rgb` is scratch space.
+inline fn paint_row(
+  edit rows: png.Rows,
+  edit rgb: [u8],
+  planes: [u8],
+  picture: Picture,
+  panel: Panel,
+  y: Size,
+  row: Size,
+) {
+  proved require rows.level_count == picture.level_count(),
+    panel.first + panel.width <= picture.width
+  claim rows.has_shape_of(old rows)
+  claim every other in 0..rows.count {
+    every at in 0..rows.level_count {
+      rows.level(other, at)
+        == if other == y and picture.is_in(panel, at) {
+          picture.turned_level(panel, planes, row, at)
+        } else {
+          (old rows).level(other, at)
+        }
+    }
+  }
+
+  (width, is_reversed) = (panel.width, picture.look.direction is :right)
+  left = if is_reversed { picture.width - panel.first - width } else { panel.first }
+  if picture.look.color is some(color) {
+    return rows.put(y, left, plane(planes, width, is_reversed, row, color))
+  }
+
+  pixels.weave(
+    plane(planes, width, is_reversed, row, :red),
+    plane(planes, width, is_reversed, row, :green),
+    plane(planes, width, is_reversed, row, :blue),
+    edit rgb[..3 * width],
+  )
+  rows.put(y, 3 * left, rgb[..3 * width])
 }
 
 fn Painter.paint_ruler(edit self, picture: Picture, part: Part) {

@@ -157,11 +157,15 @@ inline fn reversed(vector: Vector) -> Vector {
 // How many bytes `transpose` reads, since it takes whole vectors of columns.
 pub fn padded_size(width: Size) -> Size { width.round_up(vector_size) * band_size }
 
+// Finds a level of column `x`, in the planes.
+pub spec fn turned_level(planes: [u8], is_reversed: Bool, x: Int, level: Int) -> u8? {
+  planes.get(level * plane_size + if is_reversed { max_width - 1 - x } else { x })
+}
+
 // The first `count` levels of column `x` are each in their plane.
 pub spec fn is_turned(planes: [u8], band: [u8], is_reversed: Bool, x: Int, count: Int) -> Bool {
-  place = if is_reversed { max_width - 1 - x } else { x }
   every level in 0..count {
-    planes.get(level * plane_size + place) == band.get(x * band_size + level)
+    turned_level(planes, is_reversed, x, level) == band.get(x * band_size + level)
   }
 }
 

@@ -71,10 +71,26 @@ pub fn Shelf.add(edit self, take stock: Stock) {
   @panels.sort_by_int(panel => panel.first)
 }
 
-// Whether the panels have each of `width` x's, just once.
+// The panels have each of `width` x's, just once.
+pub spec fn Shelf.tiles(self, width: Int) -> Bool { are_tiles(@panels, width) }
+
+spec fn are_tiles(panels: [Panel], width: Int) -> Bool {
+  (every x in 0..width {
+    any panel in panels { panel.first <= x < panel.first + panel.width }
+  })
+    and every i, panel in panels {
+      panel.first + panel.width <= width
+        and every before in 0..i { panels[before].first + panels[before].width <= panel.first }
+    }
+}
+
 pub fn Shelf.covers(self, width: Size) -> Bool {
+  claim if result { @tiles(width) }
+
   var next = 0
-  for panel in @panels {
+  for done, panel in @panels {
+    invariant are_tiles(@panels[..done], next)
+
     if panel.first != next { return false }
     next += panel.width
   }
@@ -84,6 +100,10 @@ pub fn Shelf.covers(self, width: Size) -> Bool {
 
 // Fills `bands` from the panel, beginning with the band `first`.
 pub fn Shelf.read(self, panel: Panel, first: Size, edit bands: [u8]) {
+  claim if panel.is_in_memory() {
+    succeeds and appears_at(panel.packed, bands, first * panel.width * band_size)
+  }
+
   skipped = first * panel.width * band_size
   match panel.place {
     :spool(number, at) => read_whole(@spools[number], at + skipped, edit bands)
