@@ -129,6 +129,13 @@ fn compose(take finished: Finished, look: Look) -> (Picture, List<u8>, List<Mark
       and saved.slots == if look.direction is :right { slots.reversed() } else { slots }
   }
 
+  // The picture is drawn to the same width, and the same way round.
+  claim if succeeds {
+    result.0.width == slots.size
+      and result.0.height == (old finished).header.height
+      and result.0.look == look
+  }
+
   (header, arrivals) = (finished.header, finished.arrivals)
   times = picture.timetable_of(header.gun, finished.into_layout(), look.direction)
   made = Picture.new(times, header.height, look)

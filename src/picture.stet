@@ -46,9 +46,16 @@ pub fn suggest(times: Timetable, id: Str, arrivals: [Stamp?]) -> List<Mark> {
 }
 
 // `height` leaves out the ruler. A Picture doesn't keep its timetable, which takes megabytes.
-pub type Picture { width: Size, height: Size, look: Look, ruler: Ruler }
+pub type Picture {
+  pub readonly width: Size,
+  pub readonly height: Size,
+  pub readonly look: Look,
+  ruler: Ruler,
+}
 
 pub fn Picture.new(times: Timetable, height: Size, look: Look) -> Picture {
+  claim result.width == times.slots.size and result.height == height and result.look == look
+
   Picture { width: times.slots.size, height, look, ruler: Ruler.new(times) }
 }
 
@@ -73,13 +80,30 @@ pub data Part { top: Size, count: Size }
 
 // From the top of the picture.
 pub fn Picture.parts(self) -> List<Part> {
+  // They have each row once, and none has rows of both kinds.
+  claim are_stacked(result, @height + ruler.height)
+  claim every part in result { part.top >= @height or part.top + part.count <= @height }
+
   rows = max(part_bytes / (band_rows * @row_size()), 1) * band_rows
   var parts = List<Part>()
-  for (start, end) in [(0, @height), (@height, @height + ruler.height)] {
-    for top in start..end by rows { parts.push(Part { top, count: min(rows, end - top) }) }
+  var top = 0
+  while top < @height + ruler.height {
+    invariant are_stacked(parts, top) and top <= @height + ruler.height
+
+    end = if top < @height { @height } else { @height + ruler.height }
+    count = min(rows, end - top)
+    parts.push(Part { top, count })
+    top += count
   }
 
   parts
+}
+
+spec fn are_stacked(parts: [Part], height: Int) -> Bool {
+  (if parts.last() is some(last) { last.top + last.count } else { 0 }) == height
+    and every i, part in parts {
+      part.top == if i == 0 { 0 } else { parts[i - 1].top + parts[i - 1].count }
+    }
 }
 
 // How many x's come before the one that has level `at` of a row, in order of time. The winner is at

@@ -1,6 +1,9 @@
 // The steps from a panel's bands to the picture's rows.
 part of picture
 
+import ../history { History }
+import ../panel { Packer, Plan }
+
 // `after` is `before`, with the panel's first `count` rows painted from `bands`.
 spec fn Picture.has_painted(
   self,
@@ -75,5 +78,48 @@ proof fn turned_band_has_row(
       picture.turned_level(panel, planes, row, at)
         == picture.level_from(panel, bands, top + row, at)
     }
+  }
+}
+
+// The claims of `compose`, `Strip.plan`, `Stock.store` and `Painter.paint` fit together: the pixels
+// at an x are those of a record that has the stamp that's listed there. That each is handed what
+// the one before it made, across cores, is only tested.
+pub proof fn pixels_match_times(
+  picture: Picture,
+  laid_out: [timetable.Slot],
+  header: capture.Header,
+  past: History,
+  plan: Plan,
+  packer: Packer,
+  records: [u8],
+  records_at: Int,
+  panel: Panel,
+  rows: png.Rows,
+  part: Part,
+  y: Int,
+  at: Int,
+) {
+  require picture.width == laid_out.size, plan.shows(laid_out, header, past)
+  require panel.first == plan.first, panel.width == plan.sources.size
+  require packer.has_packed(panel.packed, plan, records, records_at)
+  require picture.shows(rows, part, panel)
+  require 0 <= y < part.count, part.top + y < packer.header.height
+  require 0 <= at < picture.level_count(), picture.is_in(panel, at)
+
+  spec listed = if picture.look.direction is :right { laid_out.reversed() } else { laid_out }
+  spec x = if picture.look.color is none { at / 3 } else { at }
+  claim if listed[x] is :column(stamp) {
+    any record in 0..records.size {
+      capture.stamp_in(records[record..]) == stamp
+        and records.get(record + capture.stamp_size + 3 * (part.top + y) + picture.color_of(at))
+          is some(level)
+        and rows.level(y, at) == level
+    }
+  }
+
+  source = plan.sources[picture.order_of(at) - plan.first]
+  prove source.is_for(listed[x], header, past)
+  if source is :column(offset, stamp) {
+    prove capture.stamp_in(records[offset - records_at..]) == stamp
   }
 }
