@@ -127,13 +127,24 @@ test "the usual threshold is 1% of the height, rounded up" with scenarios {
   })
 }
 
+fn ruler_rows(times: Timetable, pixel_size: Int) -> List<List<u8>> {
+  scale = ruler.Ruler.new(times)
+  List.filled_by(ruler.height, y => {
+    var gray = List.filled(times.slots.size, u8(0))
+    scale.draw_row(y, edit gray)
+    List.filled_by(pixel_size * gray.size, at => gray[at / pixel_size])
+  })
+}
+
 // Checks the picture `p`, and the marks that were printed with it.
 fn expect_plain_answer(race: plain.Race, printed: CommandResult) {
   expected = race.expected()
   times = Timetable.from_png(saved("p")) else panic("it has a timetable")
   expect printed.exit_code == 0 and printed.stderr == ""
   expect times.slots == expected.slots
-  expect helpers.decode_png(saved("p")).rows[..race.height] == expected.rows
+  image = helpers.decode_png(saved("p"))
+  expect image.rows[..race.height] == expected.rows
+  expect image.rows[race.height..] == ruler_rows(times, image.pixel_size)
   expect marks.parse(printed.stdout).map(mark => mark.x) == expected.suggested
 }
 
@@ -150,6 +161,30 @@ test "so does a pipe" (seed: u32) with scenarios {
   with_tool(() => {
     printed = run_command("picture - -o p {race.options()}", input: race.capture())
     expect_plain_answer(race, printed)
+  })
+}
+
+// A batch has 256 of these columns. After a quiet one, a runner's margin has to be fetched from it.
+test "a runner may arrive on either side of a batch's edge" with scenarios {
+  (source, margin, arrival) = (each("in", "-"), each(1, 3, 300), each(767..772))
+  race = plain.quiet_race(1030, [arrival, 1023], margin)
+  with_tool(() => {
+    write_file("in", race.capture())
+    printed = run_command("picture {source} -o p {race.options()}", input: race.capture())
+    expect_plain_answer(race, printed)
+  })
+}
+
+test "the usual margin is 40 columns, and the usual tolerance 32" with scenarios {
+  (level, width) = each((168, 81), (167, 163))
+  var input = Header { gun, height: 1 }.encode()
+  for n in 0..300 {
+    input.extend(concat([stamp_of(n).encode(), [200, u8(if n == 150 { level } else { 200 }), 200]]))
+  }
+
+  with_tool(() => {
+    expect run_command("picture - -o p", input: input) == CommandResult {}
+    expect helpers.decode_png(saved("p")).width == width
   })
 }
 

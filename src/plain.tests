@@ -76,6 +76,26 @@ pub fn any_race(seed: u32) -> Race {
   }
 }
 
+// The line is empty but for the columns in `active`. Neighbors never have the same pixels.
+pub fn quiet_race(count: Int, active: [Int], margin: Int) -> Race {
+  columns = List.filled_by(count, n => Delivered {
+    stamp: Stamp { counter: u64(n), time: gun + u64(n) * 1_000_000 },
+    rgb: [u8(if active.has(n) { 0 } else { 200 }), u8(n % 23), u8(n % 29)],
+  })
+
+  Race {
+    height: 1,
+    columns,
+    tolerance: 32,
+    threshold: 1,
+    margin,
+    lanes: 1,
+    after_ms: 0,
+    is_leftward: false,
+    color: none,
+  }
+}
+
 fn one_of(edit rng: random.Rng, choices: [Int]) -> Int { choices[rng.below(choices.size)] }
 
 // For each column, which of its rows differ from the empty track.

@@ -31,6 +31,10 @@ test "there's no tick before the gun, or across a seam" {
   expect ticks(timetable_of(slots)).is_empty()
 }
 
+test "the column that's taken at the gun has the first tick" {
+  expect ticks(timetable_of(columns(-2, 3))) == [Tick { x: 2, label: "0.00" }]
+}
+
 test "a label is drawn below its tick" {
   rows = draw(timetable_of(columns(9884, 9917)))
   drawn = [0, 6, 10, 12, 14, 16, 18].map(

@@ -80,6 +80,17 @@ def check(height, count, is_active, direction):
         for color in range(3):
             column = rows[1 + 3 * int(slot["x"]) + color :: 1 + 3 * width]
             assert column[:height] == pixels(counter)[color::3]
+
+    # The ruler's first row has a tick on the last column of each hundredth, and its last is blank.
+    def hundredths(counter):
+        return -((GUN - timestamp(counter)) // 10_000_000)
+
+    def ruler_row(y):
+        return rows[(height + y) * (1 + 3 * width) + 1 :][: 3 * width : 3]
+
+    ticks = {int(slot["x"]) for n, slot in shown.items() if n + 1 in shown and hundredths(n) < hundredths(n + 1)}
+    assert ruler_row(0) == bytes(235 if x in ticks else 32 for x in range(width))
+    assert ruler_row(21) == bytes([32] * width)
     return width
 
 
