@@ -98,6 +98,12 @@ fn read_capture(path: Path?, options: PictureOptions) -> (Finished, Shelf) {
   }
 
   file = if path is some(named) { io.open(named) } else { io.open_stdin() }
+  if file is some(opened)
+      and io.stat(options.out.path()) is some(out)
+      and opened.stat().is_same_file(out) {
+    fail Refusal { message: "the picture would overwrite the capture" }
+  }
+
   var reader = if file is some(opened) { opened.reader() } else { io.stdin() }
   header = read_header(edit reader)
 
@@ -152,10 +158,6 @@ fn make_picture(source: cli.FileOrDash, options: PictureOptions) {
   // As a `where` on the options, this would keep the limits check from tracing --out.
   if options.lanes is not none and options.edges is not none {
     fail cli.invalid("finish", "give --lanes or --edges, and not both")
-  }
-
-  if source.path() is some(path) and io.is_same_file(path, options.out.path()) {
-    fail Refusal { message: "the picture would overwrite the capture" }
   }
 
   (finished, panels) = read_capture(source.path(), options) catch Damage(damage) {

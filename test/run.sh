@@ -33,6 +33,13 @@ cmp race.png named.png
 "$PROGRAM" picture - -o redirected.png < race.cap
 cmp race.png redirected.png
 
+# A capture isn't overwritten, even if it's redirected.
+cp race.cap only.cap
+status=0
+"$PROGRAM" picture - -o only.cap < only.cap 2> refusal || status=$?
+test "$status: $(cat refusal)" = "1: finish: the picture would overwrite the capture"
+cmp race.cap only.cap
+
 # A picture is saved through a link, which stays.
 ln -s linked.png link
 "$PROGRAM" picture race.cap -o link
