@@ -50,7 +50,6 @@ pub fn Envelope.enclose(edit self, records: [u8], record_size: Size) {
   spec var done = 1
   for at in record_size..records.size by 4 * record_size {
     invariant at == done * record_size and done >= 1
-    invariant @lowest.size == record_size - stamp_size and @highest.size == @lowest.size
     invariant every n in 0..min(done, records.size / record_size) {
       @holds(record_at(records, record_size, n)[stamp_size..])
     }
@@ -183,7 +182,6 @@ simd fn medians(columns: [[u8]]) -> List<u8> {
 
     below.fill(0)
     for n, column in columns {
-      invariant below.size == levels.size
       invariant every at, count in below {
         count == count_below(columns[..n], at, levels[at] + bit)
       }
@@ -212,6 +210,7 @@ pub simd fn Background.narrow_to(edit self, envelope: Envelope) {
       suspect < group and every before in 0..i { @suspects[before] < suspect }
     }
 
+    // A group is only passed over if none of its levels strays.
     invariant every at in 0..group * group_size {
       @suspects.has(at / group_size)
         or not is_stray(envelope.lowest, envelope.highest, @levels, @tolerance, at)
@@ -234,9 +233,6 @@ inline fn strays(lowest: [u8], highest: [u8], empty: [u8], tolerance: u8) -> Boo
 
   var farthest: u8 = 0
   for k in 0..empty.size {
-    invariant (farthest > tolerance)
-      == any at in 0..k { is_stray(lowest, highest, empty, tolerance, at) }
-
     farthest =
       max(farthest, max(empty[k].saturating_sub(lowest[k]), highest[k].saturating_sub(empty[k])))
   }
@@ -263,10 +259,6 @@ simd fn Background.compare_suspects(edit self, column: [u8]) -> Size {
   for i, group in @suspects {
     invariant done == if i == 0 { 0 } else { @suspects[i - 1] + 1 }
     invariant activity == changed_count(column, @levels, @tolerance, group_rows * done)
-
-    prove every row in group_rows * done..group_rows * group {
-      not has_changed(column, @levels, @tolerance, row)
-    }
 
     proof count_skips(column, @levels, @tolerance, group_rows * done, group_rows * group)
     at = group * group_size

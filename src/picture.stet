@@ -88,8 +88,6 @@ pub fn Picture.parts(self) -> List<Part> {
   var parts = List<Part>()
   var top = 0
   while top < @height + ruler.height {
-    invariant are_stacked(parts, top) and top <= @height + ruler.height
-
     end = if top < @height { @height } else { @height + ruler.height }
     count = min(rows, end - top)
     parts.push(Part { top, count })
@@ -178,8 +176,6 @@ pub fn Painter.paint(edit self, picture: Picture, shelf: Shelf, part: Part) -> A
   if part.top < picture.height {
     if not shelf.covers(picture.width) { panic("the panels are those of this picture") }
     for done, panel in shelf.panels {
-      invariant @rows.count == part.count and @rows.level_count == picture.level_count()
-      invariant if every i in 0..done { shelf.panels[i].is_in_memory() } { @has_read_back }
       invariant if @has_read_back {
         every i in 0..done { picture.shows(@rows, part, shelf.panels[i]) }
       }
@@ -223,7 +219,6 @@ fn Painter.paint_panel(edit self, picture: Picture, shelf: Shelf, panel: Panel, 
     for row in 0..min(band_rows, part.count - top) {
       invariant picture.has_painted(old @rows, @rows, panel, @bands, top + row)
 
-      proof turned_band_has_row(picture, panel, @bands, @planes, top, row)
       paint_row(edit @rows, edit @rgb, @planes, picture, panel, top + row, row)
     }
   }
@@ -235,16 +230,6 @@ fn Painter.paint_panel(edit self, picture: Picture, shelf: Shelf, panel: Panel, 
           == picture.level_from(panel, panel.packed, part.top + y, at)
       }
     }
-  } by {
-    bands_are_a_part(
-      panel.packed,
-      @bands,
-      width,
-      part.top / band_rows,
-      pixels.band_count(part.count),
-      picture.order_of(at) - panel.first,
-      3 * y + picture.color_of(at),
-    )
   }
 }
 

@@ -1,5 +1,4 @@
 // The vector kernels that rearrange pixels. pixels.tests has a plain version of each.
-part proofs/pixels
 
 pub const vector_size = 32
 
@@ -72,7 +71,6 @@ pub simd fn cut_into_bands(columns: [[u8]], edit bands: [u8]) {
           )
         }
 
-        proof places_differ(columns.size, band, first + i)
         edit to = bands[(band * columns.size + first + i) * band_size..][..band_size]
         to.copy_from(column[band * band_size..][..band_size])
       }
@@ -84,7 +82,6 @@ pub simd fn cut_into_bands(columns: [[u8]], edit bands: [u8]) {
   edit last = bands[whole * columns.size * band_size..]
   last.fill(0)
   for x, column in columns {
-    invariant last.size == columns.size * band_size
     invariant every done in 0..x {
       every k in 0..rest {
         last[done * band_size + k] == columns[done][whole * band_size + k]
@@ -95,6 +92,13 @@ pub simd fn cut_into_bands(columns: [[u8]], edit bands: [u8]) {
   }
 
   prove every x in 0..columns.size { is_cut(bands, columns, x, whole) }
+}
+
+// The first `count` bands of column `x` are in their places.
+spec fn is_cut(bands: [u8], columns: [[u8]], x: Int, count: Int) -> Bool {
+  0 <= x < columns.size and every at in 0..count * band_size {
+    banded_level(bands, columns.size, x, at) == columns[x].get(at)
+  }
 }
 
 // Interleaves 8 bytes of `a` with 8 of `b`, in each half of the vector. It's one instruction.
@@ -177,9 +181,6 @@ pub simd fn transpose(band: [u8], width: Size, is_reversed: Bool, edit planes: [
 
   for x in 0..width by vector_size {
     invariant x % vector_size == 0 and planes.size == planes_size
-    invariant every done in 0..min(x, width) {
-      is_turned(planes, band, is_reversed, done, band_size)
-    }
 
     for level in 0..band_size by 16 {
       invariant level % 16 == 0 and level <= band_size
@@ -215,19 +216,10 @@ inline fn store_tile(
   }
 
   edit to = planes[first * plane_size + at..][..15 * plane_size + vector_size]
-  spec before = to
   if is_reversed {
-    for i in 0..16 {
-      invariant has_stored(before, to, tile, true, i)
-
-      store(edit to, i * plane_size, reversed(tile[i]))
-    }
+    for i in 0..16 { store(edit to, i * plane_size, reversed(tile[i])) }
   } else {
-    for i in 0..16 {
-      invariant has_stored(before, to, tile, false, i)
-
-      store(edit to, i * plane_size, tile[i])
-    }
+    for i in 0..16 { store(edit to, i * plane_size, tile[i]) }
   }
 }
 

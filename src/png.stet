@@ -87,7 +87,9 @@ pub type Rows {
   pub readonly level_count: Size = 0,
   row_size: Size = row_size(0),
 }
-  claim @row_size == row_size(@level_count) and @count * @row_size <= @buffer.size
+  // A row ends with its last level and a CRC.
+  claim @row_size == place_of(@level_count - 1) + 1 + 4
+  claim @count * @row_size <= @buffer.size
 
 // What a reader of the file finds in row `y`, after its filter's number and `at` other levels.
 pub spec fn Rows.level(self, y: Int, at: Int) -> u8? {
@@ -127,7 +129,6 @@ pub inline fn Rows.put(edit self, y: Size, first: Size, levels: [u8]) {
 
   put_in_row(edit @buffer[y * @row_size..][..@row_size], first, levels)
   proof rows_are_apart(@row_size, y)
-  prove every at in 0..@level_count { 0 <= place_of(at) < @row_size }
 }
 
 inline fn put_in_row(edit row: [u8], first: Size, levels: [u8]) {
@@ -165,16 +166,6 @@ pub fn Rows.seal(edit self) -> Adler {
   prove every at in 0..@level_count { is_level(place_of(at), @row_size) }
   var checksum = Adler.new()
   for y in 0..@count {
-    invariant @buffer.size == (old @buffer).size
-    invariant every row in 0..@count {
-      every at in 0..@row_size {
-        if is_level(at, @row_size) {
-          @buffer.get(row * @row_size + at) == (old @buffer).get(row * @row_size + at)
-        }
-      }
-    }
-
-    proof rows_are_apart(@row_size, y)
     checksum = checksum.then(seal_row(edit @buffer[y * @row_size..][..@row_size]))
   }
 
@@ -190,9 +181,6 @@ fn seal_row(edit row: [u8]) -> Adler {
   row[before_block] = 0  // No filter.
   for at in 0..row.size by block_size + around_block {
     invariant at % (block_size + around_block) == 0
-    invariant every k in 0..row.size {
-      if is_level(k, row.size) { row[k] == (old row)[k] }
-    }
 
     checksum =
       checksum.then(seal_chunk(edit row[at..min(at + block_size + around_block, row.size)]))

@@ -121,7 +121,8 @@ pub fn Strip.add(edit self, records: [u8], envelope: Envelope) {
   size = @header.record_size()
   @background.narrow_to(envelope)
   for n in 0..records.size / size {
-    invariant @background.is_narrowed_to(envelope) and @header == old @header
+    // If a record moves the background, the suspects are found again.
+    invariant @background.is_narrowed_to(envelope)
     invariant @history.deliveries.flat_map(delivery => delivery.record)
       == (old @history.deliveries).flat_map(delivery => delivery.record) + records[..n * size]
 

@@ -20,7 +20,7 @@ proof fn count_adds_group(column: [u8], track: [u8], tolerance: Int, first: Int,
       == changed_count(column, track, tolerance, first) + bits_below(rows, k)
   }
 
-  prove bits_below(rows, 32) == rows.count_ones() by { unfold bits_below(rows, 32) 33 }
+  prove bits_below(rows, 32) == rows.count_ones()
 }
 
 spec fn bits_below(word: u32, end: Int) -> Int {

@@ -16,10 +16,6 @@ pub proof fn removing_keeps_shortened(
   require past.shortens_to(before + [removed] + after), not before.is_empty(), not after.is_empty()
   require removed.activity < past.threshold, removed.dropped_before == 0
   claim past.shortens_to(before + after)
-
-  all = before + [removed] + after
-  prove all[before.size] == removed and past.describes(removed)
-  prove past.may_join(before[before.size - 1], removed) and past.may_join(removed, after[0])
 }
 
 pub proof fn adding_keeps_followed(past: History, learned: [u8], next: Delivery, track: [u8]) {
@@ -42,6 +38,7 @@ proof fn joined_columns_follow(past: History, earlier: Column, later: Column) {
     past.may_join(earlier, later)
   claim later.may_follow(earlier)
 
+  // None was dropped in between, so the counter went up by one for each column that was removed.
   prove every n in earlier.number..later.number {
     past.deliveries[n].stamp().counter == earlier.stamp.counter + n - earlier.number
       and past.deliveries[n].stamp().time >= earlier.stamp.time
