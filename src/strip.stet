@@ -1,13 +1,14 @@
 // Takes a capture's columns as they arrive, and decides which ones the picture will show. It holds
 // no pixels, and its plans say where in the capture to find them.
 import ./activity { Background, Envelope, are_medians }
-import ./capture { Damage, Header, Stamp, record_at, stamp_size }
+import ./capture { Damage, Header, Stamp, record_at, stamp_in, stamp_size }
 import ./history { Delivery, History }
 import ./lanes { Spotter }
 import ./layout { Column, Layout }
 import ./panel { Plan, Source }
 import ./pixels
 import ./shorten { Margin, Shortener }
+import ./timetable { is_before }
 
 // The background follows the light once in this many empty columns. That's several levels a second
 // at a usual line rate.
@@ -43,6 +44,7 @@ pub type Strip {
   // The rest agrees with the history.
   claim @history.threshold == @shortener.threshold and @history.tolerance == @background.tolerance
   claim @count == @history.deliveries.size
+  claim every delivery in @history.deliveries { delivery.record.size == @header.record_size() }
   claim @previous == if @count == 0 { none } else { @history.deliveries[@count - 1].stamp() }
   claim @background.levels.size == 3 * @header.height
   claim 1 <= @panel_width <= pixels.max_width
@@ -51,6 +53,7 @@ pub type Strip {
   claim every method {
     @header == old @header
       and @learned == old @learned
+      and (old @history.deliveries).is_prefix_of(@history.deliveries)
       and @history.threshold == old @history.threshold
       and @history.tolerance == old @history.tolerance
   }
@@ -118,11 +121,19 @@ pub fn Strip.add(edit self, records: [u8], envelope: Envelope) {
       == (old @history.deliveries).flat_map(delivery => delivery.record) + records
   }
 
+  // Records are only refused if a counter or a timestamp doesn't rise.
+  claim if fails {
+    any n in 0..records.size / @header.record_size() { not (old self).is_next(records, n) }
+  }
+
   size = @header.record_size()
   @background.narrow_to(envelope)
   for n in 0..records.size / size {
     // If a record moves the background, the suspects are found again.
     invariant @background.is_narrowed_to(envelope)
+    invariant (old @history.deliveries).is_prefix_of(@history.deliveries)
+    invariant @previous
+      == if n == 0 { old @previous } else { stamp_in(record_at(records, size, n - 1)) }
     invariant @history.deliveries.flat_map(delivery => delivery.record)
       == (old @history.deliveries).flat_map(delivery => delivery.record) + records[..n * size]
 
@@ -131,10 +142,24 @@ pub fn Strip.add(edit self, records: [u8], envelope: Envelope) {
   }
 }
 
+// Whether record `n` was taken after the one before it, which may have been in the last batch.
+spec fn Strip.is_next(self, records: [u8], n: Int) -> Bool {
+  require 0 <= n < records.size / @header.record_size()
+
+  size = @header.record_size()
+  before = if n == 0 { @previous } else { stamp_in(record_at(records, size, n - 1)) }
+  if before is some(earlier) {
+    is_before(earlier, stamp_in(record_at(records, size, n)))
+  } else {
+    true
+  }
+}
+
 fn Strip.add_record(edit self, record: [u8], envelope: Envelope) {
   proved require record.size == @header.record_size()
   proved require envelope.holds(record[stamp_size..]) and @background.is_narrowed_to(envelope)
   claim @background.is_narrowed_to(envelope)
+  claim fails == (old @previous is some(earlier) and not is_before(earlier, stamp_in(record)))
   spec delivery = Delivery { record, track: (old @background).levels }
   claim if succeeds { @history.deliveries == old @history.deliveries + [delivery] }
 
@@ -177,9 +202,8 @@ fn Strip.add_record(edit self, record: [u8], envelope: Envelope) {
 // Plans panels for the columns that are sure to be kept by now. A plan's columns were either all
 // added since the last call, or all before it and in a row.
 pub fn Strip.plan(edit self) -> List<Plan> {
-  claim @layout.slots.starts_with((old @layout).slots)
-
   // Each column that leaves the shortener enters the layout, once and in order.
+  claim @layout.slots.starts_with((old @layout).slots)
   claim @layout.columns == old @layout.columns + (old @shortener).decided()
   claim @shortener.held() == (old @shortener).undecided() and identical(@history, old @history)
 
