@@ -76,14 +76,29 @@ These are for 2,048-pixel columns at 10,000 a second, from `picture --lanes 8` t
 The second picture is 1.1 GB, and saving it takes 0.6 s. Just emptying the two pipes takes 1.7 s and 3.8 s.
 
 ## How it's checked
-**Proved:**
-- Shortening removes only columns whose measured activity is below the threshold, and never the one after a drop. It keeps the others unchanged and in order.
-- Each kept column adds its own timestamp to the picture's list of times, once and in order. For runners who move right, the list is then reversed and otherwise unchanged.
-- In that list, two columns touch only if their counters are consecutive, and a column that follows a drop has a gap beside it.
-- If a set of marks is accepted, just the confirmed ones get a place, and each has the exact time of the column at its x.
-- Marks in the same column tie, and a place is one more than the number of faster runners.
+**Proved, of the columns that reach the strip** (src/strip.stet, in the terms of src/history.stet):
+- A column is only removed if its activity is below the user's threshold. The first, the last and the one after a drop never are. The others keep their own record's stamp, and their order.
+- That activity is the true count of pixels that are more than the user's tolerance from the empty track, also just after the track has moved. The track starts as the medians of the first 31 columns that it's shown, and only moves after an empty column, by one level toward it.
+- Whole records are only refused if a counter or a timestamp doesn't rise.
+- The times in the picture's head read back as every kept column, once and in order, with the winner's end the way that the runners move.
+- There, two columns touch only if their counters are consecutive. A drop has a gap with an x for each dropped column, up to 64, and a seam's count is the number of columns removed there.
+
+These stop at the readers. That each record of a file or a pipe reaches the strip, once and in order, is only tested, and so is reading the capture's header.
+
+**Proved, of the pixels** (`pixels_match_times`, in src/proofs/picture.stet, joins these):
+- Each x is planned once, from the record whose stamp is listed there, or as a gap or a seam if that's what is listed.
+- A stored panel has just those pixels, and painting puts each at its x and row of the PNG's rows, in either direction and for any `--color`. This covers the vector code that cuts, transposes, reverses and weaves.
+
+Painting is proved on the condition that a scratch file gives back what was stored in it. That, passing the plans and panels between cores, and writing the rows to their place in the file are only tested.
+
+**Proved, of the results,** for the times and marks as they were read:
+- Marks are accepted just if each confirmed one is on a real column of this picture, isn't before the gun, and is its lane's only one.
+- Just the confirmed ones get a place, and each has the exact time of the column at its x.
+- A mark in an earlier column beats one in a later column, and marks tie just if they're in the same one. A place is one more than the number of faster runners.
 - Rounding to hundredths never makes a time faster, and adds less than a hundredth.
 
-**Checked on every run:** counters and timestamps rise, each column that's set aside to be drawn has the stamp that's listed at its place, those columns and the markers fill the picture's width exactly, and the stored times match their checksum and the picture's width.
+Reading the two files and printing the times are only tested. No proof says that a run ends, or that it doesn't panic.
 
-**Only tested:** the vector code, against plain versions; reading a capture on several cores and measuring activity; that empty stretches do get shortened; the scratch files; drawing the pixels, gaps, seams and the ruler; the PNG, saving it whole or not at all, and the times in it; the suggestions, on made-up runners only; reading marks, and which are refused; and the printed text. The whole `picture` command is also compared with a plain version, src/plain.tests, on generated races.
+**Checked on every run:** counters and timestamps rise; a record still has its stamp when its pixels are set aside; the panels fill the picture's width exactly; and stored times match their checksum and the picture's width, and run one way.
+
+**Also only tested:** that empty stretches do get shortened, to the margin; that the track does follow the light; the colors of gaps and seams; the ruler; the PNG's chunks and checksums, and saving it whole or not at all; the picture's id; the suggestions, on made-up runners only; and passing on `--direction`, `--color` and the lanes' options. The whole `picture` command is compared with a plain version, src/plain.tests, on generated races.
