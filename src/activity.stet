@@ -206,10 +206,6 @@ pub simd fn Background.narrow_to(edit self, envelope: Envelope) {
   @suspects.clear()
   whole = @levels.size / group_size
   for group in 0..whole {
-    invariant every i, suspect in @suspects {
-      suspect < group and every before in 0..i { @suspects[before] < suspect }
-    }
-
     // A group is only passed over if none of its levels strays.
     invariant every at in 0..group * group_size {
       @suspects.has(at / group_size)

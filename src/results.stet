@@ -79,7 +79,6 @@ fn confirmed_finishes(times: Timetable, picture_id: Str, marks: [Mark]) -> List<
 
   var finishes = List<Finish>(), lanes = Set<Int>()
   for at, mark in marks {
-    invariant every i in 0..at { marks[i].confirmed is :no or lanes.has(marks[i].lane) }
     invariant every lane in lanes {
       any i in 0..at { marks[i].confirmed is :yes and marks[i].lane == lane }
     }

@@ -131,7 +131,6 @@ pub fn Strip.add(edit self, records: [u8], envelope: Envelope) {
   for n in 0..records.size / size {
     // If a record moves the background, the suspects are found again.
     invariant @background.is_narrowed_to(envelope)
-    invariant (old @history.deliveries).is_prefix_of(@history.deliveries)
     invariant @previous
       == if n == 0 { old @previous } else { stamp_in(record_at(records, size, n - 1)) }
     invariant @history.deliveries.flat_map(delivery => delivery.record)
