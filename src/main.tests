@@ -299,6 +299,15 @@ test "damage is reported while the camera is still sending" with scenarios {
   })
 }
 
+test "a missing folder is reported while the camera is still sending" with scenarios {
+  with_tool(() => {
+    running = start_command("picture - -o nowhere/p")
+    running.type_bytes(drawn_capture("0".repeat(40)))
+    expect running.wait_for_exit(10s) == 2
+    expect running.stderr() == "finish: nowhere/p: no such file or folder\n"
+  })
+}
+
 test "times lists every x" with scenarios {
   with_tool(() => {
     _ = run_command("picture - -o p --margin 1", input: drawn_capture("0000x4"))
