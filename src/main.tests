@@ -308,6 +308,26 @@ test "a missing folder is reported while the camera is still sending" with scena
   })
 }
 
+// A live race can't be sent again.
+test "a command that can't work says so before the first column" with scenarios {
+  out = each("new", "old", "/dev/null", "nowhere/p", "old/p", "folder", "denied", "/dev/tty")
+  options = each("", "--lanes 4", "--lanes 5", "--edges 0,5", "--lanes 1 --edges 0,4")
+  (command, input) = ("picture - -o {out} {options}", drawn_capture("004"))
+  with_tool(() => {
+    for name in ["old", "folder/other", "/dev/tty"] { write_file(name, "as it was") }
+    main_host().edit_disk(disk => { disk.denied = ["denied"] })
+
+    running = start_command(command)
+    running.type_bytes(input[..capture.header_size])
+    early_exit = running.wait_for_exit(10s)
+    expect read_file_bytes("new") is none and saved("old") == "as it was".bytes
+
+    whole = run_command(command, input: input)
+    expect early_exit == if whole.exit_code == 0 { none } else { whole.exit_code }
+    expect running.stderr() == whole.stderr
+  })
+}
+
 test "times lists every x" with scenarios {
   with_tool(() => {
     _ = run_command("picture - -o p --margin 1", input: drawn_capture("0000x4"))
