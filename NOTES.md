@@ -20,6 +20,7 @@
 - The background follows slow changes of light, by one level for every 256 empty columns. After a sudden change, every column counts as active and is kept, and later suggestions can't be trusted.
 - A damaged capture makes no picture, even if only its last column is cut short.
 - A capture file is read up to the size that it had at the start. If it's found to have shrunk, or a column's stamp to have changed, there's no picture.
+- If a picture can't be created at `-o`, that's reported before the capture is read. A lack of room only shows at the end.
 - A picture never overwrites the capture file, whether that's named on the command line or redirected to standard input.
 - A picture whose stored times don't all run one way is refused as damaged, by `results` and by `times`.
 - One bad confirmed mark refuses the whole marks file, since leaving a runner out would change the others' places. A mark is bad if it's outside the picture, in a gap, on a seam, before the gun, for another picture, or its lane's second.

@@ -97,6 +97,9 @@ fn read_capture(path: Path?, options: PictureOptions) -> (Finished, Shelf) {
       and settings.threshold == (options.threshold else (header.height + 99) / 100)
   }
 
+  // The capture is only read once its picture has somewhere to go.
+  claim before read_header(_) { save.rehearse returned _ }
+
   file = if path is some(named) { io.open(named) } else { io.open_stdin() }
   if file is some(opened)
       and io.stat(options.out.path()) is some(out)
@@ -104,11 +107,12 @@ fn read_capture(path: Path?, options: PictureOptions) -> (Finished, Shelf) {
     fail Refusal { message: "the picture would overwrite the capture" }
   }
 
+  // A live race can't be sent again, so a mistake mustn't wait for it to end.
+  save.rehearse(options.out.path())
   var reader = if file is some(opened) { opened.reader() } else { io.stdin() }
   header = read_header(edit reader)
-
-  // A mistake shouldn't wait for the race to end.
   settings = chosen_settings(options, header.height)
+
   _ = reader.fill(strip.opening_size(header))
   (begun, opening) = (Strip.new(header, settings, reader.buffered()), reader.buffered())
 

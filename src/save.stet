@@ -40,6 +40,13 @@ pub fn Dealer.checksum(self) -> Adler {
   all
 }
 
+data Rehearsed {}
+
+// Fails as a save to `path` would, if one can't even begin. It leaves `path` as it is.
+pub fn rehearse(path: Path) {
+  io.save_with(path, _ => fail Rehearsed {}) catch Rehearsed(_) {}
+}
+
 // After a failure or a power cut, `path` has its old contents or the whole picture.
 pub fn picture(path: Path, made: Picture, take head: List<u8>, take shelf: Shelf) {
   if Draft.create(path) is some(hidden) {

@@ -46,6 +46,15 @@ ln -s linked.png link
 test -L link
 cmp race.png linked.png
 
+# An output that can't be saved is refused before the capture is read. This one would be refused
+# too, with 1.
+ln -s nowhere/p.png dangling
+for out in dangling camera /dev/full nowhere/p.png .; do
+  status=0
+  echo junk | "$PROGRAM" picture - -o "$out" 2> refusal || status=$?
+  test "$status" = 2
+done
+
 # A new picture has the usual mode, one that's made again keeps its own, and nothing else is left.
 mkdir modes
 (umask 022 && "$PROGRAM" picture race.cap -o modes/p.png)
