@@ -389,6 +389,17 @@ test "confirmed marks become times and places" with scenarios {
   })
 }
 
+test "a runner who didn't finish doesn't hold up the others" with scenarios {
+  with_tool(() => {
+    _ = run_command("picture - -o p", input: drawn_capture("004"))
+    expect run_command("results p -", input: "lane,x,confirmed\n1,0,yes\n2,DNF,no\n")
+      == CommandResult {
+        stdout: "place,lane,time,seconds,x\n1,1,0.01,0.002000000,0\n",
+        stderr: "finish: lane 2 isn't confirmed, so it has no time or place\n",
+      }
+  })
+}
+
 test "suggestions point at each lane's runner, and count once they're confirmed" with scenarios {
   with_tool(() => {
     write_file("in", drawn_capture("{"0".repeat(40)}2222000000444400"))
