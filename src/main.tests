@@ -1,4 +1,5 @@
 // These tests run the real main on a simulated machine.
+import csv
 import server/scenarios {
   CommandResult, check_all_or_nothing, main_host, read_file_bytes, run_command, start_command, wait,
   write_file,
@@ -397,6 +398,17 @@ test "a runner who didn't finish doesn't hold up the others" with scenarios {
         stdout: "place,lane,time,seconds,x\n1,1,0.01,0.002000000,0\n",
         stderr: "finish: lane 2 isn't confirmed, so it has no time or place\n",
       }
+  })
+}
+
+test "nothing in an unconfirmed mark changes the results" (x: Text, id: Text) with scenarios {
+  others = "lane,x,confirmed,picture\n1,0,yes,\n"
+  var written: Text = others
+  csv.add_exact_row(edit written, ["2", x, "no", id], ',')
+  with_tool(() => {
+    _ = run_command("picture - -o p", input: drawn_capture("004"))
+    blank = run_command("results p -", input: "{others}2,,no,\n")
+    expect blank.exit_code == 0 and run_command("results p -", input: written) == blank
   })
 }
 
