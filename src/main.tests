@@ -384,6 +384,8 @@ test "confirmed marks become times and places" with scenarios {
 
     expect run_command("results p -", input: "lane,x,confirmed\n1,1,yes\n2,2,yes\n")
       == refused("-: lane 2's mark is in a gap, where the camera dropped columns")
+    expect run_command("results p -", input: "lane,x,confirmed\n1,1,yes\n2,4.5,yes\n")
+      == refused("-: lane 2's mark has no whole number for its x")
     expect run_command("results p -", input: "lane,x,confirmed\n0,1,yes\n")
       == refused("-: lane: must be at least 1, on line 2")
     expect run_command("results p -", input: [0xff]) == refused("-: it isn't UTF-8 text")

@@ -7,10 +7,22 @@ pub type Answer = yes | no
 // `picture` is the id of the picture that `x` was read from, and may be left out.
 pub data Mark { lane: Lane, x: Int?, confirmed: Answer, picture: Text? = none }
 
-Mark is csv.Csv
+// A mark as it's written. Its `x` may be a remark, such as DNF.
+data Row { lane: Lane, x: Text, confirmed: Answer, picture: Text? = none }
+
+Row is csv.Csv
+
+// Some programs write 12 as 12.0.
+fn whole_number(cell: Str) -> Int? {
+  (whole, fraction) = cell.cut('.')
+  if (fraction else "").bytes.all(digit => digit == '0') { whole.to_int() } else { none }
+}
 
 pub fn parse(text: Str) -> List<Mark> {
-  csv.decode<Mark>(text, ',', csv.RecordOptions { allow_missing: ["picture"], trim_cells: true })
+  options = csv.RecordOptions { allow_missing: ["picture"], trim_cells: true }
+  csv.decode<Row>(text, ',', options).map(row => {
+    Mark { lane: row.lane, x: whole_number(row.x), confirmed: row.confirmed, picture: row.picture }
+  })
 }
 
 pub fn text(marks: [Mark]) -> Text {
@@ -31,6 +43,16 @@ test "marks read back" (lane: Lane, x: Int?, confirmed: Answer) {
 test "columns are found by name, and the picture is optional" {
   expect parse("confirmed,x,lane\r\nyes, 12 ,3\r\nno,,4\r\n")
     == [Mark { lane: 3, x: 12, confirmed: :yes }, Mark { lane: 4, x: none, confirmed: :no }]
+}
+
+test "only a whole number is an x" {
+  for cell in ["12", " +12 ", "012", "12.00"] {
+    expect parse("lane,x,confirmed\n1,{cell},yes")[0].x == 12
+  }
+
+  for cell in ["", "DNF", "12?", "12.5", "12.0.0", "1 2", "99999999999999999999"] {
+    expect parse("lane,x,confirmed\n1,{cell},yes")[0].x is none
+  }
 }
 
 test "a row has to say whether it's confirmed" {

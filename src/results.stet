@@ -4,7 +4,7 @@ import ./marks { Lane, Mark }
 import ./timetable { Timetable, falls, rises }
 
 pub table Fault | message: Str {
-  no_x          | "has no x"
+  no_x          | "has no whole number for its x"
   outside       | "is outside the picture"
   in_gap        | "is in a gap, where the camera dropped columns"
   on_seam       | "is on a seam, where an empty stretch was removed"
