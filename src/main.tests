@@ -441,6 +441,15 @@ test "suggestions point at each lane's runner, and count once they're confirmed"
   })
 }
 
+test "marks for another picture are refused, however the heading is capitalized" with scenarios {
+  heading = each("picture", "Picture", "PICTURE")
+  with_tool(() => {
+    _ = run_command("picture - -o p", input: drawn_capture("004"))
+    expect run_command("results p -", input: "lane,x,confirmed,{heading}\n1,0,yes,p0123abcd\n")
+      == refused("-: lane 1's mark was made for another picture")
+  })
+}
+
 test "lanes that don't fit the capture are refused" with scenarios {
   with_tool(() => {
     write_file("in", drawn_capture("004"))
