@@ -25,6 +25,7 @@
 - A picture whose stored times don't all run one way is refused as damaged, by `results` and by `times`.
 - One bad confirmed mark refuses the whole marks file, since leaving a runner out would change the others' places. A mark is bad if its x isn't a whole number, or if it's outside the picture, in a gap, on a seam, before the gun, for another picture, or its lane's second.
 - An unconfirmed mark isn't checked, and doesn't hold up the others, so its x may be a remark such as DNF. Its lane is named on standard error. Every row still needs a lane, and `yes` or `no`.
+- Capitals don't matter in a marks file, and columns with other names are ignored.
 - Runners who tie are listed by lane.
 - A lane's suggestion is for the first thing that lasts 3 columns there and covers a quarter of its rows. It's the column where that reaches about two thirds of its largest size, which is meant to be the torso.
 - The ruler has a tick on the last column of each hundredth, so a label is that column's official time. It has no ticks before the gun, or where a hundredth ends in a gap or a seam.

@@ -18,9 +18,10 @@ fn whole_number(cell: Str) -> Int? {
   if (fraction else "").bytes.all(digit => digit == '0') { whole.to_int() } else { none }
 }
 
+// Capitals are ignored. Otherwise a `Picture` column would be passed over, and its ids not checked.
 pub fn parse(text: Str) -> List<Mark> {
   options = csv.RecordOptions { allow_missing: ["picture"], trim_cells: true }
-  csv.decode<Row>(text, ',', options).map(row => {
+  csv.decode<Row>(text.lower_ascii(), ',', options).map(row => {
     Mark { lane: row.lane, x: whole_number(row.x), confirmed: row.confirmed, picture: row.picture }
   })
 }
@@ -43,6 +44,11 @@ test "marks read back" (lane: Lane, x: Int?, confirmed: Answer) {
 test "columns are found by name, and the picture is optional" {
   expect parse("confirmed,x,lane\r\nyes, 12 ,3\r\nno,,4\r\n")
     == [Mark { lane: 3, x: 12, confirmed: :yes }, Mark { lane: 4, x: none, confirmed: :no }]
+}
+
+test "capitals don't matter" {
+  expect parse("Lane,X,Confirmed,Picture\n3,12,Yes,P0123ABCD")
+    == [Mark { lane: 3, x: 12, confirmed: :yes, picture: "p0123abcd" }]
 }
 
 test "only a whole number is an x" {
