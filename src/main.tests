@@ -441,6 +441,15 @@ test "suggestions point at each lane's runner, and count once they're confirmed"
   })
 }
 
+test "a flash before a long gap isn't taken for the runner after it" with scenarios {
+  input = drawn_capture("{"0".repeat(40)}4{"x".repeat(2000)}44440")
+  with_tool(() => {
+    suggested = run_command("picture - -o p --lanes 1", input: input).stdout
+    expect run_command("results p -", input: suggested.replace(",no,", ",yes,")).stdout.lines()[1..]
+      == ["1,1,2.05,2.041000000,4"]
+  })
+}
+
 test "marks for another picture are refused, however the heading is capitalized" with scenarios {
   heading = each("picture", "Picture", "PICTURE")
   with_tool(() => {
