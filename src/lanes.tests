@@ -16,15 +16,22 @@ test "lanes are divided evenly, or at edges in either order" {
   for edges in bad { expect between(edges, 9) is none }
 }
 
-// Takes how many of a lane's 30 rows are covered in each column.
-fn arrival_in(covered: [Int]) -> Int? {
+// Takes how many of a lane's 30 rows are covered in each column. The camera takes one each
+// millisecond, and drops `dropped` of them before the one at `gap_at`.
+fn arrival_in(covered: [Int], gap_at: Int = 0, dropped: u64 = 0) -> Int? {
+  stamps = List.filled_by(covered.size, at => {
+    counter = u64(at) + if at < gap_at { 0 } else { dropped }
+    Stamp { counter, time: counter * 1_000_000 }
+  })
+
   var spotter = Spotter.new([Rows { top: 0, bottom: 30 }], 0)
   for at, rows in covered {
     changed: List<u32> = if spotter.needs_rows(rows) { [(u32(1) << rows) - 1] } else { [] }
-    spotter.see(Column { stamp: Stamp { counter: u64(at), time: 0 }, changed })
+    dropped_before = if at == gap_at { dropped } else { 0 }
+    spotter.see(Column { stamp: stamps[at], dropped_before, changed })
   }
 
-  spotter.finish()[0].map(stamp => Int(stamp.counter))
+  stamps.find(try spotter.finish()[0])
 }
 
 test "the torso is suggested, and not the hand before it" {
@@ -38,4 +45,18 @@ test "a flash or a leaf isn't a runner" {
 
 test "someone larger who comes later doesn't matter" {
   expect arrival_in([9, 9, 9, 1, 30, 30, 30]) == 0
+}
+
+type Covered = Int where 0 <= it <= 30
+
+test "a runner is followed across a short gap, but not a long one" (
+  before: List<Covered>,
+  after: List<Covered>,
+) {
+  both = (before + after).map(rows => Int(rows))
+  gap_at = before.size
+  expect arrival_in(both, gap_at, each(1, 499)) == arrival_in(both)
+
+  apart = arrival_in(both[..gap_at]) else arrival_in(both[gap_at..]).map(at => gap_at + at)
+  expect arrival_in(both, gap_at, each(500, 60_000)) == apart
 }
