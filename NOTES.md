@@ -29,4 +29,5 @@
 - Runners who tie are listed by lane.
 - A lane's suggestion is for the first thing that lasts 3 columns there and covers a quarter of its rows. It's the column where that reaches about two thirds of its largest size, which is meant to be the torso.
 - The ruler has a tick on the last column of each hundredth, so a label is that column's official time. It has no ticks before the gun, or where a hundredth ends in a gap or a seam.
+- For suggestions, what's on the two sides of a gap is the same thing only if the columns there are at most half a second apart.
 - A runner who arrives during a gap is suggested at a column after it, which is late. It's for the official to judge.

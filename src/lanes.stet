@@ -14,6 +14,9 @@ const runner_percent = 25
 // knee covers less.
 const torso_percent = 66
 
+// A runner is over the line within half a second, so what follows a longer gap is something else.
+const longest_crossing_ns = 500_000_000
+
 // A lane's rows, from `top` up to but not including `bottom`.
 pub data Rows { top: Size, bottom: Size } where top < bottom
 
@@ -81,7 +84,7 @@ fn Watch.end_pass(edit self) {
 }
 
 // Sees the picture's columns in order of time, and passes over those from before `earliest`.
-pub type Spotter { watches: List<Watch>, narrowest: Rows?, earliest: i128 }
+pub type Spotter { watches: List<Watch>, narrowest: Rows?, earliest: i128, seen_at: u64 = 0 }
 
 pub fn Spotter.new(lanes: [Rows], earliest: i128) -> Spotter {
   watches = lanes.map(rows => Watch { rows })
@@ -95,6 +98,11 @@ pub fn Spotter.needs_rows(self, activity: Size) -> Bool {
 
 pub fn Spotter.see(edit self, column: Column) {
   if column.stamp.time < @earliest { return }
+  if column.dropped_before > 0 and column.stamp.time - @seen_at > longest_crossing_ns {
+    for edit watch in @watches { watch.end_pass() }
+  }
+
+  @seen_at = column.stamp.time
   for edit watch in @watches { watch.see(column) }
 }
 

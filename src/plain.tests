@@ -46,7 +46,7 @@ pub fn any_race(seed: u32) -> Race {
 
   var columns = List<Delivered>(), counter = rng.below(3), top = 0, bottom = 0
   for n in 0..count {
-    counter += if rng.below(2 * bustle) == 0 { one_of(edit rng, [2, 4, 100]) } else { 1 }
+    counter += if rng.below(2 * bustle) == 0 { one_of(edit rng, [2, 4, 100, 600]) } else { 1 }
     if top < bottom and rng.below(8) == 0 {
       bottom = top + rng.below(height - top + 1) * rng.below(2)
     } else if rng.below(bustle) == 0 {
@@ -154,6 +154,20 @@ fn Race.kept(self, changed: [List<Bool>]) -> List<Int> {
   kept
 }
 
+fn Race.split_at_long_gaps(self, positions: [Int]) -> List<List<Int>> {
+  var runs = List.filled(1, List<Int>())
+  for at in positions {
+    if @dropped_before(at) > 0
+        and @columns[at].stamp.time - @columns[at - 1].stamp.time > 500_000_000 {
+      runs.push([])
+    }
+
+    runs[runs.size - 1].push(at)
+  }
+
+  runs
+}
+
 // Takes how many of a lane's rows each column covers.
 fn arrival(covered: [Int], rows: Int) -> Int? {
   var start = 0
@@ -205,10 +219,15 @@ pub fn Race.expected(self) -> Expected {
   }
 
   watched = kept.filter(at => @columns[at].stamp.time >= Int(gun) + @after_ms * 1_000_000)
+  runs = @split_at_long_gaps(watched)
   suggested = List.filled_by(@lanes, lane => {
     (top, bottom) = (lane * @height / @lanes, (lane + 1) * @height / @lanes)
-    at = try arrival(watched.map(at => changed[at][top..bottom].count(row => row)), bottom - top)
-    slots.find(:column(@columns[watched[at]].stamp))
+    arrivals = runs.filter_map(run => {
+      covered = run.map(at => changed[at][top..bottom].count(row => row))
+      arrival(covered, bottom - top).map(i => run[i])
+    })
+
+    slots.find(:column(@columns[try arrivals.first()].stamp))
   })
 
   Expected { slots, rows, suggested }
