@@ -1,11 +1,14 @@
 # Notes
 
 ## Open questions about the spec
+- **Should a live capture that breaks off still give a picture?** Today it doesn't. If the camera's stream ends in the middle of a column or has one bad stamp, or the command gets Ctrl-C, a race that was only piped in is lost. The alternative is to save the columns so far, with a warning and a failing exit code.
 - **What does the camera send?** SPEC.md names no format, so README.md defines a small one. A real camera needs an adapter that writes it.
-- **How is a dropped column recognized?** By a skip in the camera's column counter. A jump in the timestamps alone is taken as a change of line rate, and isn't drawn as a gap.
-- **What does the empty track look like?** It's learned from the first 31 columns, so a capture has to begin before anyone is on the line. Activity is measured against that.
+- **How is a dropped column recognized?** By a skip in the camera's column counter. A jump in the timestamps alone is taken as a change of line rate, and isn't drawn as a gap. So if an adapter numbers the columns itself, no drop ever shows.
+- **What does the empty track look like?** It's learned from the first 31 columns, so a capture has to begin before anyone is on the line. Activity is measured against that. Someone who is on the line then is taken for the track, with no warning: their lane's suggestion is wrong, and a later runner who looks the same can be shortened.
+- **Should a quick change of light be reported, or the track learned again?** Today neither happens. Once the light is more than the tolerance from the track's, every lane that's still waiting gets its suggestion there. At 1,000 columns a second, a cloud that dims the line by 10 levels a second does that in about 5 s.
+- **Should a capture file that's still growing be refused?** Today it's read as far as it went at the start. If that's a whole number of columns, later runners are missing with no warning.
 - **How are times rounded?** Up to the next hundredth, as on the track. The exact time is printed beside it, and places go by the exact time.
-- **Can a lane have several runners,** as in a distance race? No. A lane has one suggestion and one mark.
+- **Can a lane have several runners,** as in a distance race? No. A lane has one suggestion and one mark. `results` takes any number from 1 as a lane, so a marks file that's written by hand can use bib numbers.
 
 ## Rules that must always hold
 1. Every column that I see in the picture has the exact timestamp that the camera gave it, whichever way the race runs and whatever was removed.
@@ -19,7 +22,7 @@
 - A gap is one pixel wide for each dropped column, up to 64.
 - The background follows slow changes of light, by one level for every 256 empty columns. After a sudden change, every column counts as active and is kept, and later suggestions can't be trusted.
 - A damaged capture makes no picture, even if only its last column is cut short.
-- A capture file is read up to the size that it had at the start. If it's found to have shrunk, or a column's stamp to have changed, there's no picture.
+- If a capture file is found to have shrunk, or a column's stamp to have changed, there's no picture.
 - If a picture can't be created at `-o`, that's reported before the capture is read. A lack of room only shows at the end.
 - A picture never overwrites the capture file, whether that's named on the command line or redirected to standard input.
 - A picture whose stored times don't all run one way is refused as damaged, by `results` and by `times`.

@@ -13,7 +13,7 @@ cd tmp
 ./finish picture race.cap -o race.png --lanes 8 > marks.csv  # the picture, and a suggestion for each lane
 ```
 
-Open race.png. The winner is on the right, and a ruler gives the time. A wide magenta stripe is a **gap**, where the camera dropped columns. A thin blue line is a **seam**, where an empty stretch was shortened.
+Open race.png. The winner is on the right, and a ruler gives the time. A magenta stripe is a **gap**, where the camera dropped columns. A thin blue line is a **seam**, where an empty stretch was shortened.
 
 marks.csv has a row such as `4,600,no,pc71c7c20` for each lane: the lane, the x in the picture counting from 0 at the left, whether it's confirmed, and the picture's id. The official moves each x to the front of the torso, and changes `no` to `yes`. To accept them all as they are:
 
@@ -33,7 +33,7 @@ place,lane,time,seconds,x
 8,8,12.41,12.407000000,106
 ```
 
-`time` is rounded up to the hundredth, and `seconds` is exact. A marks file that's written by hand needs only `lane`, `x` and `confirmed`. With `picture`, it's refused if the picture has been made again with its columns in other places.
+`time` is rounded up to the hundredth, and `seconds` is exact. A marks file that's written by hand needs only `lane`, `x` and `confirmed`. With `picture`, it's refused if the picture has been made again with its columns in other places. Without that, nothing checks which picture the marks are for.
 
 `./finish times race.png` lists what's at every x. The times are stored inside the PNG, so use the file that `finish` wrote, and not an edited copy.
 
@@ -41,7 +41,7 @@ place,lane,time,seconds,x
 | Option | Default | Meaning |
 |-|-|-|
 | `--direction left` | `right` | The way that the runners move |
-| `--color red` | all | Shows red, green or blue alone, in gray. Gaps and seams are then white and black |
+| `--color red` | all | Shows red, green or blue alone, in gray. A gap then has long white dashes, and a seam short ones |
 | `--tolerance N` | 32 | A pixel has changed if a color is more than N from the empty track's |
 | `--threshold N` | 1% of the height | A column is empty if fewer than N pixels changed. 0 keeps everything |
 | `--margin N` | 40 | How many columns stay at each end of an empty stretch |
@@ -49,7 +49,7 @@ place,lane,time,seconds,x
 | `--edges 500,380,290` | | Or for the lanes between these rows, with lane 1 first |
 | `--after 95s` | `0s` | Suggests nothing sooner after the gun, as for a race of several laps |
 
-A capture or a marks file may be `-`, for standard input. The exit code is 1 if an input is refused or the lanes don't fit it, and 2 for a bad command line or a file that can't be read or written.
+A capture or a marks file may be `-`, for standard input. A capture that breaks off makes no picture, so keep a copy of a live one, as with `tee race.cap`. The exit code is 1 if an input is refused or the lanes don't fit it, and 2 for a bad command line or a file that can't be read or written.
 
 ## The capture format
 Numbers are unsigned and little-endian, and times are nanoseconds on the camera's clock.
@@ -64,7 +64,7 @@ Counters and timestamps must rise. A counter that skips means that the camera dr
 ## Speed
 A file is read on all cores, and a pipe as fast as it can be written. Vector code measures activity, separates the colors, transposes and reverses. The PNG isn't compressed, and goes to the disk while it's being painted.
 
-Until the capture ends, the columns that will be shown wait in nameless scratch files beside the picture. Those take about as much room as a color picture, and the system usually keeps them in its cache, which the memory below leaves out. The columns wait in memory instead if the disk has no room for both, or if `-o` names a link or a device.
+Until the capture ends, the columns that will be shown wait in nameless scratch files beside the picture. Those take about as much room as a color picture, and the system usually keeps them in its cache, which the memory below leaves out. The columns wait in memory instead if the disk has no room for both, or if `-o` names a link or /dev/null.
 
 These are for 2,048-pixel columns at 10,000 a second, from `picture --lanes 8` through to `results`, on four cores with a disk that writes 2 GB a second. `slow/meet.py` makes the captures and times them.
 
@@ -92,7 +92,7 @@ These stop at the readers. That each record of a file or a pipe reaches the stri
 Painting is proved on the condition that a scratch file gives back what was stored in it. That, passing the plans and panels between cores, and writing the rows to their place in the file are only tested.
 
 **Proved, of the results,** for the times and marks as they were read:
-- Marks are accepted just if each confirmed one is on a real column of this picture, isn't before the gun, and is its lane's only one.
+- Marks are accepted just if each confirmed one is on a real column, doesn't name another picture, isn't before the gun, and is its lane's only one.
 - Just the confirmed ones get a place, and each has the exact time of the column at its x.
 - A mark in an earlier column beats one in a later column, and marks tie just if they're in the same one. A place is one more than the number of faster runners.
 - Rounding to hundredths never makes a time faster, and adds less than a hundredth.
@@ -101,4 +101,4 @@ Reading the two files and printing the times are only tested. No proof says that
 
 **Checked on every run:** counters and timestamps rise; a record still has its stamp when its pixels are set aside; the panels fill the picture's width exactly; and stored times match their checksum and the picture's width, and run one way.
 
-**Also only tested:** that empty stretches do get shortened, to the margin; that the track does follow the light; the colors of gaps and seams; the ruler; the PNG's chunks and checksums, and saving it whole or not at all; the picture's id; the suggestions, on made-up runners only; and passing on `--direction`, `--color` and the lanes' options. The whole `picture` command is compared with a plain version, src/plain.tests, on generated races.
+**Also only tested:** that empty stretches do get shortened, to the margin; that the track does follow the light; the colors of gaps and seams; the ruler; the PNG's chunks and checksums, and saving it whole or not at all; that a bad `-o` is reported before the capture is read; the picture's id; the suggestions, on made-up runners only; and passing on `--direction`, `--color` and the lanes' options. The whole `picture` command is compared with a plain version, src/plain.tests, on generated races.
