@@ -234,6 +234,94 @@ test "a damaged capture is refused, and no picture is saved" with scenarios {
   })
 }
 
+// A column of two pixels, given as six letters. The gun is at 0.
+data Lettered { counter: Int, time: Int, rgb: Text }
+
+// They're 2^24 ns apart, from 9.932111872 s.
+fn lettered_columns(words: Str) -> List<Lettered> {
+  rgbs = words.words().list()
+  List.filled_by(rgbs.size, n => Lettered { counter: n + 1, time: (0x250 + n) << 24, rgb: rgbs[n] })
+}
+
+fn lettered_capture(columns: [Lettered]) -> List<u8> {
+  Header { gun: 0, height: 2 }.encode() + columns.flat_map(column => {
+    concat([Stamp { counter: u64(column.counter), time: u64(column.time) }.encode(), column.rgb])
+  })
+}
+
+test "a race whose last byte is missing still gets its results" with scenarios {
+  whole = lettered_capture(
+    lettered_columns("{"zzzzzz ".repeat(5)}zzzAAA AAAAAA AAAAAA AAAzzz zzzzzz zzzzzz")
+  )
+  with_tool(() => {
+    printed = run_command("picture - -o p --lanes 2", input: whole[..whole.size - 1])
+    expect printed == CommandResult {
+      exit_code: 3,
+      stdout: "lane,x,confirmed,picture\n1,3,no,pae12bbbb\n2,4,no,pae12bbbb\n",
+      stderr: """
+        finish: -: the column at byte 238 is cut short
+        finish: the picture stops at 10.083106816
+
+        """,
+    }
+
+    expect run_command("results p -", input: printed.stdout.replace(",no,", ",yes,"))
+      == CommandResult {
+        stdout: "place,lane,time,seconds,x\n1,2,10.02,10.015997952,4\n2,1,10.04,10.032775168,3\n",
+      }
+  })
+}
+
+test "the track isn't learned from what follows a repeated counter" with scenarios {
+  var columns =
+    lettered_columns("{"zzzzzz ".repeat(4)}{"AAAzzz ".repeat(3)}zzzzzz {"AAAAAA ".repeat(12)}")
+  for edit column in columns[8..] { column.counter -= 1 }
+  with_tool(() => {
+    write_file("in", lettered_capture(columns))
+    expect run_command("picture in -o p --lanes 2") == CommandResult {
+      exit_code: 3,
+      stdout: "lane,x,confirmed,picture\n1,3,no,pd0500e5d\n2,,no,pd0500e5d\n",
+      stderr: """
+        finish: in: the counter at byte 194 isn't above the one before
+        finish: the picture stops at 10.049552384
+
+        """,
+    }
+
+    expect run_command("times p").stdout.lines() == [
+      "x,kind,counter,timestamp,seconds,missing",
+      "0,column,8,10049552384,10.049552384,",
+      "1,column,7,10032775168,10.032775168,",
+      "2,column,6,10015997952,10.015997952,",
+      "3,column,5,9999220736,9.999220736,",
+      "4,column,4,9982443520,9.982443520,",
+      "5,column,3,9965666304,9.965666304,",
+      "6,column,2,9948889088,9.948889088,",
+      "7,column,1,9932111872,9.932111872,",
+    ]
+  })
+}
+
+test "one good column makes a picture, and less than one doesn't" with scenarios {
+  input = lettered_capture([(1, 0x250), (5, 0x250), (6, 0x251)].map(((counter, tick)) => {
+    Lettered { counter, time: tick << 24, rgb: "zzzzzz" }
+  }))
+
+  with_tool(() => {
+    expect run_command("picture - -o p --lanes 2", input: input[..39])
+      == refused("-: the column at byte 18 is cut short")
+    expect run_command("picture - -o p --lanes 2", input: input) == CommandResult {
+      exit_code: 3,
+      stdout: "lane,x,confirmed,picture\n1,,no,pca7ef4b0\n2,,no,pca7ef4b0\n",
+      stderr: """
+        finish: -: the timestamp at byte 40 isn't after the one before
+        finish: the picture stops at 9.932111872
+
+        """,
+    }
+  })
+}
+
 test "the first damage is reported, whichever core meets it" with scenarios {
   (first, source) = (each(1, 255, 256, 700, 1199), each("in", "-"))
   var input = Header { gun, height: 1 }.encode()
