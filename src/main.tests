@@ -1,8 +1,8 @@
 // These tests run the real main on a simulated machine.
 import csv
 import server/scenarios {
-  CommandResult, check_all_or_nothing, main_host, read_file_bytes, run_command, start_command, wait,
-  write_file,
+  CommandResult, HostProcess, check_all_or_nothing, main_host, read_file_bytes, run_command,
+  start_command, wait, write_file,
 }
 import ./capture { Stamp }
 import ./helpers
@@ -18,6 +18,11 @@ fn refused(message: Str) -> CommandResult {
 }
 
 fn saved(name: Str) -> List<u8> { read_file_bytes(name) else panic("{name} was saved") }
+
+fn outcome(running: HostProcess) -> CommandResult {
+  exit_code = running.wait_for_exit(10s) else panic("it doesn't wait for more")
+  CommandResult { exit_code, stdout: running.stdout(), stderr: running.stderr() }
+}
 
 // Every pixel tells which column and row it came from.
 fn numbered_capture(height: capture.Height, counters: [u8]) -> List<u8> {
@@ -137,11 +142,19 @@ fn ruler_rows(times: Timetable, pixel_size: Int) -> List<List<u8>> {
   })
 }
 
-// Checks the picture `p`, and the marks that were printed with it.
-fn expect_plain_answer(race: plain.Race, printed: CommandResult) {
+// Checks the picture `p`, and what was printed with it. `breaks` has the reasons why the capture
+// broke off after the race's last column, if it did.
+fn expect_plain_answer(race: plain.Race, printed: CommandResult, breaks: [Text] = []) {
   expected = race.expected()
+  var warnings = copy breaks
+  if not breaks.is_empty() {
+    warnings.push("the picture stops at {race.seconds_at(race.columns.size - 1)}")
+  }
+
+  expect printed.exit_code == if breaks.is_empty() { 0 } else { 3 }
+  expect printed.stderr == warnings.map(warning => "finish: {warning}\n").join("")
+
   times = Timetable.from_png(saved("p")) else panic("it has a timetable")
-  expect printed.exit_code == 0 and printed.stderr == ""
   expect times.slots == expected.slots
   image = helpers.decode_png(saved("p"))
   expect image.rows[..race.height] == expected.rows
@@ -322,6 +335,37 @@ test "one good column makes a picture, and less than one doesn't" with scenarios
   })
 }
 
+test "any damaged capture gives just what its good columns give" (
+  seed: u32,
+  cut: u16,
+  flaw: plain.Flaw,
+) with scenarios {
+  whole = plain.any_race(seed)
+  good = whole.first(1 + cut % whole.columns.size)
+  (input, message) = good.damaged(flaw, whole.columns.size - good.columns.size)
+  with_tool(() => {
+    write_file("in", input)
+    alone = run_command("picture - -o alone {good.options()}", input: good.capture())
+    for source in ["in", "-"] {
+      write_file("p", "the old picture")
+      printed = run_command("picture {source} -o p {good.options()}", input: input)
+      expect_plain_answer(good, printed, ["{source}: {message}"])
+      expect saved("p") == saved("alone") and printed.stdout == alone.stdout
+    }
+  })
+}
+
+// The track is learned from 31 columns, and a batch has 256.
+test "nothing is waited for after a damaged column" with scenarios {
+  good = plain.quiet_race(each(1, 2, 29, 30, 31, 32, 255, 256, 257), [], 3)
+  (input, message) = good.damaged(each(plain.Flaw.same_counter, :same_time), 0)
+  with_tool(() => {
+    running = start_command("picture - -o p {good.options()}")
+    running.type_bytes(input)
+    expect_plain_answer(good, outcome(running), ["-: {message}"])
+  })
+}
+
 test "the first damage is reported, whichever core meets it" with scenarios {
   (first, source) = (each(1, 255, 256, 700, 1199), each("in", "-"))
   var input = Header { gun, height: 1 }.encode()
@@ -374,9 +418,7 @@ test "a capture may arrive in pieces of any size" (seed: u32) with scenarios {
     }
 
     running.close_input()
-    exit_code = running.wait_for_exit(10s) else panic("it ends with its input")
-    printed = CommandResult { exit_code, stdout: running.stdout(), stderr: running.stderr() }
-    expect_plain_answer(race, printed)
+    expect_plain_answer(race, outcome(running))
   })
 }
 

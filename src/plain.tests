@@ -26,6 +26,42 @@ pub fn Race.capture(self) -> List<u8> {
   bytes
 }
 
+pub fn Race.first(self, count: Int) -> Race { Race { ..self, columns: @columns[..count] } }
+
+// The time of the column at this position, as a message gives it.
+pub fn Race.seconds_at(self, at: Int) -> Text {
+  ns = Int(@columns[at].stamp.time) - Int(gun)
+  sign = if ns < 0 { "-" } else { "" }
+  "{sign}{ns.abs() / 1_000_000_000}.{(ns.abs() % 1_000_000_000).zero_pad(9)}"
+}
+
+pub type Flaw = one_byte | all_but_a_byte | same_counter | same_time | zeros
+
+// Returns the capture with one more column, which has the flaw, and what's said of that. Unless
+// it's cut short, `more` columns follow it, which are in order but look nothing like the track.
+pub fn Race.damaged(self, flaw: Flaw, more: Int) -> (List<u8>, Text) {
+  var bytes = @capture()
+  (offset, last) = (bytes.size, @columns[@columns.size - 1].stamp)
+  rgb = @columns[0].rgb.map(level => level ^ 0x80)
+  for n in 1..=1 + more {
+    var stamp = Stamp { counter: last.counter + u64(n), time: last.time + u64(n) }
+    if n == 1 and flaw is :same_counter { stamp.counter = last.counter }
+    if n == 1 and flaw is :same_time { stamp.time = last.time }
+    if n == 1 and flaw is :zeros { stamp = Stamp { counter: 0, time: 0 } }
+    bytes.extend(concat([stamp.encode(), rgb]))
+  }
+
+  if flaw is :one_byte { bytes.truncate(offset + 1) }
+  if flaw is :all_but_a_byte { bytes.truncate(offset + 15 + rgb.size) }
+  message = match flaw {
+    :one_byte | :all_but_a_byte => "the column at byte {offset} is cut short"
+    :same_counter | :zeros => "the counter at byte {offset} isn't above the one before"
+    :same_time => "the timestamp at byte {offset} isn't after the one before"
+  }
+
+  (bytes, message)
+}
+
 pub fn Race.options(self) -> Text {
   direction = if @is_leftward { "left" } else { "right" }
   color = if @color is some(at) { " --color {["red", "green", "blue"][at]}" } else { "" }
