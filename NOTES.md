@@ -1,7 +1,6 @@
 # Notes
 
 ## Open questions about the spec
-- **Should a live capture that breaks off still give a picture?** Today it doesn't. If the camera's stream ends in the middle of a column or has one bad stamp, or the command gets Ctrl-C, a race that was only piped in is lost. The alternative is to save the columns so far, with a warning and a failing exit code.
 - **What does the camera send?** SPEC.md names no format, so README.md defines a small one. A real camera needs an adapter that writes it.
 - **How is a dropped column recognized?** By a skip in the camera's column counter. A jump in the timestamps alone is taken as a change of line rate, and isn't drawn as a gap. So if an adapter numbers the columns itself, no drop ever shows.
 - **What does the empty track look like?** It's learned from the first 31 columns, so a capture has to begin before anyone is on the line. Activity is measured against that. Someone who is on the line then is taken for the track, with no warning: their lane's suggestion is wrong, and a later runner who looks the same can be shortened.
@@ -17,11 +16,14 @@
 4. A runner's time is that of the column that I marked, and rounding never makes it faster.
 5. Marks in the same column are a tie, and an earlier column always beats a later one.
 6. Only a mark that I confirmed, on a real column, gets a time or a place.
+7. A capture that breaks off gives exactly the picture and suggestions of its good columns.
+8. A capture that's found to have broken off never exits with 0, and 3 only ever means that a picture was saved but may lack runners.
 
 ## Other rules that a user would notice
 - A gap is one pixel wide for each dropped column, up to 64.
 - The background follows slow changes of light, by one level for every 256 empty columns. After a sudden change, every column counts as active and is kept, and later suggestions can't be trusted.
-- A damaged capture makes no picture, even if only its last column is cut short.
+- A capture ends at its first damage, and nothing from there on counts, even for learning the track.
+- A capture that can't be read, or a picture or suggestions that can't be written, exit with 2 even if the capture broke off.
 - If a capture file is found to have shrunk, or a column's stamp to have changed, there's no picture.
 - If a picture can't be created at `-o`, that's reported before the capture is read. A lack of room only shows at the end.
 - A picture never overwrites the capture file, whether that's named on the command line or redirected to standard input.

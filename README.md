@@ -49,7 +49,17 @@ place,lane,time,seconds,x
 | `--edges 500,380,290` | | Or for the lanes between these rows, with lane 1 first |
 | `--after 95s` | `0s` | Suggests nothing sooner after the gun, as for a race of several laps |
 
-A capture or a marks file may be `-`, for standard input. A capture that breaks off makes no picture, so keep a copy of a live one, as with `tee race.cap`. The exit code is 1 if an input is refused or the lanes don't fit it, and 2 for a bad command line or a file that can't be read or written.
+A capture or a marks file may be `-`, for standard input. The exit code is 1 if an input is refused or the lanes don't fit it, 2 for a bad command line or a file that can't be read or written, and 3 if a picture was saved but may lack runners.
+
+## When a capture breaks off
+A capture ends at its first damage: a column that's cut short, or whose counter or timestamp doesn't rise. `picture` doesn't wait for more. It saves the picture and prints the suggestions of the columns before that, says where they stop, and exits with 3:
+
+```text
+finish: -: the column at byte 6189394 is cut short
+finish: the picture stops at 12.999000000
+```
+
+A capture with a bad header, or with no whole column, is refused.
 
 ## The capture format
 Numbers are unsigned and little-endian, and times are nanoseconds on the camera's clock.
@@ -78,8 +88,8 @@ The second picture is 1.1 GB, and saving it takes 0.6 s. Just emptying the two p
 ## How it's checked
 **Proved, of the columns that reach the strip** (src/strip.stet, in the terms of src/history.stet):
 - A column is only removed if its activity is below the user's threshold. The first, the last and the one after a drop never are. The others keep their own record's stamp, and their order.
-- That activity is the true count of pixels that are more than the user's tolerance from the empty track, also just after the track has moved. The track starts as the medians of the first 31 columns that it's shown, and only moves after an empty column, by one level toward it.
-- Whole records are only refused if a counter or a timestamp doesn't rise.
+- That activity is the true count of pixels that are more than the user's tolerance from the empty track, also just after the track has moved. The track starts as the medians of the first 31 good columns that it's shown, and only moves after an empty column, by one level toward it.
+- The strip takes just the records before the first whose counter or timestamp doesn't rise. It reports damage just if it met one, or if the reader had bytes left over, and it gives the time of the last record that it took.
 - The times in the picture's head read back as every kept column, once and in order, with the winner's end the way that the runners move.
 - There, two columns touch only if their counters are consecutive. A drop has a gap with an x for each dropped column, up to 64, and a seam's count is the number of columns removed there.
 

@@ -48,6 +48,9 @@ pub fn Header.record_size(self) -> Size {
   stamp_size + 3 * @height
 }
 
+// Nanoseconds since the gun, which are negative before it.
+pub fn Header.elapsed_at(self, stamp: Stamp) -> i128 { i128(stamp.time) - i128(@gun) }
+
 // The record that has `n` others before it.
 pub spec fn record_at(records: [u8], record_size: Int, n: Int) -> [u8] {
   require 0 <= n, 0 < record_size, n * record_size + record_size <= records.size

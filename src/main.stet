@@ -63,6 +63,14 @@ fn read_header(edit reader: io.Reader) -> Header {
   header
 }
 
+// Buffers the columns that the track is learned from, one at a time, since damage ends the wait.
+fn read_opening(edit reader: io.Reader, header: Header) {
+  while strip.needs_more(header, reader.buffered()) {
+    size = (reader.buffered().size + 1).round_up(header.record_size())
+    if reader.fill(size) < size { return }
+  }
+}
+
 fn chosen_lanes(options: PictureOptions, height: Size) -> List<lanes.Rows> {
   if options.lanes is some(count) {
     return lanes.even(count, height)
@@ -113,7 +121,7 @@ fn read_capture(path: Path?, options: PictureOptions) -> (Finished, Shelf) {
   header = read_header(edit reader)
   settings = chosen_settings(options, header.height)
 
-  _ = reader.fill(strip.opening_size(header))
+  read_opening(edit reader, header)
   (begun, opening) = (Strip.new(header, settings, reader.buffered()), reader.buffered())
 
   // Some special files can be read at any offset, but don't know their size.
@@ -158,7 +166,8 @@ fn compose(take finished: Finished, look: Look) -> (Picture, List<u8>, List<Mark
   (made, head, suggested)
 }
 
-fn make_picture(source: cli.FileOrDash, options: PictureOptions) {
+// Returns the exit code.
+fn make_picture(source: cli.FileOrDash, options: PictureOptions) -> u8 {
   // As a `where` on the options, this would keep the limits check from tracing --out.
   if options.lanes is not none and options.edges is not none {
     fail cli.invalid("finish", "give --lanes or --edges, and not both")
@@ -168,10 +177,14 @@ fn make_picture(source: cli.FileOrDash, options: PictureOptions) {
     fail Refusal { message: "{source.text()}: {damage.message()}" }
   }
 
+  ending = finished.ending
   look = Look { direction: options.direction, color: options.color }
   (made, head, suggested) = compose(finished, look)
   save.picture(options.out.path(), made, head, panels)
+
+  for warning in ending.warnings(source.text()) { warn(warning) }
   if not suggested.is_empty() { io.write_stdout(marks.text(suggested)) }
+  if ending.is_whole() { 0 } else { 3 }
 }
 
 // Returns the picture's id too. Reads only the head of the file, since the pixels aren't needed.
@@ -219,28 +232,31 @@ fn print_results(picture_file: cli.File, marks_file: cli.FileOrDash) {
   }
 }
 
-fn run(command: Command) {
+fn run(command: Command) -> u8 {
   match command {
-    :picture(source, options) => make_picture(source, options)
+    :picture(source, options) => return make_picture(source, options)
     :results(picture_file, marks_file) => print_results(picture_file, marks_file)
     :times(picture_file) => list_times(picture_file)
     :demo(options) => io.save_or_print(options.out?.path(), add => demo.write(add))
   }
+
+  0
 }
 
+fn warn(message: Str) { Log.line("finish: {system.unquoted_line(message)}") }
+
 fn report(exit_code: u8, message: Str) -> u8 {
-  io.report(exit_code, "finish: {system.unquoted_line(message)}")
+  warn(message)
+  exit_code
 }
 
 fn main() -> u8 {
   command = cli.read<Command>("finish") catch e { return cli.report(e) }
   run(command) catch e {
-    return match e {
+    match e {
       cli.Error(error) => cli.report(error)
       Refusal(refusal) => report(1, refusal.message)
       io.Error(error) => report(2, error.unquoted())
     }
   }
-
-  0
 }

@@ -229,14 +229,13 @@ test "one color comes out in gray, and a gap still shows" with scenarios {
   })
 }
 
-test "a damaged capture is refused, and no picture is saved" with scenarios {
+test "a capture with no whole column is refused, and no picture is saved" with scenarios {
   with_tool(() => {
     whole = numbered_capture(2, [1, 2])
     for (input, message) in [
       (copy whole[..5], "it isn't a capture"),
       (copy whole[..18], "it has no columns"),
-      (copy whole[..whole.size - 1], "the column at byte 40 is cut short"),
-      (numbered_capture(2, [2, 1]), "the counter at byte 40 isn't above the one before"),
+      (copy whole[..39], "the column at byte 18 is cut short"),
     ] {
       write_file("in", input)
       expect run_command("picture in -o p") == refused("in: {message}")
@@ -375,7 +374,9 @@ test "the first damage is reported, whichever core meets it" with scenarios {
   }
 
   offset = 18 + 19 * first
+  stop = "finish: the picture stops at {(F64(first - 1) / 1000.0).to_fixed(9)}\n"
   with_tool(() => {
+    expect run_command("picture - -o alone", input: input[..offset]) == CommandResult {}
     for (size, message) in [
       (
         input.size - 1 + Int(first == 1199),
@@ -385,10 +386,9 @@ test "the first damage is reported, whichever core meets it" with scenarios {
     ] {
       write_file("in", input[..size])
       expect run_command("picture {source} -o p", input: input[..size])
-        == refused("{source}: {message}")
+        == CommandResult { exit_code: 3, stderr: "finish: {source}: {message}\n{stop}" }
+      expect saved("p") == saved("alone")
     }
-
-    expect read_file_bytes("p") is none
   })
 }
 
@@ -404,6 +404,19 @@ test "cores that work at once give the same picture, in any order" with scenario
     })
 
     expect saved("p") == saved("piped")
+  })
+}
+
+test "cores that work at once all stop at the damage, in any order" with scenarios {
+  (source, good) = (each("in", "-"), plain.quiet_race(each(256, 300), [250, 251, 252], 9))
+  (input, message) = good.damaged(:same_counter, 900)
+  with_tool(() => {
+    write_file("in", input)
+    printed = simulate(only: [], () => {
+      run_command("picture {source} -o p {good.options()}", input: input)
+    })
+
+    expect_plain_answer(good, printed, ["{source}: {message}"])
   })
 }
 
@@ -426,7 +439,7 @@ test "damage is reported while the camera is still sending" with scenarios {
   with_tool(() => {
     running = start_command("picture - -o p")
     running.type_bytes(numbered_capture(1, List.filled_by(40, i => u8(min(i, 38)))))
-    expect running.wait_for_exit(10s) == 1
+    expect running.wait_for_exit(10s) == 3
   })
 }
 

@@ -3,7 +3,7 @@ import cores
 import io
 import tasks
 import ./activity { Envelope }
-import ./capture { Damage, Header }
+import ./capture { Header }
 import ./panel { CaptureChanged, Packer, Plan }
 import ./pixels { Color }
 import ./shelf { Shelf, Stock, read_whole }
@@ -43,7 +43,12 @@ pub fn Baton.pass(edit self, take strip: Strip) {
   baton_passed.wake_all()
 }
 
-pub fn Baton.end(edit self, take finished: Finished) { @finished = finished }
+// After damage, the later batches get no turn.
+pub fn Baton.end(edit self, take finished: Finished) {
+  @finished = finished
+  (@dealt, @turn) = (@batch_count, @batch_count)
+  baton_passed.wake_all()
+}
 
 pub fn Baton.take_finished(edit self) -> Finished? { @finished.take() }
 
@@ -51,22 +56,22 @@ pub fn Baton.hand_in(edit self, take stock: Stock) { @stocks.push(stock) }
 
 pub fn Baton.take_stocks(edit self) -> List<Stock> { replace(edit @stocks, []) }
 
-// Returns none if another core has failed.
+// Returns none if another core has failed, or has met damage.
 fn wait_for_turn(batch: Size) -> Strip? {
   for _ in 0..tries_before_sleep {
-    if Relay.turn_now() == batch { return Relay.take_strip() }
+    if Relay.turn_now() >= batch { return Relay.take_strip() }
   }
 
-  if baton_passed.wait_until(forever, () => Relay.turn_now() == batch) {
+  if baton_passed.wait_until(forever, () => Relay.turn_now() >= batch) {
     Relay.take_strip()
   } else {
     none
   }
 }
 
-fn end_turn(take strip: Strip, is_last: Bool) -> List<Plan> {
-  if is_last {
-    (finished, rest) = strip.finish()
+fn end_turn(take strip: Strip, is_last: Bool, file_size: Size) -> List<Plan> {
+  if is_last or strip.damage is not none {
+    (finished, rest) = strip.finish(file_size)
     Relay.end(finished)
     return rest
   }
@@ -90,7 +95,12 @@ pub fn cores_for(header: Header, size: Size) -> Size {
   (size / batch_size(header, size)).clamp(1, min(cores.count(), most_cores))
 }
 
-// Reads the first `size` bytes of a file, on `core_count` cores.
+// Where the last whole record ends.
+fn records_end(header: Header, file_size: Size) -> Size {
+  capture.header_size + (file_size - capture.header_size).round_down(header.record_size())
+}
+
+// Reads the first `size` bytes of a file, or up to any damage, on `core_count` cores.
 pub fn read(
   file: io.File,
   size: Size,
@@ -100,17 +110,24 @@ pub fn read(
   edit shelf: Shelf,
 ) -> Finished {
   header = strip.header
-  end = capture.header_size + (size - capture.header_size).round_down(header.record_size())
+  end = records_end(header, size)
   batch_count = (end - capture.header_size).ceil_div(batch_size(header, end))
   with Relay = Baton { strip, batch_count } {
-    cores.each(core_count, core => take_batches(file, end, header, shown, shelf, core))
-    if end < size { fail Damage.cut_short(end) }
+    cores.each(core_count, core => take_batches(file, size, header, shown, shelf, core))
     for stock in take Relay.take_stocks() { shelf.add(stock) }
     Relay.take_finished() else fail file.error(:canceled)
   }
 }
 
-fn take_batches(file: io.File, end: Size, header: Header, shown: Color?, shelf: Shelf, core: Size) {
+fn take_batches(
+  file: io.File,
+  file_size: Size,
+  header: Header,
+  shown: Color?,
+  shelf: Shelf,
+  core: Size,
+) {
+  end = records_end(header, file_size)
   var buffer = List.filled(batch_size(header, end), u8(0)), envelope = Envelope.new()
   var packer = Packer.new(header, shown), stock = Stock.new(core)
   while Relay.deal() is some(batch) {
@@ -119,9 +136,9 @@ fn take_batches(file: io.File, end: Size, header: Header, shown: Color?, shelf: 
     read_whole(file, at, edit buffer[..size])
     envelope.enclose(buffer[..size], header.record_size())
 
-    var strip = wait_for_turn(batch) else return
+    var strip = wait_for_turn(batch) else break
     strip.add(buffer[..size], envelope)
-    plans = end_turn(strip, at + size == end)
+    plans = end_turn(strip, at + size == end, file_size)
 
     // The margin before a runner may be in earlier batches. It's read again, once this one is done.
     for plan in reverse plans {

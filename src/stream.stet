@@ -5,7 +5,7 @@ import io
 import system
 import tasks
 import ./activity { Envelope }
-import ./capture { Damage, Header }
+import ./capture { Header }
 import ./panel { CaptureChanged, Packer, Plan }
 import ./pixels { Color }
 import ./shelf { Shelf, Stock }
@@ -117,7 +117,7 @@ fn Window.read_more(edit self, file: read io.File?) -> Bool {
 }
 
 // Fills the window, and returns false if the capture ends first. Each record is added as soon as
-// it's whole, so that damage is reported at once.
+// it's whole, so that damage ends the capture at once.
 fn Window.fill(edit self, file: read io.File?, edit strip: Strip, edit envelope: Envelope) -> Bool {
   record_size = strip.header.record_size()
   loop {
@@ -128,12 +128,10 @@ fn Window.fill(edit self, file: read io.File?, edit strip: Strip, edit envelope:
       strip.add(records, envelope)
     }
 
+    if strip.damage is not none { return false }
     if @size == @bytes.size { return true }
-    if not @read_more(file) { break }
+    if not @read_more(file) { return false }
   }
-
-  if strip.offset() < @at + @size { fail Damage.cut_short(strip.offset()) }
-  false
 }
 
 // The window keeps the columns that may yet be shown. It has room for at least as many again, so
@@ -165,7 +163,7 @@ fn read_all(file: read io.File?, opening: [u8]) {
     window.bytes.truncate(size)
   }
 
-  (finished, plans) = strip.finish()
+  (finished, plans) = strip.finish(window.at + window.size)
   Work.add_job(Job { window, plans })
   Work.end(finished)
 }

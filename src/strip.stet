@@ -2,6 +2,7 @@
 // no pixels, and its plans say where in the capture to find them.
 import ./activity { Background, Envelope, are_medians }
 import ./capture { Damage, Header, Stamp, record_at, stamp_in, stamp_size }
+import ./ending { Ending }
 import ./history { Delivery, History }
 import ./lanes { Spotter }
 import ./layout { Column, Layout }
@@ -34,6 +35,7 @@ pub type Strip {
   planned_at: Size = 0,  // what `count` was when plans were last made
   previous: Stamp? = none,
   empty_count: Int = 0,
+  pub readonly damage: Damage? = none,  // what's wrong with the next record, which ends the capture
   pub readonly history: ProofOnly<History>,
   pub readonly learned: ProofOnly<List<u8>>,  // the first background
 }
@@ -64,8 +66,48 @@ spec fn Strip.kept(self) -> [Column] { @layout.columns + @shortener.held() }
 // Where the next record is in the capture.
 pub fn Strip.offset(self) -> Size { @header.offset_of(@count) }
 
-// How many bytes of the stream `Strip.new` has to see.
-pub fn opening_size(header: Header) -> Size { activity.learning_columns * header.record_size() }
+// Whether record `n` was taken after the one before it, which is `previous` for the first.
+spec fn is_next(previous: Stamp?, records: [u8], size: Int, n: Int) -> Bool {
+  require 0 < size, 0 <= n < records.size / size
+
+  before = if n == 0 { previous } else { stamp_in(record_at(records, size, n - 1)) }
+  if before is some(earlier) {
+    is_before(earlier, stamp_in(record_at(records, size, n)))
+  } else {
+    true
+  }
+}
+
+// The first `count` records are whole and in order, and the next isn't.
+spec fn is_good_count(count: Int, previous: Stamp?, records: [u8], size: Int) -> Bool {
+  require 0 < size
+
+  0 <= count <= records.size / size
+    and (every n in 0..count { is_next(previous, records, size, n) })
+    and (count == records.size / size or not is_next(previous, records, size, count))
+}
+
+// How many whole records `opening` has before any damage.
+fn good_count(header: Header, opening: [u8]) -> Size {
+  claim is_good_count(result, none, opening, header.record_size())
+
+  size = header.record_size()
+  for n in 1..opening.size / size {
+    invariant every done in 0..min(n, opening.size / size) { is_next(none, opening, size, done) }
+
+    earlier = Stamp.decode(opening[(n - 1) * size..(n - 1) * size + size])
+    later = Stamp.decode(opening[n * size..n * size + size])
+    _ = capture.dropped_between(earlier, later, header.offset_of(n)) catch Damage(_) { return n }
+  }
+
+  opening.size / size
+}
+
+// Whether `Strip.new` could learn more from a longer `opening`.
+pub fn needs_more(header: Header, opening: [u8]) -> Bool {
+  count = opening.size / header.record_size()
+  count < activity.learning_columns and good_count(header, opening) == count
+}
 
 // `opening` is what follows the header. It's only looked at, and still has to be passed to `add`.
 pub fn Strip.new(header: Header, settings: Settings, opening: [u8]) -> Strip {
@@ -77,12 +119,12 @@ pub fn Strip.new(header: Header, settings: Settings, opening: [u8]) -> Strip {
       and result.history.tolerance == settings.tolerance
   }
 
-  // The empty track is learned from the first 31 columns, or from all if there are fewer.
+  // The empty track is learned from the first 31 good columns, or from all if there are fewer.
   spec size = header.record_size()
   claim if succeeds {
     are_medians(
       result.learned,
-      range_list(0, min(opening.size / size, 31))
+      range_list(0, min(good_count(header, opening), 31))
         .map(n => record_at(opening, size, n)[stamp_size..]),
     )
   }
@@ -90,7 +132,7 @@ pub fn Strip.new(header: Header, settings: Settings, opening: [u8]) -> Strip {
   if opening.is_empty() { fail Damage.no_columns }
   record_size = header.record_size()
   var learned_from = List<[u8]>()
-  for n in 0..min(opening.size / record_size, activity.learning_columns) {
+  for n in 0..min(good_count(header, opening), activity.learning_columns) {
     learned_from.push(opening[n * record_size + stamp_size..n * record_size + record_size])
   }
 
@@ -109,48 +151,38 @@ pub fn Strip.new(header: Header, settings: Settings, opening: [u8]) -> Strip {
   }
 }
 
-// Takes the next whole records, and their envelope.
+// Takes the next whole records, and their envelope. It stops at the first that's damaged.
 pub fn Strip.add(edit self, records: [u8], envelope: Envelope) {
+  require @damage is none
   require envelope.record_size() == @header.record_size()
   require records.size % @header.record_size() == 0
   proved require envelope.encloses(records)
 
-  // The history gains these records, and nothing else.
-  claim if succeeds {
-    @history.deliveries.flat_map(delivery => delivery.record)
-      == (old @history.deliveries).flat_map(delivery => delivery.record) + records
-  }
-
-  // Records are only refused if a counter or a timestamp doesn't rise.
-  claim if fails {
-    any n in 0..records.size / @header.record_size() { not (old self).is_next(records, n) }
-  }
+  // The history gains the records before the first whose counter or timestamp doesn't rise, and
+  // nothing else.
+  claim is_good_count(@count - old @count, old @previous, records, @header.record_size())
+  claim @history.deliveries.flat_map(delivery => delivery.record)
+    == (old @history.deliveries).flat_map(delivery => delivery.record)
+      + records[..(@count - old @count) * @header.record_size()]
+  claim (@damage is none) == (@count - old @count == records.size / @header.record_size())
 
   size = @header.record_size()
   @background.narrow_to(envelope)
   for n in 0..records.size / size {
     // If a record moves the background, the suspects are found again.
     invariant @background.is_narrowed_to(envelope)
+    invariant @count == old @count + n and @damage is none
+    invariant every done in 0..n { is_next(old @previous, records, size, done) }
     invariant @previous
       == if n == 0 { old @previous } else { stamp_in(record_at(records, size, n - 1)) }
     invariant @history.deliveries.flat_map(delivery => delivery.record)
       == (old @history.deliveries).flat_map(delivery => delivery.record) + records[..n * size]
 
     prove envelope.holds(record_at(records, size, n)[stamp_size..])
-    @add_record(records[n * size..n * size + size], envelope)
-  }
-}
-
-// Whether record `n` was taken after the one before it, which may have been in the last batch.
-spec fn Strip.is_next(self, records: [u8], n: Int) -> Bool {
-  require 0 <= n < records.size / @header.record_size()
-
-  size = @header.record_size()
-  before = if n == 0 { @previous } else { stamp_in(record_at(records, size, n - 1)) }
-  if before is some(earlier) {
-    is_before(earlier, stamp_in(record_at(records, size, n)))
-  } else {
-    true
+    @add_record(records[n * size..n * size + size], envelope) catch damage {
+      @damage = damage
+      return
+    }
   }
 }
 
@@ -161,6 +193,7 @@ fn Strip.add_record(edit self, record: [u8], envelope: Envelope) {
   claim fails == (old @previous is some(earlier) and not is_before(earlier, stamp_in(record)))
   spec delivery = Delivery { record, track: (old @background).levels }
   claim if succeeds { @history.deliveries == old @history.deliveries + [delivery] }
+  claim if fails { identical(self, old self) }
 
   stamp = Stamp.decode(record)
   dropped_before = if @previous is some(previous) {
@@ -250,28 +283,39 @@ pub fn Strip.needed_from(self) -> Size {
   @header.offset_of(@shortener.first_held()?.number else @count)
 }
 
-// A whole capture's layout, and the column in which each lane's runner arrives.
+// The layout of a capture's good columns, and the column in which each lane's runner arrives.
 pub type Finished {
   pub readonly header: Header,
   pub readonly layout: Layout,
   pub readonly arrivals: List<Stamp?>,
+  pub readonly ending: Ending,
   pub readonly history: ProofOnly<History>,
 }
   // The layout runs from the first column to the last, and has all that may not be removed.
   claim @history.shortens_to(@layout.columns)
 
-// Call this once the capture has ended. It also returns the plans for all the rest.
-pub fn Strip.finish(take self) -> (Finished, List<Plan>) {
+// Call this once the capture has ended, or is damaged. `size` is how far it's known to go. It also
+// returns the plans for all the rest.
+pub fn Strip.finish(take self, size: Size) -> (Finished, List<Plan>) {
+  // A capture is only without damage if all of it was added. It stops at the last record that was.
+  claim (result.0.ending.damage is none) == (old @damage is none and size <= (old self).offset())
+  claim (old @history).deliveries.last() is some(last)
+    and result.0.ending.elapsed == last.stamp().time - (old @header).gun
+
   claim result.0.header == (old self).header and identical(result.0.history, (old self).history)
   claim panel.tile(result.1, (old self).layout.slots.size, result.0.layout.slots.size)
   claim every plan in result.1 {
     plan.shows(result.0.layout.slots, result.0.header, result.0.history)
   }
 
+  if @damage is none and @offset() < size { @damage = :cut_short(@offset()) }
+  latest = @previous else panic("the first record was whole")
+  ending = Ending { elapsed: @header.elapsed_at(latest), damage: @damage }
+
   @shortener.end_stretch()
   plans = @plan()
   Strip { header, layout, spotter, history: past, .. } = take self
-  (Finished { header, layout, arrivals: spotter.finish(), history: past }, plans)
+  (Finished { header, layout, arrivals: spotter.finish(), ending, history: past }, plans)
 }
 
 pub fn Finished.into_layout(take self) -> Layout { take @layout }
