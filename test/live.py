@@ -12,6 +12,8 @@ from subprocess import PIPE
 
 PROGRAM = os.environ["PROGRAM"]
 DEMO = subprocess.check_output([PROGRAM, "demo"])
+HEADER_SIZE = 18
+RECORD_SIZE = 16 + 3 * 512
 
 # If this script was started in the background, its children would ignore Ctrl-C.
 signal.signal(signal.SIGINT, signal.default_int_handler)
@@ -35,15 +37,46 @@ def send(pipe, capture):
     wait_until(lambda: struct.unpack("i", fcntl.ioctl(pipe, termios.FIONREAD, bytes(4))) == (0,))
 
 
-def check_ctrl_c_keeps_the_race():
-    marks = subprocess.check_output(picture("-", "alone.png"), input=DEMO)
-    with subprocess.Popen(picture("-", "p.png"), stdin=PIPE, stdout=PIPE, stderr=PIPE) as program:
-        send(program.stdin, DEMO)
-        program.send_signal(signal.SIGINT)
-        assert program.wait(30) == 3, program.returncode
-        assert program.stdout.read() == marks
-        assert program.stderr.read() == b"finish: -: interrupted\nfinish: the picture stops at 13.000000000\n"
+def check_interrupted(program, source, capture):
+    """Returns how many columns were kept, which give what they'd give alone."""
+    assert program.wait(30) == 3, program.returncode
+    times = subprocess.check_output([PROGRAM, "times", "p.png"], text=True)
+    _, _, counter, timestamp, seconds, _ = times.splitlines()[1].split(",")
+    said = program.stderr.read().decode()
+    assert said == f"finish: {source}: interrupted\nfinish: the picture stops at {seconds}\n", said
+
+    size = capture.index(struct.pack("<QQ", int(counter), int(timestamp))) + RECORD_SIZE
+    assert program.stdout.read() == subprocess.check_output(picture("-", "alone.png"), input=capture[:size])
     assert Path("p.png").read_bytes() == Path("alone.png").read_bytes()
+    os.remove("p.png")
+    return size // RECORD_SIZE
 
 
-check_ctrl_c_keeps_the_race()
+def check_silent_camera(source, sent, count):
+    capture = DEMO[: HEADER_SIZE + count * RECORD_SIZE + 5]
+    with subprocess.Popen(picture(source, "p.png"), stdin=PIPE, stdout=PIPE, stderr=PIPE) as program:
+        with program.stdin if source == "-" else open(source, "wb") as pipe:
+            send(pipe, capture)
+            program.send_signal(sent)
+            assert check_interrupted(program, source, capture) == count
+
+
+def check_busy_camera(sent, count):
+    """The signal comes in mid-race, and goes to the camera too, as it does in a terminal."""
+    size = HEADER_SIZE + count * RECORD_SIZE
+    with subprocess.Popen(["cat"], stdin=PIPE, stdout=PIPE, process_group=0) as camera:
+        command = picture("-", "p.png")
+        with subprocess.Popen(command, stdin=camera.stdout, stdout=PIPE, stderr=PIPE, process_group=camera.pid) as program:
+            camera.stdin.write(DEMO[:size])
+            camera.stdin.flush()
+            os.killpg(camera.pid, sent)
+            assert check_interrupted(program, "-", DEMO) <= count
+
+
+os.mkfifo("camera")
+for sent in [signal.SIGINT, signal.SIGTERM]:
+    for source in ["-", "camera"]:
+        for count in [7, 3989]:
+            check_silent_camera(source, sent, count)
+    for count in range(900, 1500, 60):
+        check_busy_camera(sent, count)
