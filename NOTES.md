@@ -1,6 +1,7 @@
 # Notes
 
 ## Open questions about the spec
+- **Should a closed terminal (HUP), or an error in reading the camera, also keep the race?** Today they don't, since only damage, Ctrl-C and TERM were asked for.
 - **What does the camera send?** SPEC.md names no format, so README.md defines a small one. A real camera needs an adapter that writes it.
 - **How is a dropped column recognized?** By a skip in the camera's column counter. A jump in the timestamps alone is taken as a change of line rate, and isn't drawn as a gap. So if an adapter numbers the columns itself, no drop ever shows.
 - **What does the empty track look like?** It's learned from the first 31 columns, so a capture has to begin before anyone is on the line. Activity is measured against that. Someone who is on the line then is taken for the track, with no warning: their lane's suggestion is wrong, and a later runner who looks the same can be shortened.
@@ -23,6 +24,9 @@
 - A gap is one pixel wide for each dropped column, up to 64.
 - The background follows slow changes of light, by one level for every 256 empty columns. After a sudden change, every column counts as active and is kept, and later suggestions can't be trusted.
 - A capture ends at its first damage, and nothing from there on counts, even for learning the track.
+- A first Ctrl-C or TERM ends a piped capture, and never stops the save. It gives `interrupted` and 3 even if it comes during the save, since it may be what ended the camera. A counter or timestamp that had already ended the capture is named instead.
+- A Ctrl-C within 200 ms of the first signal is taken for the same one, as a parent process may pass it on.
+- Standard input counts as a pipe if it's a file that's open for writing too, or partly read already.
 - A capture that can't be read, or a picture or suggestions that can't be written, exit with 2 even if the capture broke off.
 - If a capture file is found to have shrunk, or a column's stamp to have changed, there's no picture.
 - If a picture can't be created at `-o`, that's reported before the capture is read. A lack of room only shows at the end.

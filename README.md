@@ -59,6 +59,8 @@ finish: -: the column at byte 6189394 is cut short
 finish: the picture stops at 12.999000000
 ```
 
+When the capture comes through a pipe, a first Ctrl-C or TERM ends it in the same way, at the whole columns read so far, and `interrupted` is given as the reason. The picture is still saved, unless a second Ctrl-C stops the command. With a regular file, the first signal stops it.
+
 A capture with a bad header, or with no whole column, is refused.
 
 ## The capture format

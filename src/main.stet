@@ -2,8 +2,11 @@
 import cli
 import io
 import system
+import tasks
 import ./capture { Damage, Header }
 import ./demo
+import ./ending { Ending }
+import ./interrupt
 import ./lanes
 import ./layout
 import ./marks { Mark }
@@ -56,8 +59,13 @@ DemoOptions is cli.Cli { out as "-o --out CAPTURE" }
 // An input that can't be used, and why.
 data Refusal { message: Text }
 
+// Returns false if the capture ends first, or is interrupted.
+fn fill(edit reader: io.Reader, size: Size) -> Bool {
+  (reader.fill(size) >= size) catch io.Error { reason: :canceled, .. } { false }
+}
+
 fn read_header(edit reader: io.Reader) -> Header {
-  _ = reader.fill(capture.header_size)
+  _ = fill(edit reader, capture.header_size)
   header = Header.decode(reader.buffered())
   reader.skip(capture.header_size)
   header
@@ -67,7 +75,7 @@ fn read_header(edit reader: io.Reader) -> Header {
 fn read_opening(edit reader: io.Reader, header: Header) {
   while strip.needs_more(header, reader.buffered()) {
     size = (reader.buffered().size + 1).round_up(header.record_size())
-    if reader.fill(size) < size { return }
+    if not fill(edit reader, size) { return }
   }
 }
 
@@ -96,18 +104,8 @@ fn chosen_settings(options: PictureOptions, height: Size) -> Settings {
   }
 }
 
-// Reads standard input if there's no `path`.
-fn read_capture(path: Path?, options: PictureOptions) -> (Finished, Shelf) {
-  // Activity is judged as the user asked. The usual threshold is 1% of the height, rounded up.
-  claim before Strip.new(header, settings, _) {
-    settings.tolerance == options.tolerance
-      and settings.margin == options.margin
-      and settings.threshold == (options.threshold else (header.height + 99) / 100)
-  }
-
-  // The capture is only read once its picture has somewhere to go.
-  claim before read_header(_) { save.rehearse returned _ }
-
+// Opens standard input if there's no `path`, and returns none if that isn't a file.
+fn open_capture(path: Path?, options: PictureOptions) -> io.File? {
   file = if path is some(named) { io.open(named) } else { io.open_stdin() }
   if file is some(opened)
       and io.stat(options.out.path()) is some(out)
@@ -115,9 +113,21 @@ fn read_capture(path: Path?, options: PictureOptions) -> (Finished, Shelf) {
     fail Refusal { message: "the picture would overwrite the capture" }
   }
 
-  // A live race can't be sent again, so a mistake mustn't wait for it to end.
-  save.rehearse(options.out.path())
-  var reader = if file is some(opened) { opened.reader() } else { io.stdin() }
+  file
+}
+
+fn read_capture(
+  file: read io.File?,
+  edit reader: io.Reader,
+  options: PictureOptions,
+) -> (Finished, Shelf) {
+  // Activity is judged as the user asked. The usual threshold is 1% of the height, rounded up.
+  claim before Strip.new(header, settings, _) {
+    settings.tolerance == options.tolerance
+      and settings.margin == options.margin
+      and settings.threshold == (options.threshold else (header.height + 99) / 100)
+  }
+
   header = read_header(edit reader)
   settings = chosen_settings(options, header.height)
 
@@ -166,25 +176,51 @@ fn compose(take finished: Finished, look: Look) -> (Picture, List<u8>, List<Mark
   (made, head, suggested)
 }
 
+// Reads the capture and saves its picture. Returns how it ended, and the suggested marks.
+fn develop(
+  source: cli.FileOrDash,
+  file: read io.File?,
+  edit reader: io.Reader,
+  options: PictureOptions,
+) -> (Ending, List<Mark>) {
+  (finished, panels) = read_capture(file, edit reader, options) catch Damage(damage) {
+    fail Refusal { message: "{source.text()}: {damage.message()}" }
+  }
+
+  ended = finished.ending
+  look = Look { direction: options.direction, color: options.color }
+  (made, head, suggested) = compose(finished, look)
+  save.picture(options.out.path(), made, head, panels)
+  (ended, suggested)
+}
+
 // Returns the exit code.
 fn make_picture(source: cli.FileOrDash, options: PictureOptions) -> u8 {
+  // The capture is only read once its picture has somewhere to go.
+  claim before read_header(_) { save.rehearse returned _ }
+
   // As a `where` on the options, this would keep the limits check from tracing --out.
   if options.lanes is not none and options.edges is not none {
     fail cli.invalid("finish", "give --lanes or --edges, and not both")
   }
 
-  (finished, panels) = read_capture(source.path(), options) catch Damage(damage) {
-    fail Refusal { message: "{source.text()}: {damage.message()}" }
+  // A live race can't be sent again, so a mistake mustn't wait for it to end.
+  file = open_capture(source.path(), options)
+  save.rehearse(options.out.path())
+
+  // A signal that also ends the camera may be seen after the pipe's end, so it counts until the
+  // picture is saved.
+  var reader = if file is some(opened) { opened.reader() } else { io.stdin() }
+  var ((ended, suggested), is_interrupted) = if reader.size() is none {
+    interrupt.catching(() => develop(source, file, edit reader, options))
+  } else {
+    (develop(source, file, edit reader, options), false)
   }
 
-  ending = finished.ending
-  look = Look { direction: options.direction, color: options.color }
-  (made, head, suggested) = compose(finished, look)
-  save.picture(options.out.path(), made, head, panels)
-
-  for warning in ending.warnings(source.text()) { warn(warning) }
+  if is_interrupted { ended.interrupt() }
+  for warning in ended.warnings(source.text()) { warn(warning) }
   if not suggested.is_empty() { io.write_stdout(marks.text(suggested)) }
-  if ending.is_whole() { 0 } else { 3 }
+  if ended.is_whole() { 0 } else { 3 }
 }
 
 // Returns the picture's id too. Reads only the head of the file, since the pixels aren't needed.

@@ -47,17 +47,20 @@ pub fn rehearse(path: Path) {
   io.save_with(path, _ => fail Rehearsed {}) catch Rehearsed(_) {}
 }
 
-// After a failure or a power cut, `path` has its old contents or the whole picture.
+// After a failure or a power cut, `path` has its old contents or the whole picture. A cancel
+// doesn't stop it.
 pub fn picture(path: Path, made: Picture, take head: List<u8>, take shelf: Shelf) {
-  if Draft.create(path) is some(hidden) {
-    hidden.publish_after(path, file => fill(file, made, edit head, edit shelf))
-  } else {
-    shelf.move_to_memory()
-    io.save_with(path, add => {
-      add(head)
-      made.write_rest(shelf, add)
-    })
-  }
+  tasks.uncanceled(forever, () => {
+    if Draft.create(path) is some(hidden) {
+      hidden.publish_after(path, file => fill(file, made, edit head, edit shelf))
+    } else {
+      shelf.move_to_memory()
+      io.save_with(path, add => {
+        add(head)
+        made.write_rest(shelf, add)
+      })
+    }
+  })
 }
 
 // Reserving the room also makes the writes quicker.

@@ -27,6 +27,7 @@ port type Desk {
   strip: Strip?,  // none once the reader has it
   finished: Finished? = none,
   jobs: Deque<Job> = Deque(),
+  is_closed: Bool = false,  // no more jobs will come
   spares: List<List<u8>>,
   stocks: List<Stock> = [],
 }
@@ -40,6 +41,11 @@ pub fn Desk.take_strip(edit self) -> Strip? { @strip.take() }
 
 pub fn Desk.end(edit self, take finished: Finished) {
   @finished = finished
+  @close()
+}
+
+pub fn Desk.close(edit self) {
+  @is_closed = true
   job_added.wake_all()
 }
 
@@ -50,9 +56,9 @@ pub fn Desk.add_job(edit self, take job: Job) {
   job_added.wake_one()
 }
 
-pub fn Desk.is_idle(self) -> Bool { @jobs.is_empty() and @finished is none }
+pub fn Desk.is_idle(self) -> Bool { @jobs.is_empty() and not @is_closed }
 
-pub fn Desk.is_done(self) -> Bool { @jobs.is_empty() and @finished is not none }
+pub fn Desk.is_done(self) -> Bool { @jobs.is_empty() and @is_closed }
 
 pub fn Desk.take_job(edit self) -> Job? { @jobs.pop_front() }
 
@@ -67,7 +73,8 @@ pub fn Desk.hand_in(edit self, take stock: Stock) { @stocks.push(stock) }
 
 pub fn Desk.take_stocks(edit self) -> List<Stock> { replace(edit @stocks, []) }
 
-// Reads standard input if there's no `file`. `opening` is what has been read after the header.
+// Reads standard input if there's no `file`. `opening` is what has been read after the header. A
+// cancel ends the capture, and what was read by then is still finished.
 pub fn read(
   file: read io.File?,
   opening: [u8],
@@ -78,7 +85,14 @@ pub fn read(
   header = strip.header
   with Work = Desk { strip, spares: List.filled(most_jobs, List<u8>()) } {
     cores.each(1 + packer_count, core => {
-      if core == 0 { read_all(file, opening) } else { pack_all(header, shown, shelf, core - 1) }
+      if core == 0 {
+        read_all(file, opening) catch e {
+          Work.close()
+          fail e
+        }
+      } else {
+        tasks.uncanceled(forever, () => pack_all(header, shown, shelf, core - 1))
+      }
     })
 
     for stock in take Work.take_stocks() { shelf.add(stock) }
@@ -100,13 +114,14 @@ fn Window.read_more(edit self, file: read io.File?) -> Bool {
   count = if file is some(opened) {
     match Disk.read_at_yielding(opened.handle, @at + @size, edit room) {
       :ok(count) => count
+      :canceled => 0
       :failed(reason) => fail error(file, reason)
       else => fail error(file, :busy)
     }
   } else {
     match Stdin.read_into(edit room) {
       :ok(count) => count
-      :closed => 0
+      :closed | :canceled => 0
       :failed(reason) => fail error(file, reason)
       else => fail error(file, :busy)
     }
@@ -138,6 +153,12 @@ fn Window.fill(edit self, file: read io.File?, edit strip: Strip, edit envelope:
 // that a large margin isn't moved too often.
 fn window_size(held: Size, header: Header) -> Size { held + max(held, panel.records_size(header)) }
 
+fn wait_for_spare() -> List<u8> {
+  found = tasks.uncanceled(forever, () => spare_added.wait_for_item(() => Work.take_spare()))
+  :ok(spare) = take found else panic("nothing else ends the wait")
+  spare
+}
+
 fn read_all(file: read io.File?, opening: [u8]) {
   var strip = Work.take_strip() else panic("only the reader takes it")
   var window = Window { bytes: opening, at: strip.offset(), size: opening.size }
@@ -151,8 +172,7 @@ fn read_all(file: read io.File?, opening: [u8]) {
       if from > 0 { window.bytes.copy_items(from, 0, held) }
       (window.at, window.size) = (at, held)
     } else {
-      :ok(spare) = take spare_added.wait_for_item(() => Work.take_spare()) else return
-      var next = Window { bytes: spare, at, size: held }
+      var next = Window { bytes: wait_for_spare(), at, size: held }
       next.bytes.grow_to(held, 0)
       next.bytes[..held].copy_from(window.bytes[from..])
       Work.add_job(Job { window: replace(edit window, next), plans })
