@@ -544,6 +544,26 @@ test "a signal stops the command if the capture is a regular file" with scenario
   })
 }
 
+// The file `in` has `first` at the start, and `then` from just before the command's file operation.
+fn run_while_changing(command: Str, first: [u8], operation: Int, then: [u8]) -> CommandResult {
+  write_file("in", first)
+  sim.pause_at_file_operation(
+    operation,
+    1m,
+    () => run_command(command),
+    _ => write_file("in", then),
+  ).0
+}
+
+test "a runner who's added to the file while it's read isn't left out silently" with scenarios {
+  race = plain.quiet_race(700, [650, 651, 652], 3)
+  (command, early) = ("picture in -o p {race.options()}", race.first(600))
+  with_tool(() => {
+    printed = run_while_changing(command, early.capture(), 25, race.capture())
+    expect_plain_answer(early, printed, ["in: still growing"])
+  })
+}
+
 test "a missing folder is reported while the camera is still sending" with scenarios {
   with_tool(() => {
     running = start_command("picture - -o nowhere/p")
