@@ -564,6 +564,38 @@ test "a runner who's added to the file while it's read isn't left out silently" 
   })
 }
 
+test "a file's growth is reported at any moment until it has been read" with scenarios {
+  (good, flaw) =
+    (plain.quiet_race(each(3, 300), [], 3), each(none, some(plain.Flaw.one_byte), :zeros))
+  var first = good.capture(), breaks = List<Text>()
+  if flaw is some(kind) {
+    (damaged, message) = good.damaged(kind, 0)
+    (first, breaks) = (damaged, ["in: {message}"])
+  }
+
+  (command, grown) = ("picture in -o p {good.options()}", first + [0])
+  with_tool(() => {
+    // The reading has begun once a file that's made whole and longer isn't read to its new end.
+    // It's over once emptying the file makes no difference.
+    longer = plain.quiet_race(400, [], 3).capture()
+    var operation = 1
+    while run_while_changing(command, first, operation, longer).exit_code == 0
+        and run_command("times p").stdout.contains(",399,") {
+      operation += 1
+    }
+
+    (undisturbed, begun) = (run_while_changing(command, first, 1, first), operation)
+    expect_plain_answer(good, undisturbed, breaks)
+    while run_while_changing(command, first, operation, []) != undisturbed {
+      printed = run_while_changing(command, first, operation, grown)
+      expect_plain_answer(good, printed, breaks + ["in: still growing"])
+      operation += 1
+    }
+
+    expect operation > begun
+  })
+}
+
 test "a missing folder is reported while the camera is still sending" with scenarios {
   with_tool(() => {
     running = start_command("picture - -o nowhere/p")
