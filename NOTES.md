@@ -6,7 +6,6 @@
 - **How is a dropped column recognized?** By a skip in the camera's column counter. A jump in the timestamps alone is taken as a change of line rate, and isn't drawn as a gap. So if an adapter numbers the columns itself, no drop ever shows.
 - **What does the empty track look like?** It's learned from the first 31 columns, so a capture has to begin before anyone is on the line. Activity is measured against that. Someone who is on the line then is taken for the track, with no warning: their lane's suggestion is wrong, and a later runner who looks the same can be shortened.
 - **Should a quick change of light be reported, or the track learned again?** Today neither happens. Once the light is more than the tolerance from the track's, every lane that's still waiting gets its suggestion there. At 1,000 columns a second, a cloud that dims the line by 10 levels a second does that in about 5 s.
-- **Should a capture file that's still growing be refused?** Today it's read as far as it went at the start. If that's a whole number of columns, later runners are missing with no warning.
 - **How are times rounded?** Up to the next hundredth, as on the track. The exact time is printed beside it, and places go by the exact time.
 - **Can a lane have several runners,** as in a distance race? No. A lane has one suggestion and one mark. `results` takes any number from 1 as a lane, so a marks file that's written by hand can use bib numbers.
 
@@ -24,6 +23,7 @@
 - A gap is one pixel wide for each dropped column, up to 64.
 - The background follows slow changes of light, by one level for every 256 empty columns. After a sudden change, every column counts as active and is kept, and later suggestions can't be trusted.
 - A capture ends at its first damage, and nothing from there on counts, even for learning the track.
+- A file that's longer once it has been read has broken off at its first size.
 - A first Ctrl-C or TERM ends a piped capture, and never stops the save. It gives `interrupted` and 3 even if it comes during the save, since it may be what ended the camera. A counter or timestamp that had already ended the capture is named instead.
 - A Ctrl-C within 200 ms of the first signal is taken for the same one, as a parent process may pass it on.
 - Standard input counts as a pipe if it's a file that's open for writing too, or partly read already.

@@ -61,6 +61,8 @@ finish: the picture stops at 12.999000000
 
 When the capture comes through a pipe, a first Ctrl-C or TERM ends it in the same way, at the whole columns read so far, and `interrupted` is given as the reason. The picture is still saved, unless a second Ctrl-C stops the command. With a regular file, the first signal stops it.
 
+A file is read as far as it went at the start. If it's longer once that has been read, it has broken off there, and `still growing` is said beside any damage. **A writer who pauses throughout the reading can't be noticed,** so wait until the recording has stopped.
+
 A capture with a bad header, or with no whole column, is refused.
 
 ## The capture format

@@ -187,7 +187,8 @@ fn develop(
     fail Refusal { message: "{source.text()}: {damage.message()}" }
   }
 
-  ended = finished.ending
+  has_grown = file is some(opened) and reader.size() is some(size) and opened.size() > size
+  ended = Ending { ..finished.ending, has_grown }
   look = Look { direction: options.direction, color: options.color }
   (made, head, suggested) = compose(finished, look)
   save.picture(options.out.path(), made, head, panels)

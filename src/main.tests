@@ -559,7 +559,8 @@ test "a runner who's added to the file while it's read isn't left out silently" 
   race = plain.quiet_race(700, [650, 651, 652], 3)
   (command, early) = ("picture in -o p {race.options()}", race.first(600))
   with_tool(() => {
-    printed = run_while_changing(command, early.capture(), 25, race.capture())
+    mid_read = 16
+    printed = run_while_changing(command, early.capture(), mid_read, race.capture())
     expect_plain_answer(early, printed, ["in: still growing"])
   })
 }
