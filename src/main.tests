@@ -747,6 +747,59 @@ test "a flash before a long gap isn't taken for the runner after it" with scenar
   })
 }
 
+// The light falls by a quarter from 10 s to 11 s. Lanes 1 and 2 have runners at 12.0 s and 12.1 s.
+test "a cloud isn't suggested as a runner" with scenarios {
+  var input = Header { gun, height: 4 }.encode()
+  for ms in 9900..=14_000 by 10 {
+    light = u8(200 - (ms - 10_000).clamp(0, 1000) / 20)
+    input.extend(Stamp { counter: u64(ms / 10), time: stamp_of(ms).time }.encode())
+    for row in 0..4 {
+      has_runner = row < 2 and 0 <= ms - 12_000 - 100 * row < 50
+      input.extend([if has_runner { 0 } else { light }; 3])
+    }
+  }
+
+  with_tool(() => {
+    printed = run_command("picture - -o p --lanes 4", input: input)
+    expect marks.parse(printed.stdout).map(mark => mark.x) == [none, none, none, none]
+    expect printed.exit_code == 0
+    expect printed.stderr
+      == [1, 2, 3, 4]
+        .map(lane => "finish: lane {lane} isn't clear from 10.660000000, so it has no suggestion\n")
+        .join("")
+  })
+}
+
+test "exactly 2 seconds is a runner, and a nanosecond more isn't" with scenarios {
+  var columns = lettered_columns("{"zzzzzz ".repeat(6)}AAAAAA AAAAAA AAAAAA zzzAAA zzzzzz")
+  times = List.filled_by(6, n => (0x200 + n) << 24)
+    + [8_724_179_968, 0x240 << 24, 10_724_179_968, 10_724_179_969, 0x300 << 24]
+  for n, edit column in columns { column.time = times[n] }
+  with_tool(() => {
+    expect run_command("picture - -o p --lanes 2", input: lettered_capture(columns))
+      == CommandResult {
+        stdout: "lane,x,confirmed,picture\n1,4,no,pf251e836\n2,,no,pf251e836\n",
+        stderr: "finish: lane 2 isn't clear from 8.724179968, so it has no suggestion\n",
+      }
+  })
+}
+
+test "a runner before a cloud is suggested, and one after it isn't" with scenarios {
+  var columns = lettered_columns(
+    "{"zzzzzz ".repeat(9)}AAAzzz AAAzzz AAAzzz zzzzzz"
+      + " PPPPPP PPPPPP PPPPPP zzzzzz zzzAAA zzzAAA zzzAAA zzzzzz"
+  )
+  columns[14].time = 0x300 << 24
+  for n, edit column in columns[15..] { column.time = (0x320 + n) << 24 }
+  with_tool(() => {
+    expect run_command("picture - -o p --lanes 2", input: lettered_capture(columns))
+      == CommandResult {
+        stdout: "lane,x,confirmed,picture\n1,11,no,pd56c0026\n2,,no,pd56c0026\n",
+        stderr: "finish: lane 2 isn't clear from 10.150215680, so it has no suggestion\n",
+      }
+  })
+}
+
 test "marks for another picture are refused, however the heading is capitalized" with scenarios {
   heading = each("picture", "Picture", "PICTURE")
   with_tool(() => {
