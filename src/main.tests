@@ -153,6 +153,7 @@ fn expect_plain_answer(race: plain.Race, printed: CommandResult, breaks: [Text] 
     warnings.push("the picture stops at {race.seconds_at(race.columns.size - 1)}")
   }
 
+  warnings.extend(expected.warnings)
   expect printed.exit_code == if breaks.is_empty() { 0 } else { 3 }
   expect printed.stderr == warnings.map(warning => "finish: {warning}\n").join("")
 
@@ -797,6 +798,16 @@ test "a runner before a cloud is suggested, and one after it isn't" with scenari
         stdout: "lane,x,confirmed,picture\n1,11,no,pd56c0026\n2,,no,pd56c0026\n",
         stderr: "finish: lane 2 isn't clear from 10.150215680, so it has no suggestion\n",
       }
+  })
+}
+
+// At these rates, a drawn race has things that last less than 2 s, exactly that and more.
+test "nothing that lasts over 2 seconds is suggested" (seed: u32, rate: u8) with scenarios {
+  periods: [u64; 4] = [100_000_000, 250_000_000, 400_000_001, 1_000_000_000]
+  race = plain.any_race(seed).slowed(periods[rate % 4])
+  with_tool(() => {
+    printed = run_command("picture - -o p {race.options()}", input: race.capture())
+    expect_plain_answer(race, printed)
   })
 }
 

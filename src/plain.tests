@@ -28,6 +28,12 @@ pub fn Race.capture(self) -> List<u8> {
 
 pub fn Race.first(self, count: Int) -> Race { Race { ..self, columns: @columns[..count] } }
 
+// The same columns from a camera that takes one every `period_ns`, from the gun on.
+pub fn Race.slowed(take self, period_ns: u64) -> Race {
+  for edit column in @columns { column.stamp.time = gun + column.stamp.counter * period_ns }
+  self
+}
+
 // The time of the column at this position, as a message gives it.
 pub fn Race.seconds_at(self, at: Int) -> Text {
   ns = Int(@columns[at].stamp.time) - Int(gun)
@@ -204,15 +210,19 @@ fn Race.split_at_long_gaps(self, positions: [Int]) -> List<List<Int>> {
   runs
 }
 
-// Takes how many of a lane's rows each column covers.
-fn arrival(covered: [Int], rows: Int) -> Int? {
+// The positions of three columns of something that's on the line.
+data Pass { first: Int, torso: Int, last: Int }
+
+// Takes some columns' positions, and how many of a lane's rows each of them covers.
+fn first_pass(run: [Int], covered: [Int], rows: Int) -> Pass? {
   var start = 0
   while start < covered.size {
     var end = start
     while end < covered.size and 100 * covered[end] >= 5 * rows { end += 1 }
     peak = covered[start..end].max() else 0
     if end - start >= 3 and 100 * peak >= 25 * rows {
-      return covered[start..].find_where(count => 100 * count >= 66 * peak).map(at => start + at)
+      torso = start + try covered[start..].find_where(count => 100 * count >= 66 * peak)
+      return Pass { first: run[start], torso: run[torso], last: run[end - 1] }
     }
 
     start = end + 1
@@ -222,7 +232,12 @@ fn arrival(covered: [Int], rows: Int) -> Int? {
 }
 
 // `rows` leaves out the ruler, and `suggested` has an x for each lane.
-pub data Expected { slots: List<Slot>, rows: List<List<u8>>, suggested: List<Int?> }
+pub data Expected {
+  slots: List<Slot>,
+  rows: List<List<u8>>,
+  suggested: List<Int?>,
+  warnings: List<Text>,
+}
 
 pub fn Race.expected(self) -> Expected {
   changed = @changed_rows()
@@ -256,17 +271,23 @@ pub fn Race.expected(self) -> Expected {
 
   watched = kept.filter(at => @columns[at].stamp.time >= Int(gun) + @after_ms * 1_000_000)
   runs = @split_at_long_gaps(watched)
-  suggested = List.filled_by(@lanes, lane => {
+  var suggested = List<Int?>.filled(@lanes, none), warnings = List<Text>()
+  for lane in 0..@lanes {
     (top, bottom) = (lane * @height / @lanes, (lane + 1) * @height / @lanes)
-    arrivals = runs.filter_map(run => {
-      covered = run.map(at => changed[at][top..bottom].count(row => row))
-      arrival(covered, bottom - top).map(i => run[i])
+    passes = runs.filter_map(run => {
+      first_pass(run, run.map(at => changed[at][top..bottom].count(row => row)), bottom - top)
     })
 
-    slots.find(:column(@columns[try arrivals.first()].stamp))
-  })
+    pass = passes.first() else continue
+    if @columns[pass.last].stamp.time - @columns[pass.first].stamp.time <= 2_000_000_000 {
+      suggested[lane] = slots.find(:column(@columns[pass.torso].stamp))
+    } else {
+      from = @seconds_at(pass.first)
+      warnings.push("lane {lane + 1} isn't clear from {from}, so it has no suggestion")
+    }
+  }
 
-  Expected { slots, rows, suggested }
+  Expected { slots, rows, suggested, warnings }
 }
 
 fn Race.dashes(self, rgb: [u8; 3], dash_rows: Int) -> List<u8> {
