@@ -2,12 +2,6 @@
 
 ## Open questions about the spec
 - **Should a closed terminal (HUP), or an error in reading the camera, also keep the race?** Today they don't, since only damage, Ctrl-C and TERM were asked for.
-- **What does the camera send?** SPEC.md names no format, so README.md defines a small one. A real camera needs an adapter that writes it.
-- **How is a dropped column recognized?** By a skip in the camera's column counter. A jump in the timestamps alone is taken as a change of line rate, and isn't drawn as a gap. So if an adapter numbers the columns itself, no drop ever shows.
-- **What does the empty track look like?** It's learned from the first 31 columns, so a capture has to begin before anyone is on the line. Activity is measured against that. Someone who is on the line then is taken for the track, with no warning: their lane's suggestion is wrong, and a later runner who looks the same can be shortened.
-- **Should a quick change of light be reported, or the track learned again?** Today neither happens. Once the light is more than the tolerance from the track's, every lane that's still waiting gets its suggestion there. At 1,000 columns a second, a cloud that dims the line by 10 levels a second does that in about 5 s.
-- **How are times rounded?** Up to the next hundredth, as on the track. The exact time is printed beside it, and places go by the exact time.
-- **Can a lane have several runners,** as in a distance race? No. A lane has one suggestion and one mark. `results` takes any number from 1 as a lane, so a marks file that's written by hand can use bib numbers.
 
 ## Rules that must always hold
 1. Every column that I see in the picture has the exact timestamp that the camera gave it, whichever way the race runs and whatever was removed.
@@ -20,8 +14,10 @@
 8. A capture that's found to have broken off never exits with 0, and 3 only ever means that a picture was saved but may lack runners.
 
 ## Other rules that a user would notice
+- A drop is known by the counter alone. A jump in the timestamps is taken as a change of line rate, and isn't drawn as a gap.
 - A gap is one pixel wide for each dropped column, up to 64.
-- The background follows slow changes of light, by one level for every 256 empty columns. After a sudden change, every column counts as active and is kept, and later suggestions can't be trusted.
+- The track is never learned afresh. Someone who is on the line in the first 31 columns is taken for it, so a later runner who looks the same can be shortened.
+- The background follows slow changes of light, by one level for every 256 empty columns. After a sudden change, every column counts as active and is kept.
 - A capture ends at its first damage, and nothing from there on counts, even for learning the track.
 - A file that's longer once it has been read has broken off at its first size.
 - A first Ctrl-C or TERM ends a piped capture, and never stops the save. It gives `interrupted` and 3 even if it comes during the save, since it may be what ended the camera. A counter or timestamp that had already ended the capture is named instead.
@@ -35,8 +31,10 @@
 - One bad confirmed mark refuses the whole marks file, since leaving a runner out would change the others' places. A mark is bad if its x isn't a whole number, or if it's outside the picture, in a gap, on a seam, before the gun, for another picture, or its lane's second.
 - An unconfirmed mark isn't checked, and doesn't hold up the others, so its x may be a remark such as DNF. Its lane is named on standard error. Every row still needs a lane, and `yes` or `no`.
 - Capitals don't matter in a marks file, and columns with other names are ignored.
-- Runners who tie are listed by lane.
+- Places go by the exact time, and runners who tie are listed by lane.
+- A lane has one suggestion and one mark. `results` takes any number from 1 as a lane, so a marks file that's written by hand can use bib numbers.
 - A lane's suggestion is for the first thing that lasts 3 columns there and covers a quarter of its rows. It's the column where that reaches about two thirds of its largest size, which is meant to be the torso.
+- If that thing lasts over 2 seconds, from its first column to its last, the lane has no suggestion, not even a later one. Columns before the gun or before `--after` don't count toward that. These warnings follow those about a capture that broke off.
 - The ruler has a tick on the last column of each hundredth, so a label is that column's official time. It has no ticks before the gun, or where a hundredth ends in a gap or a seam.
 - For suggestions, what's on the two sides of a gap is the same thing only if the columns there are at most half a second apart.
 - A runner who arrives during a gap is suggested at a column after it, which is late. It's for the official to judge.

@@ -1,6 +1,7 @@
 // Suggests where each lane's runner arrives. These are only guesses, for an official to confirm.
 import ./activity { group_rows }
-import ./capture { Stamp }
+import ./capture { Header, Stamp }
+import ./clock { exact_seconds }
 import ./layout { Column }
 
 // Something is *passing* while it covers this much of a lane's rows.
@@ -16,6 +17,9 @@ const torso_percent = 66
 
 // A runner is over the line within half a second, so what follows a longer gap is something else.
 const longest_crossing_ns = 500_000_000
+
+// What lasts longer than this is no runner, but may hide one, as a change of light does.
+const longest_runner_ns = 2_000_000_000
 
 // A lane's rows, from `top` up to but not including `bottom`.
 pub data Rows { top: Size, bottom: Size } where top < bottom
@@ -59,15 +63,25 @@ fn Rows.covered(self, changed: [u32]) -> Int {
 // A column that covers more of a lane than any before it in the same pass.
 data Rise { covered: Int, stamp: Stamp }
 
-// Follows one lane until its first runner has passed.
-type Watch { rows: Rows, pass_size: Int = 0, rises: List<Rise> = [], arrival: Stamp? = none }
+// What first came to a lane: a runner's torso, or the start of something that stayed too long.
+pub type Arrival = nobody | runner(Stamp) | unclear(Stamp)
+
+// Follows one lane until it has an arrival. `passing_at` is the time of the pass's latest column.
+type Watch {
+  rows: Rows,
+  pass_size: Int = 0,
+  passing_at: u64 = 0,
+  rises: List<Rise> = [],
+  arrival: Arrival = :nobody,
+}
 
 fn Watch.see(edit self, column: Column) {
-  if @arrival is not none { return }
+  if @arrival is not :nobody { return }
   covered = if column.changed.is_empty() { 0 } else { @rows.covered(column.changed) }
   if not @rows.is_passing(covered) { return @end_pass() }
 
   @pass_size += 1
+  @passing_at = column.stamp.time
   if covered > (@rises.last()?.covered else 0) {
     @rises.push(Rise { covered, stamp: column.stamp })
   }
@@ -76,7 +90,11 @@ fn Watch.see(edit self, column: Column) {
 fn Watch.end_pass(edit self) {
   peak = @rises.last()?.covered else return
   if @pass_size >= runner_columns and 100 * peak >= runner_percent * @rows.size() {
-    @arrival = @rises.first_where(rise => 100 * rise.covered >= torso_percent * peak)?.stamp
+    first = @rises[0].stamp
+    torso = @rises.first_where(rise => 100 * rise.covered >= torso_percent * peak)
+      else panic("the peak is among them")
+    is_too_long = @passing_at - first.time > longest_runner_ns
+    @arrival = if is_too_long { :unclear(first) } else { :runner(torso.stamp) }
   }
 
   @pass_size = 0
@@ -106,8 +124,20 @@ pub fn Spotter.see(edit self, column: Column) {
   for edit watch in @watches { watch.see(column) }
 }
 
-// Returns the column in which each lane's first runner arrives.
-pub fn Spotter.finish(take self) -> List<Stamp?> {
+// Returns an arrival for each lane.
+pub fn Spotter.finish(take self) -> List<Arrival> {
   for edit watch in @watches { watch.end_pass() }
   @watches.map(watch => watch.arrival)
+}
+
+// A line for each lane that isn't clear.
+pub fn warnings(arrivals: [Arrival], header: Header) -> List<Text> {
+  var lines = List<Text>()
+  for i, arrival in arrivals {
+    :unclear(first) = arrival else continue
+    from = exact_seconds(header.elapsed_at(first))
+    lines.push("lane {i + 1} isn't clear from {from}, so it has no suggestion")
+  }
+
+  lines
 }

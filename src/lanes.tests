@@ -31,7 +31,11 @@ fn arrival_in(covered: [Int], gap_at: Int = 0, dropped: u64 = 0) -> Int? {
     spotter.see(Column { stamp: stamps[at], dropped_before, changed })
   }
 
-  stamps.find(try spotter.finish()[0])
+  match spotter.finish()[0] {
+    :nobody => none
+    :runner(stamp) => stamps.find(stamp)
+    :unclear(_) => panic("none of these lasts 2 s")
+  }
 }
 
 test "the torso is suggested, and not the hand before it" {

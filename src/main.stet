@@ -176,23 +176,28 @@ fn compose(take finished: Finished, look: Look) -> (Picture, List<u8>, List<Mark
   (made, head, suggested)
 }
 
-// Reads the capture and saves its picture. Returns how it ended, and the suggested marks.
+// What there is to tell once a picture is saved.
+data Findings { ending: Ending, suggested: List<Mark>, lane_warnings: List<Text> }
+
+// Reads the capture and saves its picture.
 fn develop(
   source: cli.FileOrDash,
   file: read io.File?,
   edit reader: io.Reader,
   options: PictureOptions,
-) -> (Ending, List<Mark>) {
+) -> Findings {
   (finished, panels) = read_capture(file, edit reader, options) catch Damage(damage) {
     fail Refusal { message: "{source.text()}: {damage.message()}" }
   }
 
   has_grown = file is some(opened) and reader.size() is some(size) and opened.size() > size
   ended = Ending { ..finished.ending, has_grown }
+  lane_warnings = lanes.warnings(finished.arrivals, finished.header)
+
   look = Look { direction: options.direction, color: options.color }
   (made, head, suggested) = compose(finished, look)
   save.picture(options.out.path(), made, head, panels)
-  (ended, suggested)
+  Findings { ending: ended, suggested, lane_warnings }
 }
 
 // Returns the exit code.
@@ -212,16 +217,16 @@ fn make_picture(source: cli.FileOrDash, options: PictureOptions) -> u8 {
   // A signal that also ends the camera may be seen after the pipe's end, so it counts until the
   // picture is saved.
   var reader = if file is some(opened) { opened.reader() } else { io.stdin() }
-  var ((ended, suggested), is_interrupted) = if reader.size() is none {
+  var (found, is_interrupted) = if reader.size() is none {
     interrupt.catching(() => develop(source, file, edit reader, options))
   } else {
     (develop(source, file, edit reader, options), false)
   }
 
-  if is_interrupted { ended.interrupt() }
-  for warning in ended.warnings(source.text()) { warn(warning) }
-  if not suggested.is_empty() { io.write_stdout(marks.text(suggested)) }
-  if ended.is_whole() { 0 } else { 3 }
+  if is_interrupted { found.ending.interrupt() }
+  for warning in found.ending.warnings(source.text()) + found.lane_warnings { warn(warning) }
+  if not found.suggested.is_empty() { io.write_stdout(marks.text(found.suggested)) }
+  if found.ending.is_whole() { 0 } else { 3 }
 }
 
 // Returns the picture's id too. Reads only the head of the file, since the pixels aren't needed.

@@ -751,7 +751,7 @@ test "a flash before a long gap isn't taken for the runner after it" with scenar
 // The light falls by a quarter from 10 s to 11 s. Lanes 1 and 2 have runners at 12.0 s and 12.1 s.
 test "a cloud isn't suggested as a runner" with scenarios {
   var input = Header { gun, height: 4 }.encode()
-  for ms in 9900..=14_000 by 10 {
+  for ms in 9000..=14_000 by 10 {
     light = u8(200 - (ms - 10_000).clamp(0, 1000) / 20)
     input.extend(Stamp { counter: u64(ms / 10), time: stamp_of(ms).time }.encode())
     for row in 0..4 {

@@ -4,7 +4,7 @@ part proofs/picture
 
 import io
 import ./adler { Adler }
-import ./capture { Stamp }
+import ./lanes { Arrival }
 import ./layout { Layout }
 import ./marks { Mark }
 import ./pixels { Color, band_rows, band_size, plane }
@@ -37,10 +37,14 @@ pub fn timetable_of(gun: u64, take layout: Layout, direction: Direction) -> Time
   Timetable { gun, slots }
 }
 
-// Returns an unconfirmed mark for each lane, which has no x if nobody arrived there.
-pub fn suggest(times: Timetable, id: Str, arrivals: [Stamp?]) -> List<Mark> {
+// Returns an unconfirmed mark for each lane, which has no x unless a runner arrived there.
+pub fn suggest(times: Timetable, id: Str, arrivals: [Arrival]) -> List<Mark> {
   List.filled_by(arrivals.size, i => {
-    x = arrivals[i].map(stamp => times.slots.find(:column(stamp)) else panic("it was kept"))
+    x: Int? = match arrivals[i] {
+      :runner(stamp) => times.slots.find(:column(stamp)) else panic("it was kept")
+      :nobody | :unclear(_) => none
+    }
+
     Mark { lane: i + 1, x, confirmed: :no, picture: id }
   })
 }

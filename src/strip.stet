@@ -4,7 +4,7 @@ import ./activity { Background, Envelope, are_medians }
 import ./capture { Damage, Header, Stamp, record_at, stamp_in, stamp_size }
 import ./ending { Ending }
 import ./history { Delivery, History }
-import ./lanes { Spotter }
+import ./lanes { Arrival, Spotter }
 import ./layout { Column, Layout }
 import ./panel { Plan, Source }
 import ./pixels
@@ -283,11 +283,11 @@ pub fn Strip.needed_from(self) -> Size {
   @header.offset_of(@shortener.first_held()?.number else @count)
 }
 
-// The layout of a capture's good columns, and the column in which each lane's runner arrives.
+// The layout of a capture's good columns, and what arrives in each lane.
 pub type Finished {
   pub readonly header: Header,
   pub readonly layout: Layout,
-  pub readonly arrivals: List<Stamp?>,
+  pub readonly arrivals: List<Arrival>,
   pub readonly ending: Ending,
   pub readonly history: ProofOnly<History>,
 }

@@ -3,6 +3,7 @@ part of picture
 
 import ../history { History }
 import ../panel { Packer, Plan }
+import ../capture
 
 // `after` is `before`, with the panel's first `count` rows painted from `bands`.
 spec fn Picture.has_painted(
