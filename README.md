@@ -67,6 +67,14 @@ A file is read as far as it went at the start. If it's longer once that has been
 
 A capture with a bad header, or with no whole column, is refused.
 
+A runner may come after the damage, so keep a copy of a live capture:
+
+```sh
+camera | tee -p -i race.cap | ./finish picture - -o race.png --lanes 8 > marks.csv
+```
+
+A plain `tee` ends when `finish` does. With `-p` it copies until the camera stops, and with `-i` it outlasts Ctrl-C. If yours has no `-p`, write `(trap '' PIPE INT; tee race.cap)`. After damage, `tee` holds up the camera until the picture is saved.
+
 ## The capture format
 Numbers are unsigned and little-endian, and times are nanoseconds on the camera's clock.
 

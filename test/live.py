@@ -2,6 +2,7 @@
 """Breaks off the demo race with real pipes and signals. It starts in an empty folder."""
 import fcntl
 import os
+import re
 import signal
 import struct
 import subprocess
@@ -72,6 +73,25 @@ def check_busy_camera(sent, count):
             os.killpg(camera.pid, sent)
             assert check_interrupted(program, "-", DEMO) <= count
 
+
+def check_advised_copy(capture, presses_ctrl_c):
+    """The `tee` that README.md advises keeps all that the camera sends, however `finish` ends."""
+    readme = (Path(__file__).parent.parent / "README.md").read_text()
+    advised = re.search(r"^camera \| (tee .*race\.cap) \| ", readme, re.MULTILINE)[1]
+    with subprocess.Popen(advised.split(), stdin=PIPE, stdout=PIPE, process_group=0) as tee:
+        with subprocess.Popen(picture("-", "p.png"), stdin=tee.stdout, stdout=PIPE, stderr=PIPE, process_group=tee.pid) as program:
+            tee.stdout.close()
+            send(tee.stdin, capture[:3_000_000])
+            if presses_ctrl_c:
+                os.killpg(tee.pid, signal.SIGINT)
+            assert program.wait(30) == 3
+            send(tee.stdin, capture[3_000_000:])
+    assert Path("race.cap").read_bytes() == capture
+
+
+repeat_at = HEADER_SIZE + 200 * RECORD_SIZE
+check_advised_copy(DEMO[:repeat_at] + DEMO[repeat_at - RECORD_SIZE :], presses_ctrl_c=False)
+check_advised_copy(DEMO, presses_ctrl_c=True)
 
 os.mkfifo("camera")
 for sent in [signal.SIGINT, signal.SIGTERM]:
