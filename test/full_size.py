@@ -65,6 +65,13 @@ def check(height, count, is_active, direction):
     for cores in ["1", "7"]:
         subprocess.run([*command, "in.cap", "-o", "q.png"], env={**os.environ, "STET_CORES": cores}, check=True)
         assert filecmp.cmp("p.png", "q.png", shallow=False)
+
+    # Nothing counts from a repeated column on.
+    with open("in.cap", "ab") as file:
+        for counter in range(count - 1, count + count // 10):
+            file.write(struct.pack("<QQ", counter, timestamp(counter)) + busy[0])
+    broken = subprocess.run([*command, "in.cap", "-o", "broken.png"], capture_output=True)
+    assert broken.returncode == 3 and filecmp.cmp("p.png", "broken.png", shallow=False)
     os.remove("in.cap")
 
     width, rows = read_png("p.png")
