@@ -115,6 +115,8 @@ These stop at the readers. That each record of a file or a pipe reaches the stri
 
 Painting is proved on the condition that a scratch file gives back what was stored in it. That, passing the plans and panels between cores, and writing the rows to their place in the file are only tested.
 
+**Proved, of the exit code:** `picture` never exits with 0 once it has found damage or growth, or has caught a signal, and nothing exits with 3 unless the save succeeded. Noticing the growth and the signals is only tested.
+
 **Proved, of the results,** for the times and marks as they were read:
 - Marks are accepted just if each confirmed one is on a real column, doesn't name another picture, isn't before the gun, and is its lane's only one.
 - Just the confirmed ones get a place, and each has the exact time of the column at its x.
@@ -125,4 +127,4 @@ Reading the two files and printing the times are only tested. No proof says that
 
 **Checked on every run:** counters and timestamps rise; a record still has its stamp when its pixels are set aside; the panels fill the picture's width exactly; and stored times match their checksum and the picture's width, and run one way.
 
-**Also only tested:** that empty stretches do get shortened, to the margin; that the track does follow the light; the colors of gaps and seams; the ruler; the PNG's chunks and checksums, and saving it whole or not at all; that a bad `-o` is reported before the capture is read; the picture's id; the suggestions, on made-up runners only; and passing on `--direction`, `--color` and the lanes' options. The whole `picture` command is compared with a plain version, src/plain.tests, on generated races.
+**Also only tested:** that empty stretches do get shortened, to the margin; that the track does follow the light; the colors of gaps and seams; the ruler; the PNG's chunks and checksums, and saving it whole or not at all; that a bad `-o` is reported before the capture is read; the picture's id; the suggestions and their 2-second limit, on made-up runners and clouds only; and passing on `--direction`, `--color` and the lanes' options. The whole `picture` command is compared with a plain version, src/plain.tests, on generated races: whole, damaged and interrupted. That's what shows that a capture that breaks off gives exactly the picture and suggestions of its good columns. test/live.py tries real signals, and the `tee` above.

@@ -205,6 +205,14 @@ fn make_picture(source: cli.FileOrDash, options: PictureOptions) -> u8 {
   // The capture is only read once its picture has somewhere to go.
   claim before read_header(_) { save.rehearse returned _ }
 
+  // A capture that's found to have broken off never exits with 0.
+  claim if succeeds { result is 0 | 3 and save.picture returned _ }
+  claim if succeeds and result == 0 {
+    (every read_capture returned got { got.0.ending.damage is none })
+      and (every develop returned found { not found.ending.has_grown })
+      and every interrupt.catching<Findings> returned caught { not caught.1 }
+  }
+
   // As a `where` on the options, this would keep the limits check from tracing --out.
   if options.lanes is not none and options.edges is not none {
     fail cli.invalid("finish", "give --lanes or --edges, and not both")
@@ -293,6 +301,9 @@ fn report(exit_code: u8, message: Str) -> u8 {
 }
 
 fn main() -> u8 {
+  // 3 only ever means that a picture was saved.
+  claim if result == 3 { save.picture returned _ }
+
   command = cli.read<Command>("finish") catch e { return cli.report(e) }
   run(command) catch e {
     match e {

@@ -1,9 +1,9 @@
 // The steps from a panel's bands to the picture's rows.
 part of picture
 
+import ../capture
 import ../history { History }
 import ../panel { Packer, Plan }
-import ../capture
 
 // `after` is `before`, with the panel's first `count` rows painted from `bands`.
 spec fn Picture.has_painted(
