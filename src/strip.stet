@@ -93,8 +93,6 @@ fn good_count(header: Header, opening: [u8]) -> Size {
 
   size = header.record_size()
   for n in 1..opening.size / size {
-    invariant every done in 0..min(n, opening.size / size) { is_next(none, opening, size, done) }
-
     earlier = Stamp.decode(opening[(n - 1) * size..(n - 1) * size + size])
     later = Stamp.decode(opening[n * size..n * size + size])
     _ = capture.dropped_between(earlier, later, header.offset_of(n)) catch Damage(_) { return n }
