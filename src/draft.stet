@@ -1,6 +1,7 @@
 // The steps of `io.save`, for a file that several cores write at once.
 import io
 import system { OpenFile }
+import tasks
 
 // A hidden file beside the one that it's to replace.
 pub type Draft { pub readonly file: io.File, folder: OpenFile }
@@ -19,9 +20,10 @@ pub fn Draft.create(path: Path) -> Draft? {
   Draft { file: io.File.of(handle, shown), folder }
 }
 
-// Returns a scratch file beside `path`, which is gone once it's closed or the program ends.
+// Returns a scratch file beside `path`, which is gone once it's closed or the program ends. A
+// capture that has been interrupted needs one too.
 pub fn nameless(path: Path) -> io.File? {
-  Draft { file, .. } = try Draft.create(path)
+  Draft { file, .. } = try tasks.uncanceled(forever, () => Draft.create(path))
   if Disk.unlink(file.handle) is :done { file } else { none }
 }
 
