@@ -81,18 +81,11 @@ fn end_turn(take strip: Strip, is_last: Bool, file_size: Size) -> List<Plan> {
   plans
 }
 
-// A batch has a panel's worth of records. If those are short and the file is long, it has several
-// panels' worth, or the cores would spend their time on taking turns.
-fn batch_size(header: Header, file_size: Size) -> Size {
-  one = panel.records_size(header)
-  max(min(file_size / 64, panel.usual_bytes).round_down(one), one)
-}
-
 // More would only wait for their turns.
 const most_cores = 8
 
 pub fn cores_for(header: Header, size: Size) -> Size {
-  (size / batch_size(header, size)).clamp(1, min(cores.count(), most_cores))
+  (size / panel.batch_size(header, size)).clamp(1, min(cores.count(), most_cores))
 }
 
 // Where the last whole record ends.
@@ -111,7 +104,7 @@ pub fn read(
 ) -> Finished {
   header = strip.header
   end = records_end(header, size)
-  batch_count = (end - capture.header_size).ceil_div(batch_size(header, end))
+  batch_count = (end - capture.header_size).ceil_div(panel.batch_size(header, end))
   with Relay = Baton { strip, batch_count } {
     cores.each(core_count, core => take_batches(file, size, header, shown, shelf, core))
     for stock in take Relay.take_stocks() { shelf.add(stock) }
@@ -128,7 +121,7 @@ fn take_batches(
   core: Size,
 ) {
   end = records_end(header, file_size)
-  var buffer = List.filled(batch_size(header, end), u8(0)), envelope = Envelope.new()
+  var buffer = List.filled(panel.batch_size(header, end), u8(0)), envelope = Envelope.new()
   var packer = Packer.new(header, shown), stock = Stock.new(core)
   while Relay.deal() is some(batch) {
     var at = capture.header_size + batch * buffer.size

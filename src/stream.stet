@@ -150,8 +150,10 @@ fn Window.fill(edit self, file: read io.File?, edit strip: Strip, edit envelope:
 }
 
 // The window keeps the columns that may yet be shown. It has room for at least as many again, so
-// that a large margin isn't moved too often.
-fn window_size(held: Size, header: Header) -> Size { held + max(held, panel.records_size(header)) }
+// that a large margin isn't moved too often. `at` is how long the capture is so far.
+fn window_size(held: Size, header: Header, at: Size) -> Size {
+  held + max(held, panel.batch_size(header, at))
+}
 
 fn wait_for_spare() -> List<u8> {
   found = tasks.uncanceled(forever, () => spare_added.wait_for_item(() => Work.take_spare()))
@@ -178,7 +180,7 @@ fn read_all(file: read io.File?, opening: [u8]) {
       Work.add_job(Job { window: replace(edit window, next), plans })
     }
 
-    size = window_size(held, strip.header)
+    size = window_size(held, strip.header, at)
     window.bytes.grow_to(size, 0)
     window.bytes.truncate(size)
   }
