@@ -1,7 +1,7 @@
 # Notes
 
 ## Open questions about the spec
-- **Should a closed terminal (HUP), or an error in reading the camera, also keep the race?** Today they don't, since only damage, Ctrl-C and TERM were asked for.
+- **When marks go by lane, may an unconfirmed one have no lane?** Today that refuses the file, with a start list or without, since only its bib and x were said to go unchecked. Its lane needn't be on the list.
 
 ## Rules that must always hold
 1. Every column that I see in the picture has the exact timestamp that the camera gave it, whichever way the race runs and whatever was removed.
@@ -12,6 +12,9 @@
 6. Only a mark that I confirmed, on a real column, gets a time or a place.
 7. A capture that breaks off gives exactly the picture and suggestions of its good columns.
 8. A capture that's found to have broken off never exits with 0, and 3 only ever means that a picture was saved but may lack runners.
+9. Everyone on the start list is in the results exactly once, and nobody else is.
+10. A runner's time or status comes only from their own confirmed mark.
+11. `--all` never changes the picture.
 
 ## Other rules that a user would notice
 - A drop is known by the counter alone. A jump in the timestamps is taken as a change of line rate, and isn't drawn as a gap.
@@ -28,13 +31,17 @@
 - If a picture can't be created at `-o`, that's reported before the capture is read. A lack of room only shows at the end.
 - A picture never overwrites the capture file, whether that's named on the command line or redirected to standard input.
 - A picture whose stored times don't all run one way is refused as damaged, by `results` and by `times`.
-- One bad confirmed mark refuses the whole marks file, since leaving a runner out would change the others' places. A mark is bad if its x isn't a whole number, or if it's outside the picture, in a gap, on a seam, before the gun, for another picture, or its lane's second.
-- An unconfirmed mark isn't checked, and doesn't hold up the others, so its x may be a remark such as DNF. Its lane is named on standard error. Every row still needs a lane, and `yes` or `no`.
-- Capitals don't matter in a marks file, and columns with other names are ignored.
-- Places go by the exact time, and runners who tie are listed by lane.
-- A lane has one suggestion and one mark. `results` takes any number from 1 as a lane, so a marks file that's written by hand can use bib numbers.
-- A lane's suggestion is for the first thing that lasts 3 columns there and covers a quarter of its rows. It's the column where that reaches about two thirds of its largest size, which is meant to be the torso.
-- If that thing lasts over 2 seconds, from its first column to its last, the lane has no suggestion, not even a later one. Columns before the gun or before `--after` don't count toward that. These warnings follow those about a capture that broke off.
+- One bad confirmed mark refuses the whole marks file, since leaving a runner out would change the others' places. A mark is bad if its x isn't a whole number, or if it's outside the picture, in a gap, on a seam, before the gun, for another picture, or its lane's second. With a start list, x may also be a status, and it's each runner who has at most one mark, not each lane.
+- An unconfirmed mark isn't checked, and doesn't hold up the others, so its x may be a remark such as DNF. Without a start list, its lane is named on standard error. Every row still needs `yes` or `no`, and a lane unless the marks go by bib.
+- Capitals don't matter in a marks file, and columns with other names are ignored, as `bib` is without a start list.
+- Places go by the exact time, and runners who tie are listed by lane, or by bib if there's a start list.
+- A lane or a bib is any whole number from 1 that's below 2^63. Like an x, it may be written as +7 or 7.0.
+- A start list's row whose cells are all empty is skipped, as a spreadsheet's blank row. A list may have no runners.
+- A start list is also refused if it isn't UTF-8, if a row has more or fewer cells than the heading, or if it has two columns for `bib`, `name`, `team` or `lane`.
+- Tabs around a start list's cell count as spaces, and both are dropped even inside its quotes.
+- A lane's suggestion is for the first thing that lasts 3 columns there and covers a quarter of its rows, and `--all` has one for each such thing. It's the column where that reaches about two thirds of its largest size, which is meant to be the torso.
+- If that thing lasts over 2 seconds, from its first column to its last, it isn't suggested, and without `--all` nor is anything later in its lane. Columns before the gun or before `--after` don't count toward that. These warnings follow those about a capture that broke off.
+- `--all` prints its heading even if nobody is found.
 - The ruler has a tick on the last column of each hundredth, so a label is that column's official time. It has no ticks before the gun, or where a hundredth ends in a gap or a seam.
 - For suggestions, what's on the two sides of a gap is the same thing only if the columns there are at most half a second apart.
 - A runner who arrives during a gap is suggested at a column after it, which is late. It's for the official to judge.
