@@ -67,7 +67,7 @@ A file is read as far as it went at the start. If it's longer once that has been
 
 A capture with a bad header, or with no whole column, is refused.
 
-A runner may come after the damage, so keep a copy of a live capture:
+A runner may come after the damage, and **a closed terminal or a read error gives no picture at all,** so keep a copy of a live capture with `tee`:
 
 ```sh
 camera | tee -p -i race.cap | ./finish picture - -o race.png --lanes 8 > marks.csv
