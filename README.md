@@ -39,6 +39,21 @@ If what would be a lane's suggestion lasts more than 2 seconds, it's no runner. 
 
 `./finish times race.png` lists what's at every x. The times are stored inside the PNG, so use the file that `finish` wrote, and not an edited copy.
 
+## A whole field, by bib
+From 800 m up, runners finish in any lane. With `--all`, `picture` suggests every runner in each lane, earliest first and then by lane, and leaves their bibs for the official to fill in:
+
+```sh
+./finish picture race.cap -o race.png --lanes 8 --all > marks.csv
+```
+```text
+bib,lane,x,confirmed,picture
+,4,600,no,pc71c7c20
+,5,597,no,pc71c7c20
+...
+```
+
+**Runners who overlap in a lane get one suggestion, and one astride two lanes may get two,** so check the rows against the picture. A thing that lasts over 2 seconds isn't suggested, but later runners in its lane are. Standard error says `lane N isn't clear from S to T` for each, since it may hide somebody.
+
 ## Options of `picture`
 | Option | Default | Meaning |
 |-|-|-|
@@ -50,6 +65,7 @@ If what would be a lane's suggestion lasts more than 2 seconds, it's no runner. 
 | `--lanes N` | | Suggests marks for N lanes of equal height, with lane 1 at the top |
 | `--edges 500,380,290` | | Or for the lanes between these rows, with lane 1 first |
 | `--after 95s` | `0s` | Suggests nothing sooner after the gun, as for a race of several laps |
+| `--all` | | Suggests every runner in each lane. It needs `--lanes` or `--edges` |
 
 A capture or a marks file may be `-`, for standard input. The exit code is 1 if an input is refused or the lanes don't fit it, 2 for a bad command line or a file that can't be read or written, and 3 if a picture was saved but may lack runners.
 

@@ -63,25 +63,24 @@ fn Rows.covered(self, changed: [u32]) -> Int {
 // A column that covers more of a lane than any before it in the same pass.
 data Rise { covered: Int, stamp: Stamp }
 
-// What first came to a lane: a runner's torso, or the start of something that stayed too long.
-pub type Arrival = nobody | runner(Stamp) | unclear(Stamp)
+// What came to a lane: a runner's torso, or something that stayed too long.
+pub type Arrival = runner(Stamp) | unclear(first: Stamp, last: Stamp)
 
-// Follows one lane until it has an arrival. `passing_at` is the time of the pass's latest column.
+// Follows one lane. `latest` is the pass's latest column.
 type Watch {
   rows: Rows,
   pass_size: Int = 0,
-  passing_at: u64 = 0,
+  latest: Stamp = Stamp { counter: 0, time: 0 },
   rises: List<Rise> = [],
-  arrival: Arrival = :nobody,
+  arrivals: List<Arrival> = [],
 }
 
 fn Watch.see(edit self, column: Column) {
-  if @arrival is not :nobody { return }
   covered = if column.changed.is_empty() { 0 } else { @rows.covered(column.changed) }
   if not @rows.is_passing(covered) { return @end_pass() }
 
   @pass_size += 1
-  @passing_at = column.stamp.time
+  @latest = column.stamp
   if covered > (@rises.last()?.covered else 0) {
     @rises.push(Rise { covered, stamp: column.stamp })
   }
@@ -93,20 +92,27 @@ fn Watch.end_pass(edit self) {
     first = @rises[0].stamp
     torso = @rises.first_where(rise => 100 * rise.covered >= torso_percent * peak)
       else panic("the peak is among them")
-    is_too_long = @passing_at - first.time > longest_runner_ns
-    @arrival = if is_too_long { :unclear(first) } else { :runner(torso.stamp) }
+    is_too_long = @latest.time - first.time > longest_runner_ns
+    @arrivals.push(if is_too_long { :unclear(first, @latest) } else { :runner(torso.stamp) })
   }
 
   @pass_size = 0
   @rises.clear()
 }
 
-// Sees the picture's columns in order of time, and passes over those from before `earliest`.
-pub type Spotter { watches: List<Watch>, narrowest: Rows?, earliest: i128, seen_at: u64 = 0 }
+// Sees the picture's columns in order of time, and passes over those from before `earliest`. Unless
+// it `finds_all`, it leaves each lane at its first arrival.
+pub type Spotter {
+  watches: List<Watch>,
+  narrowest: Rows?,
+  earliest: i128,
+  finds_all: Bool,
+  seen_at: u64 = 0,
+}
 
-pub fn Spotter.new(lanes: [Rows], earliest: i128) -> Spotter {
+pub fn Spotter.new(lanes: [Rows], earliest: i128, finds_all: Bool) -> Spotter {
   watches = lanes.map(rows => Watch { rows })
-  Spotter { watches, narrowest: lanes.min_by(rows => rows.size()), earliest }
+  Spotter { watches, narrowest: lanes.min_by(rows => rows.size()), earliest, finds_all }
 }
 
 // Whether a column with this activity has to bring its `changed` rows to `see`.
@@ -121,23 +127,56 @@ pub fn Spotter.see(edit self, column: Column) {
   }
 
   @seen_at = column.stamp.time
-  for edit watch in @watches { watch.see(column) }
+  for edit watch in @watches {
+    if @finds_all or watch.arrivals.is_empty() { watch.see(column) }
+  }
 }
 
-// Returns an arrival for each lane.
-pub fn Spotter.finish(take self) -> List<Arrival> {
+// Returns each lane's arrivals, in order of time.
+pub fn Spotter.finish(take self) -> List<List<Arrival>> {
   for edit watch in @watches { watch.end_pass() }
-  @watches.map(watch => watch.arrival)
+  @watches.map(watch => watch.arrivals)
 }
 
-// A line for each lane that isn't clear.
-pub fn warnings(arrivals: [Arrival], header: Header) -> List<Text> {
+// A line for each lane whose first arrival stayed too long.
+pub fn warnings(arrivals: [List<Arrival>], header: Header) -> List<Text> {
   var lines = List<Text>()
-  for i, arrival in arrivals {
-    :unclear(first) = arrival else continue
+  for i, in_lane in arrivals {
+    [:unclear(first, _), ..] = in_lane else continue
     from = exact_seconds(header.elapsed_at(first))
     lines.push("lane {i + 1} isn't clear from {from}, so it has no suggestion")
   }
 
   lines
+}
+
+// A line for each thing that stayed too long, earliest first and then by lane.
+pub fn all_warnings(arrivals: [List<Arrival>], header: Header) -> List<Text> {
+  var stays = List<(i128, Int, i128)>()
+  for i, in_lane in arrivals {
+    for arrival in in_lane {
+      :unclear(first, last) = arrival else continue
+      stays.push((header.elapsed_at(first), i + 1, header.elapsed_at(last)))
+    }
+  }
+
+  stays.sort()
+  stays.map(((from, lane, to)) => {
+    "lane {lane} isn't clear from {exact_seconds(from)} to {exact_seconds(to)}"
+  })
+}
+
+pub data Sighting { lane: Int, torso: Stamp }
+
+// Every runner, earliest first and then by lane.
+pub fn all_runners(arrivals: [List<Arrival>]) -> List<Sighting> {
+  var runners = List<Sighting>()
+  for i, in_lane in arrivals {
+    for arrival in in_lane {
+      if arrival is :runner(torso) { runners.push(Sighting { lane: i + 1, torso }) }
+    }
+  }
+
+  runners.sort_by(runner => (runner.torso.time, runner.lane))
+  runners
 }

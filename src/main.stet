@@ -39,6 +39,7 @@ data PictureOptions {
   lanes: Int?,  // suggest marks for this many lanes of equal height, with lane 1 at the top
   edges: Text?,  // or for lanes between these rows, such as 500,380,290, with lane 1 first
   after: Duration = 0s,  // suggest nothing sooner than this after the gun, such as 95s
+  all: Bool,  // suggest every runner in each lane, and not just the first
 }
 
 data DemoOptions {
@@ -101,6 +102,7 @@ fn chosen_settings(options: PictureOptions, height: Size) -> Settings {
     margin: options.margin,
     lanes: chosen_lanes(options, height),
     after: options.after,
+    finds_all: options.all,
   }
 }
 
@@ -148,7 +150,11 @@ fn read_capture(
 }
 
 // Returns the picture, the head of its file and the suggested marks.
-fn compose(take finished: Finished, look: Look) -> (Picture, List<u8>, List<Mark>) {
+fn compose(
+  take finished: Finished,
+  look: Look,
+  suggests_all: Bool,
+) -> (Picture, List<u8>, List<Mark>) {
   // The times that are saved are those of every kept column, with its gap and seam.
   spec slots = layout.laid_out((old finished).layout.columns)
   claim if succeeds {
@@ -172,7 +178,12 @@ fn compose(take finished: Finished, look: Look) -> (Picture, List<u8>, List<Mark
   }
 
   id = timetable.picture_id(head) else panic("the head was just made")
-  suggested = picture.suggest(times, id, arrivals)
+  suggested = if suggests_all {
+    picture.suggest_all(times, id, arrivals)
+  } else {
+    picture.suggest(times, id, arrivals)
+  }
+
   (made, head, suggested)
 }
 
@@ -192,10 +203,14 @@ fn develop(
 
   has_grown = file is some(opened) and reader.size() is some(size) and opened.size() > size
   ended = Ending { ..finished.ending, has_grown }
-  lane_warnings = lanes.warnings(finished.arrivals, finished.header)
+  lane_warnings = if options.all {
+    lanes.all_warnings(finished.arrivals, finished.header)
+  } else {
+    lanes.warnings(finished.arrivals, finished.header)
+  }
 
   look = Look { direction: options.direction, color: options.color }
-  (made, head, suggested) = compose(finished, look)
+  (made, head, suggested) = compose(finished, look, options.all)
   save.picture(options.out.path(), made, head, panels)
   Findings { ending: ended, suggested, lane_warnings }
 }
@@ -218,6 +233,9 @@ fn make_picture(source: cli.FileOrDash, options: PictureOptions) -> u8 {
     fail cli.invalid("finish", "give --lanes or --edges, and not both")
   }
 
+  has_lanes = options.lanes is not none or options.edges is not none
+  if options.all and not has_lanes { fail cli.invalid("finish", "--all needs --lanes or --edges") }
+
   // A live race can't be sent again, so a mistake mustn't wait for it to end.
   file = open_capture(source.path(), options)
   save.rehearse(options.out.path())
@@ -233,7 +251,10 @@ fn make_picture(source: cli.FileOrDash, options: PictureOptions) -> u8 {
 
   if is_interrupted { found.ending.interrupt() }
   for warning in found.ending.warnings(source.text()) + found.lane_warnings { warn(warning) }
-  if not found.suggested.is_empty() { io.write_stdout(marks.text(found.suggested)) }
+  if has_lanes {
+    io.write_stdout(marks.text(found.suggested, has_bibs: options.all))
+  }
+
   if found.ending.is_whole() { 0 } else { 3 }
 }
 

@@ -162,7 +162,7 @@ fn expect_plain_answer(race: plain.Race, printed: CommandResult, breaks: [Text] 
   image = helpers.decode_png(saved("p"))
   expect image.rows[..race.height] == expected.rows
   expect image.rows[race.height..] == ruler_rows(times, image.pixel_size)
-  expect marks.parse(printed.stdout).map(mark => mark.x) == expected.suggested
+  expect marks.parse(printed.stdout).map(mark => (Int(mark.lane), mark.x)) == expected.suggested
 }
 
 test "a file gives the plain version's picture and suggestions" (seed: u32) with scenarios {
@@ -249,17 +249,21 @@ test "a capture with no whole column is refused, and no picture is saved" with s
   })
 }
 
-// A column of two pixels, given as six letters. The gun is at 0.
+// A column, with three letters for each pixel. The gun is at 0.
 data Lettered { counter: Int, time: Int, rgb: Text }
 
-// They're 2^24 ns apart, from 9.932111872 s.
-fn lettered_columns(words: Str) -> List<Lettered> {
+// `first` and `step` are times in units of 2^24 ns, so they usually begin at 9.932111872 s.
+fn lettered_columns(words: Str, first: Int = 0x250, step: Int = 1) -> List<Lettered> {
   rgbs = words.words().list()
-  List.filled_by(rgbs.size, n => Lettered { counter: n + 1, time: (0x250 + n) << 24, rgb: rgbs[n] })
+  List.filled_by(rgbs.size, n => Lettered {
+    counter: n + 1,
+    time: (first + n * step) << 24,
+    rgb: rgbs[n],
+  })
 }
 
 fn lettered_capture(columns: [Lettered]) -> List<u8> {
-  Header { gun: 0, height: 2 }.encode() + columns.flat_map(column => {
+  Header { gun: 0, height: columns[0].rgb.size / 3 }.encode() + columns.flat_map(column => {
     concat([Stamp { counter: u64(column.counter), time: u64(column.time) }.encode(), column.rgb])
   })
 }
@@ -808,6 +812,93 @@ test "nothing that lasts over 2 seconds is suggested" (seed: u32, rate: u8) with
   with_tool(() => {
     printed = run_command("picture - -o p {race.options()}", input: race.capture())
     expect_plain_answer(race, printed)
+  })
+}
+
+// Five runners finish in lanes 1 and 2 of three, and something flashes by between them.
+fn distance_capture() -> List<u8> {
+  words = """
+    zzzzzzzzz zzzzzzzzz zzzAAAzzz zzzAAAzzz AAAAAAzzz AAAzzzzzz AAAzzzzzz zzzzzzzzz AAAAAAzzz
+    AAAAAAzzz AAAAAAzzz zzzzzzzzz AAAzzzzzz AAAzzzzzz zzzzzzzzz zzzzzzzzz AAAzzzzzz AAAzzzzzz
+    AAAzzzzzz zzzzzzzzz zzzzzzzzz zzzzzzzzz zzzzzzzzz zzzzzzzzz zzzzzzzzz
+    """
+  lettered_capture(lettered_columns(words, 0x1a00, 4))
+}
+
+test "--all suggests every runner, earliest first and then by lane" with scenarios {
+  with_tool(() => {
+    write_file("in", distance_capture())
+    expect run_command("picture in -o p --lanes 3 --all") == CommandResult {
+      stdout: """
+        bib,lane,x,confirmed,picture
+        ,2,22,no,p7b88e53b
+        ,1,20,no,p7b88e53b
+        ,1,16,no,p7b88e53b
+        ,2,16,no,p7b88e53b
+        ,1,8,no,p7b88e53b
+
+        """,
+    }
+
+    expect run_command("picture in -o p --lanes 3 --all --after 2m")
+      == CommandResult { stdout: "bib,lane,x,confirmed,picture\n" }
+  })
+}
+
+test "--all goes on after a cloud, even in a capture that breaks off" with scenarios {
+  words = """
+    AAAzzz AAAzzz AAAzzz zzzzzz zzzzzz zzzzzz AAAzzz AAAzzz AAAzzz AAAAAA AAAAAA zzzAAA zzzzzz
+    AAAzzz AAAzzz AAAzzz zzzzzz zzzzzz zzzzzz zzzAAA zzzAAA zzzAAA {"zzzzzz ".repeat(9)}
+    """
+  var columns = lettered_columns(words, 0x200, 0x10)
+  for n, edit column in columns { column.time += (n / 8 * 0x80) << 24 }
+  whole = lettered_capture(columns)
+  command = "picture - -o p --edges 0,1,2 --all --after 10s --direction left"
+  with_tool(() => {
+    expect run_command(command, input: whole[..whole.size - 1]) == CommandResult {
+      exit_code: 3,
+      stdout: """
+        bib,lane,x,confirmed,picture
+        ,2,9,no,p56d2e00d
+        ,1,13,no,p56d2e00d
+        ,2,19,no,p56d2e00d
+
+        """,
+      stderr: """
+        finish: -: the column at byte 678 is cut short
+        finish: the picture stops at 22.817013760
+        finish: lane 1 isn't clear from 10.200547328 to 13.421772800
+
+        """,
+    }
+  })
+}
+
+test "--all gives the plain version's suggestions, and never changes the picture" (
+  seed: u32,
+  rate: u8,
+  is_piped: Bool,
+) with scenarios {
+  periods: [u64; 4] = [1_000_000, 100_000_000, 250_000_000, 400_000_001]
+  usual = plain.any_race(seed).slowed(periods[rate % 4])
+  (race, source) = (plain.Race { ..usual, suggests_all: true }, if is_piped { "-" } else { "in" })
+  with_tool(() => {
+    write_file("in", race.capture())
+    printed = run_command("picture {source} -o p {race.options()}", input: race.capture())
+    expect_plain_answer(race, printed)
+    _ = run_command("picture in -o usual {usual.options()}")
+    expect saved("p") == saved("usual")
+  })
+}
+
+test "--all without lanes is refused before the capture is read" with scenarios {
+  with_tool(() => {
+    expect outcome(start_command("picture - -o p --all")) == CommandResult {
+      exit_code: 2,
+      stderr: "finish: --all needs --lanes or --edges (see --help)\n",
+    }
+
+    expect read_file_bytes("p") is none
   })
 }
 

@@ -1,4 +1,4 @@
-// The marks file: CSV that the official fills in, with a row for each lane.
+// The marks file: CSV that the official fills in, with a row for each lane or runner.
 import csv
 
 pub type Lane = Int where it >= 1
@@ -26,9 +26,11 @@ pub fn parse(text: Str) -> List<Mark> {
   })
 }
 
-pub fn text(marks: [Mark]) -> Text {
-  var out = "lane,x,confirmed,picture\n"
+// With `has_bibs`, an empty column for them comes first.
+pub fn text(marks: [Mark], has_bibs: Bool = false) -> Text {
+  var out = "{if has_bibs { "bib," } else { "" }}lane,x,confirmed,picture\n"
   for mark in marks {
+    if has_bibs { out.add(",") }
     x = if mark.x is some(known) { "{known}" } else { "" }
     out.add("{mark.lane},{x},{mark.confirmed.name},{mark.picture else ""}\n")
   }

@@ -18,6 +18,7 @@ pub data Race {
   after_ms: Int,
   is_leftward: Bool,
   color: Int?,
+  suggests_all: Bool = false,
 }
 
 pub fn Race.capture(self) -> List<u8> {
@@ -71,8 +72,9 @@ pub fn Race.damaged(self, flaw: Flaw, more: Int) -> (List<u8>, Text) {
 pub fn Race.options(self) -> Text {
   direction = if @is_leftward { "left" } else { "right" }
   color = if @color is some(at) { " --color {["red", "green", "blue"][at]}" } else { "" }
+  all_option = if @suggests_all { " --all" } else { "" }
   "--tolerance {@tolerance} --threshold {@threshold} --margin {@margin} --lanes {@lanes}"
-    + " --after {@after_ms}ms --direction {direction}{color}"
+    + " --after {@after_ms}ms --direction {direction}{color}{all_option}"
 }
 
 // The light drifts and the noise comes close to the tolerance, so one level of error in the
@@ -214,28 +216,29 @@ fn Race.split_at_long_gaps(self, positions: [Int]) -> List<List<Int>> {
 data Pass { first: Int, torso: Int, last: Int }
 
 // Takes some columns' positions, and how many of a lane's rows each of them covers.
-fn first_pass(run: [Int], covered: [Int], rows: Int) -> Pass? {
-  var start = 0
+fn passes_in(run: [Int], covered: [Int], rows: Int) -> List<Pass> {
+  var passes = List<Pass>(), start = 0
   while start < covered.size {
     var end = start
     while end < covered.size and 100 * covered[end] >= 5 * rows { end += 1 }
     peak = covered[start..end].max() else 0
     if end - start >= 3 and 100 * peak >= 25 * rows {
-      torso = start + try covered[start..].find_where(count => 100 * count >= 66 * peak)
-      return Pass { first: run[start], torso: run[torso], last: run[end - 1] }
+      var torso = start
+      while 100 * covered[torso] < 66 * peak { torso += 1 }
+      passes.push(Pass { first: run[start], torso: run[torso], last: run[end - 1] })
     }
 
     start = end + 1
   }
 
-  none
+  passes
 }
 
-// `rows` leaves out the ruler, and `suggested` has an x for each lane.
+// `rows` leaves out the ruler, and `suggested` has each row's lane and x.
 pub data Expected {
   slots: List<Slot>,
   rows: List<List<u8>>,
-  suggested: List<Int?>,
+  suggested: List<(Int, Int?)>,
   warnings: List<Text>,
 }
 
@@ -271,23 +274,53 @@ pub fn Race.expected(self) -> Expected {
 
   watched = kept.filter(at => @columns[at].stamp.time >= Int(gun) + @after_ms * 1_000_000)
   runs = @split_at_long_gaps(watched)
-  var suggested = List<Int?>.filled(@lanes, none), warnings = List<Text>()
-  for lane in 0..@lanes {
+  passes = List.filled_by(@lanes, lane => {
     (top, bottom) = (lane * @height / @lanes, (lane + 1) * @height / @lanes)
-    passes = runs.filter_map(run => {
-      first_pass(run, run.map(at => changed[at][top..bottom].count(row => row)), bottom - top)
+    runs.flat_map(run => {
+      passes_in(run, run.map(at => changed[at][top..bottom].count(row => row)), bottom - top)
     })
+  })
 
-    pass = passes.first() else continue
-    if @columns[pass.last].stamp.time - @columns[pass.first].stamp.time <= 2_000_000_000 {
-      suggested[lane] = slots.find(:column(@columns[pass.torso].stamp))
-    } else {
-      from = @seconds_at(pass.first)
-      warnings.push("lane {lane + 1} isn't clear from {from}, so it has no suggestion")
-    }
+  var expected = Expected { slots, rows, suggested: [], warnings: [] }
+  if @suggests_all {
+    @suggest_all(passes, edit expected)
+  } else {
+    @suggest_first(passes, edit expected)
   }
 
-  Expected { slots, rows, suggested, warnings }
+  expected
+}
+
+fn Race.is_brief(self, pass: Pass) -> Bool {
+  @columns[pass.last].stamp.time - @columns[pass.first].stamp.time <= 2_000_000_000
+}
+
+fn Race.suggest_first(self, passes: [List<Pass>], edit expected: Expected) {
+  for lane in 1..=@lanes {
+    expected.suggested.push((lane, none))
+    pass = passes[lane - 1].first() else continue
+    if @is_brief(pass) {
+      expected.suggested[lane - 1].1 = expected.slots.find(:column(@columns[pass.torso].stamp))
+    } else {
+      from = @seconds_at(pass.first)
+      expected.warnings.push("lane {lane} isn't clear from {from}, so it has no suggestion")
+    }
+  }
+}
+
+fn Race.suggest_all(self, passes: [List<Pass>], edit expected: Expected) {
+  for at, column in @columns {
+    for lane in 1..=@lanes {
+      for pass in passes[lane - 1] {
+        if pass.torso == at and @is_brief(pass) {
+          expected.suggested.push((lane, expected.slots.find(:column(column.stamp))))
+        } else if pass.first == at and not @is_brief(pass) {
+          (from, to) = (@seconds_at(pass.first), @seconds_at(pass.last))
+          expected.warnings.push("lane {lane} isn't clear from {from} to {to}")
+        }
+      }
+    }
+  }
 }
 
 fn Race.dashes(self, rgb: [u8; 3], dash_rows: Int) -> List<u8> {

@@ -15,13 +15,15 @@ import ./timetable { is_before }
 // at a usual line rate.
 const follow_interval = 256
 
-// Nothing is suggested sooner than `after` the gun.
+// Nothing is suggested sooner than `after` the gun, and only a lane's first runner unless
+// `finds_all`.
 pub data Settings {
   tolerance: u8,
   threshold: Size,
   margin: Margin,
   lanes: List<lanes.Rows>,
   after: Duration,
+  finds_all: Bool = false,
 }
 
 pub type Strip {
@@ -145,7 +147,11 @@ pub fn Strip.new(header: Header, settings: Settings, opening: [u8]) -> Strip {
     panel_width: panel.width_for(header),
     background,
     shortener: Shortener.new(settings.threshold, settings.margin),
-    spotter: Spotter.new(settings.lanes, i128(header.gun) + i128(settings.after.micros()) * 1000),
+    spotter: Spotter.new(
+      settings.lanes,
+      i128(header.gun) + i128(settings.after.micros()) * 1000,
+      settings.finds_all,
+    ),
   }
 }
 
@@ -285,7 +291,7 @@ pub fn Strip.needed_from(self) -> Size {
 pub type Finished {
   pub readonly header: Header,
   pub readonly layout: Layout,
-  pub readonly arrivals: List<Arrival>,
+  pub readonly arrivals: List<List<Arrival>>,
   pub readonly ending: Ending,
   pub readonly history: ProofOnly<History>,
 }
