@@ -2,6 +2,7 @@
 import csv
 
 pub type Lane = Int where it >= 1
+pub type Bib = Int where it >= 1
 pub type Answer = yes | no
 
 // `picture` is the id of the picture that `x` was read from, and may be left out.
@@ -17,6 +18,9 @@ fn whole_number(cell: Str) -> Int? {
   (whole, fraction) = cell.cut('.')
   if (fraction else "").bytes.all(digit => digit == '0') { whole.to_int() } else { none }
 }
+
+// Reads a bib or a lane.
+pub fn number_from_one(cell: Str) -> Bib? { Bib.of(try whole_number(cell)) }
 
 // Capitals are ignored. Otherwise a `Picture` column would be passed over, and its ids not checked.
 pub fn parse(text: Str) -> List<Mark> {

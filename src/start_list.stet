@@ -1,0 +1,31 @@
+// Who is in a race.
+import ./marks { Bib, Lane, number_from_one }
+import ./sheet { Sheet }
+
+pub data Runner { name: Text, team: Text, lane: Lane? }
+
+pub type StartList { pub readonly runners: Map<Bib, Runner> = Map() }
+
+pub fn StartList.parse(text: Str) -> StartList {
+  file = Sheet.parse(text)
+  (bibs, names) = (file.column("bib"), file.column("name"))
+  (teams, lanes) = (file.optional_column("team"), file.optional_column("lane"))
+
+  var list = StartList {}
+  for row in file.rows {
+    (bib_cell, lane_cell) = (row.cell(bibs), row.cell(lanes))
+    if bib_cell.is_empty() { fail row.problem("a runner has no bib") }
+    bib = number_from_one(bib_cell)
+      else fail row.problem("bib {bib_cell} isn't a whole number from 1")
+    if list.runners.has(bib) { fail row.problem("bib {bib} is listed more than once") }
+
+    lane = number_from_one(lane_cell)
+    if lane is none and not lane_cell.is_empty() {
+      fail row.problem("bib {bib}'s lane {lane_cell} isn't a whole number from 1")
+    }
+
+    list.runners[bib] = Runner { name: row.cell(names), team: row.cell(teams), lane }
+  }
+
+  list
+}
