@@ -14,13 +14,16 @@ data Row { lane: Lane, x: Text, confirmed: Answer, picture: Text? = none }
 Row is csv.Csv
 
 // Some programs write 12 as 12.0.
-fn whole_number(cell: Str) -> Int? {
+pub fn whole_number(cell: Str) -> Int? {
   (whole, fraction) = cell.cut('.')
   if (fraction else "").bytes.all(digit => digit == '0') { whole.to_int() } else { none }
 }
 
 // Reads a bib or a lane.
-pub fn number_from_one(cell: Str) -> Bib? { Bib.of(try whole_number(cell)) }
+pub fn number_from_one(cell: Str) -> Bib? {
+  if cell.ends_with(".") { return none }
+  Bib.of(try whole_number(cell))
+}
 
 // Capitals are ignored. Otherwise a `Picture` column would be passed over, and its ids not checked.
 pub fn parse(text: Str) -> List<Mark> {
