@@ -294,7 +294,7 @@ fn print_results(picture_file: cli.File, marks_file: cli.FileOrDash) {
     else fail Refusal { message: "{name}: it isn't UTF-8 text" }
   given = marks.parse(text) catch e { fail Refusal { message: "{name}: {e}" } }
   placings = results.rank(times, id, given) catch bad {
-    fail Refusal { message: "{name}: lane {bad.lane}'s mark {bad.fault.message}" }
+    fail Refusal { message: "{name}: lane {bad.runner}'s mark {bad.fault.message}" }
   }
 
   io.write_stdout(results.report(placings))

@@ -13,10 +13,13 @@ pub table Fault | message: Str {
   other_picture | "was made for another picture"
 }
 
-pub data BadMark { lane: Lane, fault: Fault }
+// What a runner goes by: their lane, or their bib if there's a start list.
+pub type RunnerNumber = Int where it >= 1
+
+pub data BadMark { runner: RunnerNumber, fault: Fault }
 
 // `elapsed` is nanoseconds since the gun.
-pub data Finish { lane: Lane, x: Size, elapsed: u64 }
+pub data Finish { runner: RunnerNumber, x: Size, elapsed: u64 }
 pub data Placing { place: Int, finish: Finish }
 
 // The time is that of the camera's column at the finish's x.
@@ -25,7 +28,7 @@ spec fn is_timed_by(finish: Finish, times: Timetable) -> Bool {
 }
 
 spec fn confirms(mark: Mark, finish: Finish) -> Bool {
-  mark.confirmed is :yes and mark.lane == finish.lane and mark.x == finish.x
+  mark.confirmed is :yes and mark.lane == finish.runner and mark.x == finish.x
 }
 
 // The mark is on a real column of this picture, which wasn't taken before the gun.
@@ -47,18 +50,22 @@ spec fn are_acceptable(marks: [Mark], times: Timetable, picture_id: Str) -> Bool
   }
 }
 
-fn finish_at(times: Timetable, lane: Lane, x: Int) -> Finish {
+pub fn finish_at(times: Timetable, runner: RunnerNumber, x: Int) -> Finish {
   claim succeeds == (times.slots.get(x) is some(:column(stamp)) and stamp.time >= times.gun)
   claim if succeeds {
-    result.lane == lane and result.x == x and is_timed_by(result, times)
+    result.runner == runner and result.x == x and is_timed_by(result, times)
   }
 
-  slot = times.slots.get(x) else fail BadMark { lane, fault: :outside }
+  slot = times.slots.get(x) else fail BadMark { runner, fault: :outside }
   match slot {
-    :column(stamp) if stamp.time >= times.gun => Finish { lane, x, elapsed: stamp.time - times.gun }
-    :column(_) => fail BadMark { lane, fault: :before_gun }
-    :gap(_) => fail BadMark { lane, fault: :in_gap }
-    :seam(_) => fail BadMark { lane, fault: :on_seam }
+    :column(stamp) if stamp.time >= times.gun => Finish {
+      runner,
+      x,
+      elapsed: stamp.time - times.gun,
+    }
+    :column(_) => fail BadMark { runner, fault: :before_gun }
+    :gap(_) => fail BadMark { runner, fault: :in_gap }
+    :seam(_) => fail BadMark { runner, fault: :on_seam }
   }
 }
 
@@ -86,11 +93,11 @@ fn confirmed_finishes(times: Timetable, picture_id: Str, marks: [Mark]) -> List<
     if mark.confirmed is :no { continue }
     lane = mark.lane
     if mark.picture is some(id) and id != picture_id {
-      fail BadMark { lane, fault: :other_picture }
+      fail BadMark { runner: lane, fault: :other_picture }
     }
 
-    if lanes.has(lane) { fail BadMark { lane, fault: :repeated } }
-    x = mark.x else fail BadMark { lane, fault: :no_x }
+    if lanes.has(lane) { fail BadMark { runner: lane, fault: :repeated } }
+    x = mark.x else fail BadMark { runner: lane, fault: :no_x }
     finishes.push(finish_at(times, lane, x))
     lanes.add(lane)
   }
@@ -99,7 +106,7 @@ fn confirmed_finishes(times: Timetable, picture_id: Str, marks: [Mark]) -> List<
 }
 
 // Runners who tie share a place, and the places after it are skipped, as in 1, 2, 2, 4.
-fn give_places(take finishes: List<Finish>) -> List<Placing> {
+pub fn give_places(take finishes: List<Finish>) -> List<Placing> {
   claim is_permutation(result.map(placing => placing.finish), old finishes)
   claim every a in result {
     a.place == 1 + result.count(b => b.finish.elapsed < a.finish.elapsed)
@@ -109,7 +116,7 @@ fn give_places(take finishes: List<Finish>) -> List<Placing> {
     every b in result { (a.place < b.place) == (a.finish.elapsed < b.finish.elapsed) }
   }
 
-  finishes.sort_by(finish => (finish.elapsed, finish.lane))
+  finishes.sort_by(finish => (finish.elapsed, finish.runner))
   var placings = List<Placing>()
   for at, finish in finishes {
     is_tie = at > 0 and finishes[at - 1].elapsed == finish.elapsed
@@ -179,11 +186,15 @@ pub fn unconfirmed_lanes(marks: [Mark]) -> List<Lane> {
   lanes.difference(confirmed).keys()
 }
 
+// The cells under `time,seconds,x`.
+pub fn Finish.time_cells(self) -> Text {
+  "{official_time(@elapsed)},{exact_seconds(@elapsed)},{@x}"
+}
+
 pub fn report(placings: [Placing]) -> Text {
   var text = "place,lane,time,seconds,x\n"
   for Placing { place, finish } in placings {
-    seconds = exact_seconds(finish.elapsed)
-    text.add("{place},{finish.lane},{official_time(finish.elapsed)},{seconds},{finish.x}\n")
+    text.add("{place},{finish.runner},{finish.time_cells()}\n")
   }
 
   text

@@ -24,22 +24,22 @@ test "a confirmed mark has to be on a real column after the gun" {
     (2, :in_gap),
     (4, :on_seam),
   ] {
-    expect ranked(sample(), [confirmed(1, 1), confirmed(2, x)]) fails BadMark { lane: 2, fault }
+    expect ranked(sample(), [confirmed(1, 1), confirmed(2, x)]) fails BadMark { runner: 2, fault }
   }
 
-  expect ranked(sample(), [confirmed(1, none)]) fails BadMark { lane: 1, fault: :no_x }
+  expect ranked(sample(), [confirmed(1, none)]) fails BadMark { runner: 1, fault: :no_x }
 }
 
 test "a lane is confirmed once, and on this picture" {
   expect ranked(sample(), [confirmed(1, 1), confirmed(1, 3)]) fails BadMark {
-    lane: 1,
+    runner: 1,
     fault: :repeated,
   }
 
   mark = Mark { ..confirmed(1, 1), picture: id_of(sample()) }
   expect ranked(sample(), [mark]).size == 1
   mirrored = Timetable { ..sample(), slots: sample().slots.reversed() }
-  expect ranked(mirrored, [mark]) fails BadMark { lane: 1, fault: :other_picture }
+  expect ranked(mirrored, [mark]) fails BadMark { runner: 1, fault: :other_picture }
 }
 
 test "unconfirmed marks count for nothing, wherever they are" {
@@ -63,9 +63,9 @@ test "a place is one more than the runners in earlier columns" (
   placings =
     ranked(Timetable { gun: 0, slots }, List.filled_by(xs.size, i => confirmed(xs.size - i, xs[i])))
   expect placings.size == xs.size
-  expect placings.map(placing => (placing.place, placing.finish.lane)).is_sorted()
+  expect placings.map(placing => (placing.place, placing.finish.runner)).is_sorted()
   for Placing { place, finish } in placings {
-    x = xs[xs.size - finish.lane]
+    x = xs[xs.size - finish.runner]
     expect finish.x == x
     expect place == 1 + xs.count(other => if is_mirrored { other > x } else { other < x })
   }
