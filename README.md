@@ -54,6 +54,28 @@ bib,lane,x,confirmed,picture
 
 **Runners who overlap in a lane get one suggestion, and one astride two lanes may get two,** so check the rows against the picture. A thing that lasts over 2 seconds isn't suggested, but later runners in its lane are. Standard error says `lane N isn't clear from S to T` for each, since it may hide somebody.
 
+A start list is CSV with the columns `bib` and `name`, and perhaps `team` and `lane`, in any order. Other columns, capitals in headings and spaces around cells are ignored. Bibs and lanes are whole numbers from 1, so 007 is 7. Any cell but the bib may be empty, and runners may share a lane. A missing column, a bad lane, or a bad or repeated bib refuses the list.
+
+```sh
+./finish results race.png marks.csv --start-list field.csv
+```
+```text
+place,bib,name,team,time,seconds,x,status
+1,214,Émile Roy,North,9.94,9.936000000,600,
+2,7,Sam Okoro,"Harriers, East",9.94,9.939000000,597,
+,55,Jo Lind,South,,,,DNF
+,12,Ali Demir,,,,,PENDING
+```
+
+If the marks have a `bib` column, it says whose each mark is, and `lane` isn't read. Otherwise a mark belongs to the runner who has its lane on the list. A confirmed mark's x may be `DNF`, `DQ` or `DNS`, and that runner doesn't count toward anyone's place. A runner with no confirmed mark is `PENDING`, and is named on standard error, but the exit code stays 0. Finishers come first, and then those four statuses, each in order of bib.
+
+One bad confirmed mark refuses them all. It's bad if:
+- its bib is empty or isn't on the list, or it goes by a lane that hasn't exactly one runner;
+- it's its runner's second, or is for another picture, even if it's a status;
+- its x is neither a status nor a real column from the gun on.
+
+An unconfirmed mark's bib and x aren't checked, so spare suggestions and earlier laps can stay. Names and teams are printed as they're listed, in quotes only if they hold a comma, a double quote or a line break.
+
 ## Options of `picture`
 | Option | Default | Meaning |
 |-|-|-|

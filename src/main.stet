@@ -6,6 +6,8 @@ import tasks
 import ./capture { Damage, Header }
 import ./demo
 import ./ending { Ending }
+import ./field
+import ./field_marks
 import ./interrupt
 import ./lanes
 import ./layout
@@ -18,16 +20,21 @@ import ./save
 import ./scan
 import ./shelf { Shelf }
 import ./shorten { Margin }
+import ./start_list { StartList }
 import ./stream
 import ./strip { Finished, Settings, Strip }
 import ./timetable { Timetable }
 
 // Makes finish pictures from a race camera's columns, and reads times from an official's marks.
 type Command =
-  | picture(capture: cli.FileOrDash, PictureOptions)   // make a finish picture
-  | results(picture: cli.File, marks: cli.FileOrDash)  // turn confirmed marks into times and places
-  | times(picture: cli.File)                           // list the time of each column of a picture
-  | demo(DemoOptions)                                  // write the capture of a made-up race
+  // make a finish picture
+  | picture(capture: cli.FileOrDash, PictureOptions)
+  // turn confirmed marks into times and places
+  | results(picture: cli.File, marks: cli.FileOrDash, ResultsOptions)
+  // list the time of each column of a picture
+  | times(picture: cli.File)
+  // write the capture of a made-up race
+  | demo(DemoOptions)
 
 data PictureOptions {
   out: cli.File,  // where to save the picture, a PNG
@@ -40,6 +47,11 @@ data PictureOptions {
   edges: Text?,  // or for lanes between these rows, such as 500,380,290, with lane 1 first
   after: Duration = 0s,  // suggest nothing sooner than this after the gun, such as 95s
   all: Bool,  // suggest every runner in each lane, and not just the first
+}
+
+data ResultsOptions {
+  // list everyone in this CSV, which has bib, name and perhaps team and lane
+  start_list: cli.File?,
 }
 
 data DemoOptions {
@@ -55,6 +67,7 @@ PictureOptions is cli.Cli {
   edges as "--edges ROWS"
 }
 
+ResultsOptions is cli.Cli { start_list as "--start-list FILE" }
 DemoOptions is cli.Cli { out as "-o --out CAPTURE" }
 
 // An input that can't be used, and why.
@@ -287,11 +300,16 @@ fn list_times(picture_file: cli.File) {
   })
 }
 
+// Reads standard input if there's no `path`. `name` is for messages.
+fn read_text(path: Path?, name: Str) -> Text {
+  io.reader_or_stdin(path).read_all().into_text()
+    else fail Refusal { message: "{name}: it isn't UTF-8 text" }
+}
+
 fn print_results(picture_file: cli.File, marks_file: cli.FileOrDash) {
   (times, id) = read_timetable(picture_file)
   name = marks_file.text()
-  text = io.reader_or_stdin(marks_file.path()).read_all().into_text()
-    else fail Refusal { message: "{name}: it isn't UTF-8 text" }
+  text = read_text(marks_file.path(), name)
   given = marks.parse(text) catch e { fail Refusal { message: "{name}: {e}" } }
   placings = results.rank(times, id, given) catch bad {
     fail Refusal { message: "{name}: lane {bad.runner}'s mark {bad.fault.message}" }
@@ -303,10 +321,39 @@ fn print_results(picture_file: cli.File, marks_file: cli.FileOrDash) {
   }
 }
 
+fn print_field_results(picture_file: cli.File, marks_file: cli.FileOrDash, list_file: cli.File) {
+  (times, id) = read_timetable(picture_file)
+  (list_name, marks_name) = (list_file.text(), marks_file.text())
+  list_text = read_text(list_file.path(), list_name)
+  marks_text = read_text(marks_file.path(), marks_name)
+
+  list = StartList.parse(list_text) catch bad {
+    fail Refusal { message: "{list_name}: {bad.message}" }
+  }
+
+  given = field_marks.parse(marks_text) catch bad {
+    fail Refusal { message: "{marks_name}: {bad.message}" }
+  }
+
+  standings = field.rank(times, id, list, given) catch bad {
+    fail Refusal { message: "{marks_name}: {bad.message()}" }
+  }
+
+  io.write_stdout(standings.report(list))
+  for runner in standings.unplaced {
+    if runner.status is :pending {
+      io.print_error("finish: bib {runner.bib} isn't confirmed, so it has no time or place")
+    }
+  }
+}
+
 fn run(command: Command) -> u8 {
   match command {
     :picture(source, options) => return make_picture(source, options)
-    :results(picture_file, marks_file) => print_results(picture_file, marks_file)
+    :results(picture_file, marks_file, options) => match options.start_list {
+      none => print_results(picture_file, marks_file)
+      some(list_file) => print_field_results(picture_file, marks_file, list_file)
+    }
     :times(picture_file) => list_times(picture_file)
     :demo(options) => io.save_or_print(options.out?.path(), add => demo.write(add))
   }

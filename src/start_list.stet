@@ -4,7 +4,23 @@ import ./sheet { Sheet }
 
 pub data Runner { name: Text, team: Text, lane: Lane? }
 
-pub type StartList { pub readonly runners: Map<Bib, Runner> = Map() }
+// Who has a lane.
+pub type Occupants = only(Bib) | several
+
+pub type StartList {
+  pub readonly runners: Map<Bib, Runner> = Map(),
+  pub readonly lanes: Map<Lane, Occupants> = Map(),
+}
+
+fn StartList.add(edit self, bib: Bib, take runner: Runner) {
+  require not @runners.has(bib)
+
+  if runner.lane is some(lane) {
+    @lanes[lane] = if @lanes.has(lane) { :several } else { :only(bib) }
+  }
+
+  @runners[bib] = runner
+}
 
 pub fn StartList.parse(text: Str) -> StartList {
   file = Sheet.parse(text)
@@ -24,7 +40,7 @@ pub fn StartList.parse(text: Str) -> StartList {
       fail row.problem("bib {bib}'s lane {lane_cell} isn't a whole number from 1")
     }
 
-    list.runners[bib] = Runner { name: row.cell(names), team: row.cell(teams), lane }
+    list.add(bib, Runner { name: row.cell(names), team: row.cell(teams), lane })
   }
 
   list
