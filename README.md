@@ -155,14 +155,20 @@ Painting is proved on the condition that a scratch file gives back what was stor
 
 **Proved, of the exit code:** `picture` never exits with 0 once it has found damage or growth, or has caught a signal, and nothing exits with 3 unless the save succeeded. Noticing the growth and the signals is only tested.
 
-**Proved, of the results,** for the times and marks as they were read:
+**Proved, of the results by lane,** for the times and marks as they were read:
 - Marks are accepted just if each confirmed one is on a real column, doesn't name another picture, isn't before the gun, and is its lane's only one.
 - Just the confirmed ones get a place, and each has the exact time of the column at its x.
 - A mark in an earlier column beats one in a later column, and marks tie just if they're in the same one. A place is one more than the number of faster runners.
 - Rounding to hundredths never makes a time faster, and adds less than a hundredth.
 
-Reading the two files and printing the times are only tested. No proof says that a run ends, or that it doesn't panic.
+**Proved, of the results with a start list** (src/field.stet), for the list, times and marks as they were read:
+- Everyone on the list is in the results exactly once, and nobody else is.
+- A runner's time or status is that of their own confirmed mark, which has their bib or a lane that's theirs alone. Just those with no such mark are `PENDING`.
+- Marks are accepted just if each confirmed one is a listed runner's only one, doesn't name another picture, and is a status or on a real column from the gun on.
+- Times, ties and places are as above, counting only finishers.
+
+Reading the files, the order of the rows and printing them are only tested. No proof says that a run ends, or that it doesn't panic.
 
 **Checked on every run:** counters and timestamps rise; a record still has its stamp when its pixels are set aside; the panels fill the picture's width exactly; and stored times match their checksum and the picture's width, and run one way.
 
-**Also only tested:** that empty stretches do get shortened, to the margin; that the track does follow the light; the colors of gaps and seams; the ruler; the PNG's chunks and checksums, and saving it whole or not at all; that a bad `-o` is reported before the capture is read; the picture's id; the suggestions and their 2-second limit, on made-up runners and clouds only; and passing on `--direction`, `--color` and the lanes' options. The whole `picture` command is compared with a plain version, src/plain.tests, on generated races: whole, damaged and interrupted. That's what shows that a capture that breaks off gives exactly the picture and suggestions of its good columns. test/live.py tries real signals, and the `tee` above.
+**Also only tested:** that empty stretches do get shortened, to the margin; that the track does follow the light; the colors of gaps and seams; the ruler; the PNG's chunks and checksums, and saving it whole or not at all; that a bad `-o` is reported before the capture is read; the picture's id; the suggestions and their 2-second limit, with `--all` and without, on made-up runners and clouds only; that `--all` never changes the picture; and passing on `--direction`, `--color` and the lanes' options. The whole `picture` command is compared with a plain version, src/plain.tests, on generated races: whole, damaged and interrupted. That's what shows that a capture that breaks off gives exactly the picture and suggestions of its good columns. test/live.py tries real signals, and the `tee` above. Results with a start list are compared with a plain version too, and test/large_field.py takes 300,000 runners from capture to results.

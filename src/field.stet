@@ -1,9 +1,9 @@
 // Gives everyone on a start list a place or a status.
-import ./field_marks { FieldMark, Owner, Status }
+import ./field_marks { FieldMark, Owner, Ruling, Status }
 import ./marks { Bib }
-import ./results { Finish, Placing }
-import ./start_list { StartList }
-import ./timetable { Timetable }
+import ./results { Finish, Placing, is_timed_by }
+import ./start_list { StartList, has_lane }
+import ./timetable { Timetable, falls, rises }
 
 const needs_quotes = ascii_set(",\"\r\n")
 
@@ -23,12 +23,70 @@ pub fn BadFieldMark.message(self) -> Text {
   "{@mark.owner.mark_name()} {problem}, on line {@mark.line}"
 }
 
+// What a confirmed mark gives its runner.
+type Outcome = finish(Finish) | status(Ruling)
+
 pub data Unplaced { bib: Bib, status: Status }
 
 // The rows of the results, in order.
 pub data Standings { placings: List<Placing>, unplaced: List<Unplaced> }
 
+// The runner is on the list, and the mark has their bib, or a lane that's theirs alone.
+spec fn names(owner: Owner, bib: Bib, list: StartList) -> Bool {
+  match owner {
+    :bib(written) => written == bib and list.runners.has(bib)
+    :lane(lane) => has_lane(list.runners, bib, lane) and every other: Bib {
+      if has_lane(list.runners, other, lane) { other == bib }
+    }
+    :no_bib(_) => false
+  }
+}
+
+spec fn confirms(mark: FieldMark, bib: Bib, list: StartList) -> Bool {
+  mark.confirmed is :yes and names(mark.owner, bib, list)
+}
+
+// The mark is for this picture, and is a status or on a real column from the gun on.
+spec fn is_good(mark: FieldMark, times: Timetable, picture_id: Str) -> Bool {
+  (mark.picture is none or mark.picture == picture_id) and match mark.reading {
+    :x(x) => times.slots.get(x) is some(:column(stamp)) and stamp.time >= times.gun
+    :status(_) => true
+    :remark => false
+  }
+}
+
+// Each confirmed mark is good, and is the first of a runner on the list.
+spec fn are_acceptable(
+  marks: [FieldMark],
+  list: StartList,
+  times: Timetable,
+  picture_id: Str,
+) -> Bool {
+  every at, mark in marks {
+    if mark.confirmed is :yes {
+      is_good(mark, times, picture_id) and any bib: Bib {
+        names(mark.owner, bib, list)
+          and every before in 0..at { not confirms(marks[before], bib, list) }
+      }
+    }
+  }
+}
+
+// The outcome is the mark's status, or the runner's finish in the column at its x.
+spec fn gives(mark: FieldMark, bib: Bib, outcome: Outcome, times: Timetable) -> Bool {
+  match outcome {
+    :finish(finish) =>
+      finish.runner == bib and mark.reading == :x(finish.x) and is_timed_by(finish, times)
+    :status(status) => mark.reading == :status(status)
+  }
+}
+
 fn bib_of(list: StartList, owner: Owner) -> Bib {
+  claim if succeeds { names(owner, result, list) }
+  claim every bib: Bib {
+    if names(owner, bib, list) { succeeds and result == bib }
+  }
+
   match owner {
     :bib(bib) if list.runners.has(bib) => bib
     :no_bib(cell) if cell.is_empty() => fail Fault.no_bib
@@ -41,36 +99,169 @@ fn bib_of(list: StartList, owner: Owner) -> Bib {
   }
 }
 
-// One bad mark fails them all, since leaving a runner out would change the others' places.
-pub fn rank(times: Timetable, picture_id: Str, list: StartList, marks: [FieldMark]) -> Standings {
-  var finishes = List<Finish>(), unplaced = List<Unplaced>(), marked = Set<Int>()
-  for mark in marks {
-    if mark.confirmed is :no { continue }
-    bib = bib_of(list, mark.owner) catch fault { fail BadFieldMark { mark, fault } }
-    if mark.picture is some(id) and id != picture_id { fail refusal(mark, bib, :other_picture) }
-    if marked.has(bib) { fail refusal(mark, bib, :repeated) }
-    match mark.reading {
-      :x(x) => {
-        finish = results.finish_at(times, bib, x) catch bad { fail refusal(mark, bib, bad.fault) }
-        finishes.push(finish)
-      }
-      :status(status) => unplaced.push(Unplaced { bib, status })
-      :remark => fail refusal(mark, bib, :no_x)
-    }
+fn outcome_of(times: Timetable, picture_id: Str, bib: Bib, mark: FieldMark) -> Outcome {
+  claim succeeds == is_good(mark, times, picture_id)
+  claim if succeeds { gives(mark, bib, result, times) }
 
-    marked.add(bib)
+  if mark.picture is some(id) and id != picture_id { fail Fault.of_runner(bib, :other_picture) }
+  match mark.reading {
+    :x(x) =>
+      :finish(results.finish_at(times, bib, x) catch bad { fail Fault.of_runner(bib, bad.fault) })
+    :status(status) => :status(status)
+    :remark => fail Fault.of_runner(bib, :no_x)
+  }
+}
+
+fn confirmed_outcomes(
+  times: Timetable,
+  picture_id: Str,
+  list: StartList,
+  marks: [FieldMark],
+) -> Map<Bib, Outcome> {
+  claim succeeds == are_acceptable(marks, list, times, picture_id)
+  claim if succeeds {
+    every bib, outcome in result {
+      marks.any(mark => confirms(mark, bib, list) and gives(mark, bib, outcome, times))
+    }
   }
 
+  claim if succeeds {
+    every mark in marks {
+      every bib: Bib {
+        if confirms(mark, bib, list) { result.has(bib) }
+      }
+    }
+  }
+
+  var outcomes = Map<Bib, Outcome>()
+  for at, mark in marks {
+    invariant are_acceptable(marks[..at], list, times, picture_id)
+    invariant every bib, outcome in outcomes {
+      any i in 0..at {
+        confirms(marks[i], bib, list) and gives(marks[i], bib, outcome, times)
+      }
+    }
+
+    invariant every i in 0..at {
+      every bib: Bib {
+        if confirms(marks[i], bib, list) { outcomes.has(bib) }
+      }
+    }
+
+    if mark.confirmed is :no { continue }
+    bib = bib_of(list, mark.owner) catch fault { fail BadFieldMark { mark, fault } }
+    if outcomes.has(bib) {
+      fail BadFieldMark { mark, fault: :of_runner(bib, :repeated) }
+    }
+
+    outcomes[bib] = outcome_of(times, picture_id, bib, mark) catch fault {
+      fail BadFieldMark { mark, fault }
+    }
+  }
+
+  outcomes
+}
+
+// One bad mark fails them all, since leaving a runner out would change the others' places.
+pub fn rank(times: Timetable, picture_id: Str, list: StartList, marks: [FieldMark]) -> Standings {
+  proved require rises(times.slots) or falls(times.slots)
+
+  // Good marks are accepted, and no others.
+  claim succeeds == are_acceptable(marks, list, times, picture_id)
+
+  // Everyone on the list is in the results exactly once, and nobody else is.
+  claim if succeeds {
+    every bib: Bib {
+      result.placings.count(placing => placing.finish.runner == bib)
+          + result.unplaced.count(runner => runner.bib == bib)
+        == Int(list.runners.has(bib))
+    }
+  }
+
+  // A time is that of the column at the runner's own confirmed mark.
+  claim if succeeds {
+    every placing in result.placings {
+      is_timed_by(placing.finish, times) and marks.any(mark => {
+        confirms(mark, placing.finish.runner, list) and mark.reading == :x(placing.finish.x)
+      })
+    }
+  }
+
+  // A status is that of their own confirmed mark, and only a runner with no such mark is pending.
+  claim if succeeds {
+    every runner in result.unplaced {
+      if runner.status is :pending {
+        not marks.any(mark => confirms(mark, runner.bib, list))
+      } else {
+        marks.any(
+          mark => confirms(mark, runner.bib, list) and mark.reading == :status(runner.status)
+        )
+      }
+    }
+  }
+
+  // A place is one more than the number of faster finishers.
+  claim if succeeds {
+    every a in result.placings {
+      a.place == 1 + result.placings.count(b => b.finish.elapsed < a.finish.elapsed)
+    }
+  }
+
+  // A mark that's nearer the winner's end beats one that's farther, and marks in one column tie.
+  claim if succeeds {
+    every a in result.placings {
+      every b in result.placings {
+        (if rises(times.slots) { (a.place < b.place) == (a.finish.x < b.finish.x) })
+          and (if falls(times.slots) { (a.place < b.place) == (a.finish.x > b.finish.x) })
+      }
+    }
+  }
+
+  outcomes = confirmed_outcomes(times, picture_id, list, marks)
+  var finishes = List<Finish>(), unplaced = List<Unplaced>()
   for bib, _ in list.runners {
-    if not marked.has(bib) { unplaced.push(Unplaced { bib, status: :pending }) }
+    invariant every counted: Bib {
+      finishes.count(finish => finish.runner == counted)
+          + unplaced.count(runner => runner.bib == counted)
+        == Int(list.runners.has(counted) and not _rest.has(counted))
+    }
+
+    invariant every finish in finishes { outcomes.get(finish.runner) == :finish(finish) }
+    invariant every runner in unplaced {
+      if runner.status is :pending {
+        not outcomes.has(runner.bib)
+      } else {
+        outcomes.get(runner.bib) == :status(runner.status)
+      }
+    }
+
+    match outcomes.get(bib) {
+      some(:finish(finish)) => finishes.push(finish)
+      some(:status(status)) => unplaced.push(Unplaced { bib, status })
+      none => unplaced.push(Unplaced { bib, status: :pending })
+    }
   }
 
   unplaced.sort_by(runner => (Int(runner.status), runner.bib))
-  Standings { placings: results.give_places(finishes), unplaced }
+  spec timed = finishes
+  placings = results.give_places(finishes)
+  prove every bib: Bib {
+    placings.count(placing => placing.finish.runner == bib)
+      == timed.count(finish => finish.runner == bib)
+  } by {
+    placing_keeps_runners(placings, timed, bib)
+  }
+
+  Standings { placings, unplaced }
 }
 
-fn refusal(mark: FieldMark, bib: Bib, fault: results.Fault) -> BadFieldMark {
-  BadFieldMark { mark, fault: :of_runner(bib, fault) }
+proof fn placing_keeps_runners(placings: [Placing], finishes: [Finish], bib: Bib) {
+  require is_permutation(placings.map(placing => placing.finish), finishes)
+  claim placings.count(placing => placing.finish.runner == bib)
+    == finishes.count(finish => finish.runner == bib)
+
+  prove placings.count(placing => placing.finish.runner == bib)
+    == placings.map(placing => placing.finish).count(finish => finish.runner == bib)
 }
 
 // The csv package would also quote a cell that starts with a byte-order mark.

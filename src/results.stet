@@ -23,7 +23,7 @@ pub data Finish { runner: RunnerNumber, x: Size, elapsed: u64 }
 pub data Placing { place: Int, finish: Finish }
 
 // The time is that of the camera's column at the finish's x.
-spec fn is_timed_by(finish: Finish, times: Timetable) -> Bool {
+pub spec fn is_timed_by(finish: Finish, times: Timetable) -> Bool {
   times.slots.get(finish.x) is some(:column(stamp)) and stamp.time == times.gun + finish.elapsed
 }
 

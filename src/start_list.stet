@@ -11,6 +11,27 @@ pub type StartList {
   pub readonly runners: Map<Bib, Runner> = Map(),
   pub readonly lanes: Map<Lane, Occupants> = Map(),
 }
+  // `lanes` agrees with the runners.
+  claim every bib, runner in @runners {
+    if runner.lane is some(lane) {
+      @lanes.get(lane) == :only(bib) or @lanes.get(lane) == :several
+    }
+  }
+
+  claim every lane, occupants in @lanes {
+    match occupants {
+      :only(bib) => has_lane(@runners, bib, lane)
+      :several => any a: Bib {
+        any b: Bib {
+          a != b and has_lane(@runners, a, lane) and has_lane(@runners, b, lane)
+        }
+      }
+    }
+  }
+
+pub spec fn has_lane(runners: Map<Bib, Runner>, bib: Bib, lane: Lane) -> Bool {
+  runners.get(bib) is some(runner) and runner.lane == lane
+}
 
 fn StartList.add(edit self, bib: Bib, take runner: Runner) {
   require not @runners.has(bib)
