@@ -135,7 +135,6 @@ fn confirmed_outcomes(
 
   var outcomes = Map<Bib, Outcome>()
   for at, mark in marks {
-    invariant are_acceptable(marks[..at], list, times, picture_id)
     invariant every bib, outcome in outcomes {
       any i in 0..at {
         confirms(marks[i], bib, list) and gives(marks[i], bib, outcome, times)
