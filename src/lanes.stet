@@ -64,13 +64,13 @@ fn Rows.covered(self, changed: [u32]) -> Int {
 data Rise { covered: Int, stamp: Stamp }
 
 // What came to a lane: a runner's torso, or something that stayed too long.
-pub type Arrival = runner(Stamp) | unclear(first: Stamp, last: Stamp)
+pub type Arrival = runner(Stamp) | unclear(first: Stamp, lasted_ns: u64)
 
-// Follows one lane. `latest` is the pass's latest column.
+// Follows one lane. `passing_at` is the time of the pass's latest column.
 type Watch {
   rows: Rows,
   pass_size: Int = 0,
-  latest: Stamp = Stamp { counter: 0, time: 0 },
+  passing_at: u64 = 0,
   rises: List<Rise> = [],
   arrivals: List<Arrival> = [],
 }
@@ -80,20 +80,22 @@ fn Watch.see(edit self, column: Column) {
   if not @rows.is_passing(covered) { return @end_pass() }
 
   @pass_size += 1
-  @latest = column.stamp
+  @passing_at = column.stamp.time
   if covered > (@rises.last()?.covered else 0) {
     @rises.push(Rise { covered, stamp: column.stamp })
   }
 }
 
-fn Watch.end_pass(edit self) {
+// It's inline because an empty lane calls it for every column, only to return at once.
+inline fn Watch.end_pass(edit self) {
   peak = @rises.last()?.covered else return
   if @pass_size >= runner_columns and 100 * peak >= runner_percent * @rows.size() {
     first = @rises[0].stamp
     torso = @rises.first_where(rise => 100 * rise.covered >= torso_percent * peak)
       else panic("the peak is among them")
-    is_too_long = @latest.time - first.time > longest_runner_ns
-    @arrivals.push(if is_too_long { :unclear(first, @latest) } else { :runner(torso.stamp) })
+    lasted_ns = @passing_at - first.time
+    is_too_long = lasted_ns > longest_runner_ns
+    @arrivals.push(if is_too_long { :unclear(first, lasted_ns) } else { :runner(torso.stamp) })
   }
 
   @pass_size = 0
@@ -127,8 +129,9 @@ pub fn Spotter.see(edit self, column: Column) {
   }
 
   @seen_at = column.stamp.time
+  most_arrivals = if @finds_all { Int.max_value() } else { 1 }
   for edit watch in @watches {
-    if @finds_all or watch.arrivals.is_empty() { watch.see(column) }
+    if watch.arrivals.size < most_arrivals { watch.see(column) }
   }
 }
 
@@ -155,8 +158,9 @@ pub fn all_warnings(arrivals: [List<Arrival>], header: Header) -> List<Text> {
   var stays = List<(i128, Int, i128)>()
   for i, in_lane in arrivals {
     for arrival in in_lane {
-      :unclear(first, last) = arrival else continue
-      stays.push((header.elapsed_at(first), i + 1, header.elapsed_at(last)))
+      :unclear(first, lasted_ns) = arrival else continue
+      from = header.elapsed_at(first)
+      stays.push((from, i + 1, from + i128(lasted_ns)))
     }
   }
 
