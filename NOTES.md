@@ -1,7 +1,7 @@
 # Notes
 
 ## Open questions about the spec
-- **When marks go by lane, may an unconfirmed one have no lane?** Today that refuses the file, with a start list or without, since only its bib and x were said to go unchecked. Its lane needn't be on the list.
+- **Who gets the last Q when runners tie for it?** "The first N finishers" would settle a dead heat by lane or bib, against rule 5, and a Q for each would break rule 12. So today none of them gets one, and standard error names them for the official to decide. In the demo race, `--qualify 3` gives two Qs, since lanes 3 and 6 tie for third. Should the row order decide after all, or should their cells show the tie?
 
 ## Rules that must always hold
 1. Every column that I see in the picture has the exact timestamp that the camera gave it, whichever way the race runs and whatever was removed.
@@ -15,6 +15,8 @@
 9. Everyone on the start list is in the results exactly once, and nobody else is.
 10. A runner's time or status comes only from their own confirmed mark.
 11. `--all` never changes the picture.
+12. With `--qualify N`, no more than N runners get a Q, and only finishers do.
+13. `--qualify` changes nobody's time, place or status.
 
 ## Other rules that a user would notice
 - A drop is known by the counter alone. A jump in the timestamps is taken as a change of line rate, and isn't drawn as a gap.
@@ -32,10 +34,13 @@
 - A picture never overwrites the capture file, whether that's named on the command line or redirected to standard input.
 - A picture whose stored times don't all run one way is refused as damaged, by `results` and by `times`.
 - One bad confirmed mark refuses the whole marks file, since leaving a runner out would change the others' places. A mark is bad if its x isn't a whole number, or if it's outside the picture, in a gap, on a seam, before the gun, for another picture, or its lane's second. With a start list, x may also be a status, and it's each runner who has at most one mark, not each lane.
-- An unconfirmed mark isn't checked, and doesn't hold up the others, so its x may be a remark such as DNF. Without a start list, its lane is named on standard error. Every row still needs `yes` or `no`, and a lane unless the marks go by bib.
+- An unconfirmed mark isn't checked, and doesn't hold up the others, so its x may be a remark such as DNF. Without a start list, its lane is named on standard error. Every row still needs `yes` or `no`, and a lane unless the marks go by bib, though that lane needn't be on the start list.
 - Capitals don't matter in a marks file, and columns with other names are ignored, as `bib` is without a start list.
 - Places go by the exact time, and runners who tie are listed by lane, or by bib if there's a start list.
 - A lane or a bib is any whole number from 1 that's below 2^63. Like an x, it may be written as +7 or 7.0.
+- The N of `--qualify` is below 2^63 too. It may be written as +7, but not as 7.0.
+- A tie for the last Q is named on standard error after those who aren't confirmed.
+- A name or a team that begins with `=` is printed as it's listed, though a spreadsheet may take it for a formula.
 - A start list's row whose cells are all empty is skipped, as a spreadsheet's blank row. A list may have no runners.
 - A start list is also refused if it isn't UTF-8, if a row has more or fewer cells than the heading, or if it has two columns for `bib`, `name`, `team` or `lane`.
 - Tabs around a start list's cell count as spaces, and both are dropped even inside its quotes.
