@@ -76,6 +76,29 @@ One bad confirmed mark refuses them all. It's bad if:
 
 An unconfirmed mark's bib and x aren't checked, so spare suggestions and earlier laps can stay. Names and teams are printed as they're listed, in quotes only if they hold a comma, a double quote or a line break.
 
+## Who goes through from a heat
+`--qualify N` adds a last column, with a start list or without. The first N finishers get a `Q` there, or all of them if fewer finished. N is a whole number from 1.
+
+```sh
+./finish results race.png confirmed.csv --qualify 2
+```
+```text
+place,lane,time,seconds,x,qualified
+1,4,9.94,9.936000000,600,Q
+2,5,9.94,9.939000000,597,Q
+3,3,10.03,10.023000000,513,
+3,6,10.03,10.023000000,513,
+...
+```
+
+A runner who is `DNF`, `DQ`, `DNS` or `PENDING` never gets a Q, and doesn't use one up, so confirming a mark later can move a Q.
+
+**If runners tie and there's room for only some of them, none of them gets a Q,** and nor does anyone behind them. That's for the official to settle, and the exit code stays 0. With `--qualify 3` above, standard error says:
+
+```text
+finish: lanes 3, 6 tie for the last Q, so none of them has one
+```
+
 ## Options of `picture`
 | Option | Default | Meaning |
 |-|-|-|

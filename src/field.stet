@@ -1,6 +1,7 @@
 // Gives everyone on a start list a place or a status.
 import ./field_marks { FieldMark, Owner, Ruling, Status }
 import ./marks { Bib }
+import ./qualify { Room }
 import ./results { Finish, Placing, is_timed_by }
 import ./start_list { StartList, has_lane }
 import ./timetable { Timetable, falls, rises }
@@ -275,14 +276,16 @@ fn runner_cells(list: StartList, bib: Bib) -> Text {
   "{bib},{quoted(runner.name)},{quoted(runner.team)}"
 }
 
-pub fn Standings.report(self, list: StartList) -> Text {
-  var text = "place,bib,name,team,time,seconds,x,status\n"
-  for Placing { place, finish } in @placings {
-    text.add("{place},{runner_cells(list, finish.runner)},{finish.time_cells()},\n")
+pub fn Standings.report(self, list: StartList, room: Room? = none) -> Text {
+  qualified = qualify.Column.new(@placings, room)
+  var text = "place,bib,name,team,time,seconds,x,status{qualified.heading()}\n"
+  for row, Placing { place, finish } in @placings {
+    runner = runner_cells(list, finish.runner)
+    text.add("{place},{runner},{finish.time_cells()},{qualified.cell(row)}\n")
   }
 
   for Unplaced { bib, status } in @unplaced {
-    text.add(",{runner_cells(list, bib)},,,,{status.label}\n")
+    text.add(",{runner_cells(list, bib)},,,,{status.label}{qualified.empty_cell()}\n")
   }
 
   text

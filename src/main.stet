@@ -15,7 +15,8 @@ import ./marks { Mark }
 import ./picture { Direction, Look, Picture, TooWide }
 import ./pixels { Color }
 import ./png
-import ./results { BadMark }
+import ./qualify { Room }
+import ./results { BadMark, Placing }
 import ./save
 import ./scan
 import ./shelf { Shelf }
@@ -52,6 +53,7 @@ data PictureOptions {
 data ResultsOptions {
   // list everyone in this CSV, which has bib, name and perhaps team and lane
   start_list: cli.File?,
+  qualify: Room?,  // put a Q beside the first N finishers, who go through to the next round
 }
 
 data DemoOptions {
@@ -67,7 +69,7 @@ PictureOptions is cli.Cli {
   edges as "--edges ROWS"
 }
 
-ResultsOptions is cli.Cli { start_list as "--start-list FILE" }
+ResultsOptions is cli.Cli { start_list as "--start-list FILE", qualify as "--qualify N" }
 DemoOptions is cli.Cli { out as "-o --out CAPTURE" }
 
 // An input that can't be used, and why.
@@ -306,7 +308,13 @@ fn read_text(path: Path?, name: Str) -> Text {
     else fail Refusal { message: "{name}: it isn't UTF-8 text" }
 }
 
-fn print_results(picture_file: cli.File, marks_file: cli.FileOrDash) {
+fn warn_of_tie(placings: [Placing], room: Room?, numbers: Str) {
+  if room is some(given) and qualify.tie_warning(placings, given, numbers) is some(warning) {
+    io.print_error("finish: {warning}")
+  }
+}
+
+fn print_results(picture_file: cli.File, marks_file: cli.FileOrDash, room: Room?) {
   (times, id) = read_timetable(picture_file)
   name = marks_file.text()
   text = read_text(marks_file.path(), name)
@@ -315,13 +323,20 @@ fn print_results(picture_file: cli.File, marks_file: cli.FileOrDash) {
     fail Refusal { message: "{name}: lane {bad.runner}'s mark {bad.fault.message}" }
   }
 
-  io.write_stdout(results.report(placings))
+  io.write_stdout(results.report(placings, room))
   for lane in results.unconfirmed_lanes(given) {
     io.print_error("finish: lane {lane} isn't confirmed, so it has no time or place")
   }
+
+  warn_of_tie(placings, room, "lanes")
 }
 
-fn print_field_results(picture_file: cli.File, marks_file: cli.FileOrDash, list_file: cli.File) {
+fn print_field_results(
+  picture_file: cli.File,
+  marks_file: cli.FileOrDash,
+  list_file: cli.File,
+  room: Room?,
+) {
   (times, id) = read_timetable(picture_file)
   (list_name, marks_name) = (list_file.text(), marks_file.text())
   list_text = read_text(list_file.path(), list_name)
@@ -339,20 +354,22 @@ fn print_field_results(picture_file: cli.File, marks_file: cli.FileOrDash, list_
     fail Refusal { message: "{marks_name}: {bad.message()}" }
   }
 
-  io.write_stdout(standings.report(list))
+  io.write_stdout(standings.report(list, room))
   for runner in standings.unplaced {
     if runner.status is :pending {
       io.print_error("finish: bib {runner.bib} isn't confirmed, so it has no time or place")
     }
   }
+
+  warn_of_tie(standings.placings, room, "bibs")
 }
 
 fn run(command: Command) -> u8 {
   match command {
     :picture(source, options) => return make_picture(source, options)
     :results(picture_file, marks_file, options) => match options.start_list {
-      none => print_results(picture_file, marks_file)
-      some(list_file) => print_field_results(picture_file, marks_file, list_file)
+      none => print_results(picture_file, marks_file, options.qualify)
+      some(list_file) => print_field_results(picture_file, marks_file, list_file, options.qualify)
     }
     :times(picture_file) => list_times(picture_file)
     :demo(options) => io.save_or_print(options.out?.path(), add => demo.write(add))

@@ -1,6 +1,7 @@
 // Turns confirmed marks into times and places.
 import ./clock { exact_seconds, official_time }
 import ./marks { Lane, Mark }
+import ./qualify { Room }
 import ./timetable { Timetable, falls, rises }
 
 pub table Fault | message: Str {
@@ -191,10 +192,11 @@ pub fn Finish.time_cells(self) -> Text {
   "{official_time(@elapsed)},{exact_seconds(@elapsed)},{@x}"
 }
 
-pub fn report(placings: [Placing]) -> Text {
-  var text = "place,lane,time,seconds,x\n"
-  for Placing { place, finish } in placings {
-    text.add("{place},{finish.runner},{finish.time_cells()}\n")
+pub fn report(placings: [Placing], room: Room? = none) -> Text {
+  qualified = qualify.Column.new(placings, room)
+  var text = "place,lane,time,seconds,x{qualified.heading()}\n"
+  for row, Placing { place, finish } in placings {
+    text.add("{place},{finish.runner},{finish.time_cells()}{qualified.cell(row)}\n")
   }
 
   text
