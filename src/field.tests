@@ -8,14 +8,15 @@ fn sample() -> Timetable {
   Timetable { gun: 10, slots: slots + [:gap(1), :seam(1)] }
 }
 
-fn printed(list_text: Str, marks_text: Str) -> Text {
+fn printed(list_text: Str, marks_text: Str, room: Room? = none) -> Text {
   list = StartList.parse(list_text)
-  rank(sample(), "this", list, field_marks.parse(marks_text)).report(list)
+  rank(sample(), "this", list, field_marks.parse(marks_text)).report(list, room)
 }
 
 test "a name or a team is quoted only if it holds a comma, a quote or a line break" {
   for (cell, shown) in [
     (`"Ó'Neil; JR"`, "Ó'Neil; JR"),
+    ("=1+1", "=1+1"),
     ("\u{feff}=A", "\u{feff}=A"),
     (`"A,B"`, `"A,B"`),
     (`"A""B"`, `"A""B"`),
@@ -65,7 +66,7 @@ fn any_heat(seed: u32, has_bibs: Bool) -> Heat {
 }
 
 // A plain version of the results' rows. Returns none if the marks are refused.
-fn Heat.expected(self) -> List<Text>? {
+fn Heat.expected(self, room: Room?) -> List<Text>? {
   var xs = Map.of(@entrants, entrant => (entrant.bib, copy "PENDING"))
   for mark in @marks.filter(mark => mark.is_confirmed) {
     owners = @entrants.filter(entrant => if @has_bibs {
@@ -85,11 +86,17 @@ fn Heat.expected(self) -> List<Text>? {
   var rows = List<Text>()
   for x in ["2", "1", "0", "DNF", "DQ", "DNS", "PENDING"] {
     place = rows.size + 1
+    last_row = rows.size + xs.count((_, other) => other == x)
+    qualified = match room {
+      none => ""
+      some(n) => if x.to_int() is not none and last_row <= n { ",Q" } else { "," }
+    }
+
     for bib in 1..=last_bib {
       if xs.get(bib) != x { continue }
       rows.push(match x.to_int() {
-        some(n) => "{place},{bib},N{bib},T{bib},0.01,0.00000000{3 - n},{x},"
-        none => ",{bib},N{bib},T{bib},,,,{x}"
+        some(n) => "{place},{bib},N{bib},T{bib},0.01,0.00000000{3 - n},{x},{qualified}"
+        none => ",{bib},N{bib},T{bib},,,,{x}{qualified}"
       })
     }
   }
@@ -106,9 +113,12 @@ test "any heat gives the plain version's results" (seed: u32, has_bibs: Bool) {
     given.add("{bib},{lane},{x},{if is_confirmed { "yes" } else { "no" }},{picture}\n")
   }
 
-  if heat.expected() is some(rows) {
-    expect printed(list, given).lines()[1..].join("\n") == rows.join("\n")
-  } else {
-    expect printed(list, given) fails BadFieldMark { .. }
+  for n in 0..=last_bib {
+    room = Room.of(n)  // 0 stands for no --qualify.
+    if heat.expected(room) is some(rows) {
+      expect printed(list, given, room).lines()[1..].join("\n") == rows.join("\n")
+    } else {
+      expect printed(list, given, room) fails BadFieldMark { .. }
+    }
   }
 }

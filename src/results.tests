@@ -70,3 +70,20 @@ test "a place is one more than the runners in earlier columns" (
     expect place == 1 + xs.count(other => if is_mirrored { other > x } else { other < x })
   }
 }
+
+test "--qualify only adds a cell, with a Q if there's room for all who were as fast" (
+  xs: List<FewColumns>,
+) {
+  times = Timetable { gun: 0, slots: List.filled_by(4, x => column(u64(x))) }
+  placings = ranked(times, List.filled_by(xs.size, i => confirmed(i + 1, xs[i])))
+  plain = report(placings)
+  for room in 1..=xs.size + 1 {
+    var expected = "place,lane,time,seconds,x,qualified\n"
+    for row, x in xs.sorted() {
+      cell = if xs.count(other => other <= x) <= room { "Q" } else { "" }
+      expected.add("{plain.lines()[1 + row]},{cell}\n")
+    }
+
+    expect report(placings, room) == expected
+  }
+}

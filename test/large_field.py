@@ -56,3 +56,16 @@ for owner in ["bib", "lane"]:
     results, warnings = run("results", "field.png", f"by_{owner}.csv", "--start-list", "list.csv")
     assert [row[:3] + row[5:] for row in results] == expected
     assert warnings == [f"finish: bib {bib} isn't confirmed, so it has no time or place" for bib in pending]
+
+# Half of the field goes through, with the start list or without.
+room = RUNNERS // 2
+for listed, row_count in [([], RUNNERS), (["--start-list", "list.csv"], len(expected))]:
+    results, _ = run("results", "field.png", "by_lane.csv", "--qualify", str(room), *listed)
+    assert [row[-1] for row in results] == ["Q"] * room + [""] * (row_count - room)
+
+# Everyone but the winner ties for the rest of the room.
+tied = range(2, RUNNERS + 1)
+write_csv("tied.csv", "lane,x,confirmed", [f"1,{xs[0]},yes"] + [f"{lane},{xs[1]},yes" for lane in tied])
+results, warnings = run("results", "field.png", "tied.csv", "--qualify", str(room))
+assert [row[-1] for row in results] == ["Q"] + [""] * len(tied)
+assert warnings == [f"finish: lanes {', '.join(map(str, tied))} tie for the last {room - 1} Qs, so none of them has one"]
