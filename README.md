@@ -190,8 +190,13 @@ Painting is proved on the condition that a scratch file gives back what was stor
 - Marks are accepted just if each confirmed one is a listed runner's only one, doesn't name another picture, and is a status or on a real column from the gun on.
 - Times, ties and places are as above, counting only finishers.
 
-Reading the files, the order of the rows and printing them are only tested. No proof says that a run ends, or that it doesn't panic.
+**Proved, of how many rows get a Q** (src/qualify.stet), with a start list or without:
+- Finishers are listed fastest first. No more than N rows get a Q, and no more than finished.
+- A finisher's row is among them just if at most N runners, counting that one, were at least as fast. So nobody is left out in favor of a runner who didn't beat them.
+- There's a warning of a tie just if a Q is held back from one of the first N finishers.
+
+Reading the files and N, the rest of the rows' order, and printing are only tested. That includes putting each Q in its row, whom the warning names, and that `--qualify` changes no other cell. No proof says that a run ends, or that it doesn't panic.
 
 **Checked on every run:** counters and timestamps rise; a record still has its stamp when its pixels are set aside; the panels fill the picture's width exactly; and stored times match their checksum and the picture's width, and run one way.
 
-**Also only tested:** that empty stretches do get shortened, to the margin; that the track does follow the light; the colors of gaps and seams; the ruler; the PNG's chunks and checksums, and saving it whole or not at all; that a bad `-o` is reported before the capture is read; the picture's id; the suggestions and their 2-second limit, with `--all` and without, on made-up runners and clouds only; that `--all` never changes the picture; and passing on `--direction`, `--color` and the lanes' options. The whole `picture` command is compared with a plain version, src/plain.tests, on generated races: whole, damaged and interrupted. That's what shows that a capture that breaks off gives exactly the picture and suggestions of its good columns. test/live.py tries real signals, and the `tee` above. Results with a start list are compared with a plain version too, and test/large_field.py takes 300,000 runners from capture to results.
+**Also only tested:** that empty stretches do get shortened, to the margin; that the track does follow the light; the colors of gaps and seams; the ruler; the PNG's chunks and checksums, and saving it whole or not at all; that a bad `-o` is reported before the capture is read; the picture's id; the suggestions and their 2-second limit, with `--all` and without, on made-up runners and clouds only; that `--all` never changes the picture; and passing on `--direction`, `--color` and the lanes' options. The whole `picture` command is compared with a plain version, src/plain.tests, on generated races: whole, damaged and interrupted. That's what shows that a capture that breaks off gives exactly the picture and suggestions of its good columns. test/live.py tries real signals, and the `tee` above. Results with a start list, and the Qs with one or without, are compared with plain versions too, and test/large_field.py takes 300,000 runners from capture to results.

@@ -2,7 +2,7 @@
 import ./field_marks { FieldMark, Owner, Ruling, Status }
 import ./marks { Bib }
 import ./qualify { Room }
-import ./results { Finish, Placing, is_timed_by }
+import ./results { Finish, Placing, are_fastest_first, is_timed_by }
 import ./start_list { StartList, has_lane }
 import ./timetable { Timetable, falls, rises }
 
@@ -200,7 +200,8 @@ pub fn rank(times: Timetable, picture_id: Str, list: StartList, marks: [FieldMar
     }
   }
 
-  // A place is one more than the number of faster finishers.
+  // The fastest come first, and a place is one more than the number of faster finishers.
+  claim if succeeds { are_fastest_first(result.placings) }
   claim if succeeds {
     every a in result.placings {
       a.place == 1 + result.placings.count(b => b.finish.elapsed < a.finish.elapsed)
@@ -277,6 +278,8 @@ fn runner_cells(list: StartList, bib: Bib) -> Text {
 }
 
 pub fn Standings.report(self, list: StartList, room: Room? = none) -> Text {
+  proved require are_fastest_first(@placings)
+
   qualified = qualify.Column.new(@placings, room)
   var text = "place,bib,name,team,time,seconds,x,status{qualified.heading()}\n"
   for row, Placing { place, finish } in @placings {

@@ -309,6 +309,8 @@ fn read_text(path: Path?, name: Str) -> Text {
 }
 
 fn warn_of_tie(placings: [Placing], room: Room?, numbers: Str) {
+  proved require results.are_fastest_first(placings)
+
   if room is some(given) and qualify.tie_warning(placings, given, numbers) is some(warning) {
     io.print_error("finish: {warning}")
   }

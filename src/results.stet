@@ -28,6 +28,12 @@ pub spec fn is_timed_by(finish: Finish, times: Timetable) -> Bool {
   times.slots.get(finish.x) is some(:column(stamp)) and stamp.time == times.gun + finish.elapsed
 }
 
+pub spec fn are_fastest_first(placings: [Placing]) -> Bool {
+  every at, placing in placings {
+    every before in 0..at { placings[before].finish.elapsed <= placing.finish.elapsed }
+  }
+}
+
 spec fn confirms(mark: Mark, finish: Finish) -> Bool {
   mark.confirmed is :yes and mark.lane == finish.runner and mark.x == finish.x
 }
@@ -109,6 +115,7 @@ fn confirmed_finishes(times: Timetable, picture_id: Str, marks: [Mark]) -> List<
 // Runners who tie share a place, and the places after it are skipped, as in 1, 2, 2, 4.
 pub fn give_places(take finishes: List<Finish>) -> List<Placing> {
   claim is_permutation(result.map(placing => placing.finish), old finishes)
+  claim are_fastest_first(result)
   claim every a in result {
     a.place == 1 + result.count(b => b.finish.elapsed < a.finish.elapsed)
   }
@@ -149,7 +156,8 @@ pub fn rank(times: Timetable, picture_id: Str, marks: [Mark]) -> List<Placing> {
     }
   }
 
-  // A place is one more than the number of faster runners.
+  // The fastest come first, and a place is one more than the number of faster runners.
+  claim if succeeds { are_fastest_first(result) }
   claim if succeeds {
     every a in result {
       a.place == 1 + result.count(b => b.finish.elapsed < a.finish.elapsed)
@@ -193,6 +201,8 @@ pub fn Finish.time_cells(self) -> Text {
 }
 
 pub fn report(placings: [Placing], room: Room? = none) -> Text {
+  proved require are_fastest_first(placings)
+
   qualified = qualify.Column.new(placings, room)
   var text = "place,lane,time,seconds,x{qualified.heading()}\n"
   for row, Placing { place, finish } in placings {
