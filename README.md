@@ -161,42 +161,43 @@ These are for 2,048-pixel columns at 10,000 a second, from `picture --lanes 8` t
 The second picture is 1.1 GB, and saving it takes 0.6 s. Just emptying the two pipes takes 1.7 s and 3.8 s.
 
 ## How it's checked
-**Proved, of the columns that reach the strip** (src/strip.stet, in the terms of src/history.stet):
-- A column is only removed if its activity is below the user's threshold. The first, the last and the one after a drop never are. The others keep their own record's stamp, and their order.
-- That activity is the true count of pixels that are more than the user's tolerance from the empty track, also just after the track has moved. The track starts as the medians of the first 31 good columns that it's shown, and only moves after an empty column, by one level toward it.
-- The strip takes just the records before the first whose counter or timestamp doesn't rise. It reports damage just if it met one, or if the reader had bytes left over, and it gives the time of the last record that it took.
-- The times in the picture's head read back as every kept column, once and in order, with the winner's end the way that the runners move.
-- There, two columns touch only if their counters are consecutive. A drop has a gap with an x for each dropped column, up to 64, and a seam's count is the number of columns removed there.
+The proofs cover the steps between reading and writing. **Reading the files and the command line, and printing or saving the answers, are only tested.** So is that each column of a file or a pipe is passed on once and in order. No proof says that a run ends, or that it doesn't panic.
 
-These stop at the readers. That each record of a file or a pipe reaches the strip, once and in order, is only tested, and so is reading the capture's header.
+**Proved, of the columns and their times** (src/strip.stet):
+- A column is only removed if fewer of its pixels than `--threshold` are more than `--tolerance` from the empty track. The first column, the last and the one after a drop are never removed.
+- The empty track starts as the median of the first 31 good columns. It only moves after an empty column, and by one level toward it. So a runner who looks like that track can still be cut out.
+- Just the columns before the first whose counter or timestamp doesn't rise are used. The capture counts as damaged just if there's such a column, or if its last is cut short. It stops at the time of its last good column.
+- The times that are stored in the picture list every kept column once and in order, with the camera's own counter and timestamp. The earliest is at the end that the runners move toward.
+- In that list, two columns touch only if the camera took one right after the other. A gap has an x for each dropped column, up to 64, and a seam counts the columns that were removed there.
 
-**Proved, of the pixels** (`pixels_match_times`, in src/proofs/picture.stet, joins these):
-- Each x is planned once, from the record whose stamp is listed there, or as a gap or a seam if that's what is listed.
-- A stored panel has just those pixels, and painting puts each at its x and row of the PNG's rows, in either direction and for any `--color`. This covers the vector code that cuts, transposes, reverses and weaves.
+**Proved, of the pixels** (`pixels_match_times`, in src/proofs/picture.stet):
+- Each x shows the pixels of the column whose time is listed there, each in its own row, in either direction and for any `--color`. Where a gap or a seam is listed, that's what is drawn. This covers the vector code that transposes, reverses and separates the colors.
 
-Painting is proved on the condition that a scratch file gives back what was stored in it. That, passing the plans and panels between cores, and writing the rows to their place in the file are only tested.
+Each step of that is proved, but handing the work from one step or core to the next is only tested. So is that a scratch file gives back what was stored in it.
 
-**Proved, of the exit code:** `picture` never exits with 0 once it has found damage or growth, or has caught a signal, and nothing exits with 3 unless the save succeeded. Noticing the growth and the signals is only tested.
+**Proved, of the exit code:**
+- `picture` never chooses 0 once it has found damage or growth, or has caught a signal. Noticing the growth and the signals, and exiting with the code that it chose, are only tested.
+- Nothing exits with 3 unless a picture was saved.
 
-**Proved, of the results by lane,** for the times and marks as they were read:
-- Marks are accepted just if each confirmed one is on a real column, doesn't name another picture, isn't before the gun, and is its lane's only one.
+**Proved, of the results by lane** (src/results.stet):
+- Marks are accepted just if each confirmed one is on a real column, doesn't name another picture, isn't before the gun, and is its lane's only confirmed one.
 - Just the confirmed ones get a place, and each has the exact time of the column at its x.
-- A mark in an earlier column beats one in a later column, and marks tie just if they're in the same one. A place is one more than the number of faster runners.
+- A mark in an earlier column beats one in a later column, and marks tie just if they're in the same one. A place is one more than the number of faster finishers, and the fastest are listed first.
 - Rounding to hundredths never makes a time faster, and adds less than a hundredth.
 
-**Proved, of the results with a start list** (src/field.stet), for the list, times and marks as they were read:
+**Proved, of the results with a start list** (src/field.stet):
 - Everyone on the list is in the results exactly once, and nobody else is.
 - A runner's time or status is that of their own confirmed mark, which has their bib or a lane that's theirs alone. Just those with no such mark are `PENDING`.
-- Marks are accepted just if each confirmed one is a listed runner's only one, doesn't name another picture, and is a status or on a real column from the gun on.
+- Marks are accepted just if each confirmed one is a listed runner's only confirmed one, doesn't name another picture, and is a status or on a real column from the gun on.
 - Times, ties and places are as above, counting only finishers.
 
-**Proved, of how many rows get a Q** (src/qualify.stet), with a start list or without:
-- Finishers are listed fastest first. No more than N rows get a Q, and no more than finished.
-- A finisher's row is among them just if at most N runners, counting that one, were at least as fast. So nobody is left out in favor of a runner who didn't beat them.
-- There's a warning of a tie just if a Q is held back from one of the first N finishers.
+**Proved, of who is chosen for a Q** (src/qualify.stet), with a start list or without:
+- No more than N runners are chosen, and only finishers are.
+- A finisher is chosen just if N is enough for them and for every other finisher who was as fast or faster. So no finisher is left out in favor of one who didn't beat them. A `PENDING` runner isn't a finisher, and may be faster than those who are chosen.
+- There's a warning of a tie just if one of the first N finishers isn't chosen.
 
-Reading the files and N, the rest of the rows' order, and printing are only tested. That includes putting each Q in its row, whom the warning names, and that `--qualify` changes no other cell. No proof says that a run ends, or that it doesn't panic.
+That the printed Qs are on just the chosen runners' rows is only tested. So are whom the warning names, that `--qualify` changes no other cell, and the order in which tied runners and those with a status are listed.
 
-**Checked on every run:** counters and timestamps rise; a record still has its stamp when its pixels are set aside; the panels fill the picture's width exactly; and stored times match their checksum and the picture's width, and run one way.
+**Checked on every run:** counters and timestamps rise; a column still has its counter and timestamp when its pixels are set aside; the pixels that were set aside fill the picture's width exactly; and stored times match their checksum and the picture's width, and run one way.
 
 **Also only tested:** that empty stretches do get shortened, to the margin; that the track does follow the light; the colors of gaps and seams; the ruler; the PNG's chunks and checksums, and saving it whole or not at all; that a bad `-o` is reported before the capture is read; the picture's id; the suggestions and their 2-second limit, with `--all` and without, on made-up runners and clouds only; that `--all` never changes the picture; and passing on `--direction`, `--color` and the lanes' options. The whole `picture` command is compared with a plain version, src/plain.tests, on generated races: whole, damaged and interrupted. That's what shows that a capture that breaks off gives exactly the picture and suggestions of its good columns. test/live.py tries real signals, and the `tee` above. Results with a start list, and the Qs with one or without, are compared with plain versions too, and test/large_field.py takes 300,000 runners from capture to results.
