@@ -21,7 +21,7 @@ Each starts from `finish demo -o race.cap` and `finish picture race.cap -o race.
 
 **2. Without a start list, an unconfirmed mark isn't named if its lane also has a confirmed one.** `--all` writes such rows when two runners finish in one lane.
 - Input: `printf 'lane,x,confirmed\n4,600,no\n4,513,yes\n5,597,yes\n' | finish results race.png - --qualify 1`
-- Right: the same rows, and lane 4 named on standard error. NOTES.md says of an unconfirmed mark, "Without a start list, its lane is named on standard error". If the silence is wanted, for spare suggestions, then that line is what's wrong.
+- Right: the same rows, and lane 4 named on standard error. NOTES.md says of an unconfirmed mark, "Without a start list, its lane is named on standard error". A test in src/results.tests expects the silence, perhaps for spare suggestions, so it may be that line that should change.
 - Seen: lane 5 wins and gets the Q, and standard error is empty, though the earliest mark of all was passed over.
 
 **3. Without a start list, two ignored columns of one name refuse the marks.**
@@ -40,5 +40,5 @@ These are as README.md or NOTES.md describes, or could fairly be wanted. Each wa
 - **Marks with no `picture` column go with any picture.** On the demo made again with `--direction left`, the first two swapped places and got 12.42.
 - **A closed terminal loses a piped race,** and a capture file whose writer has paused between columns is taken as whole, with no warning.
 - **The advised `tee` loses its copy to a mistaken `-o`.** `tee -p -i c.cap | finish picture - -o c.cap` exits with 0 and leaves only the PNG. Should a picture refuse to replace any file that's a capture?
-- **Ditto marks in a hand-written file swallow a row.** If two rows in a row end in a note of just `"`, CSV reads the second as part of the first one's note. Without a start list, that confirmed runner vanishes with no warning.
+- **Ditto marks in a hand-written file swallow a row.** If two neighboring rows end in a note of just `"`, CSV reads the second as part of the first one's note. Without a start list, that confirmed runner vanishes with no warning.
 - **Ctrl-C during the save from a capture file leaves a hidden file** as large as the picture, here 591 MB, until the next save to that name.
