@@ -42,3 +42,53 @@ These are as README.md or NOTES.md describes, or could fairly be wanted. Each wa
 - **The advised `tee` loses its copy to a mistaken `-o`.** `tee -p -i c.cap | finish picture - -o c.cap` exits with 0 and leaves only the PNG. Should a picture refuse to replace any file that's a capture?
 - **Ditto marks in a hand-written file swallow a row.** If two neighboring rows end in a note of just `"`, CSV reads the second as part of the first one's note. Without a start list, that confirmed runner vanishes with no warning.
 - **Ctrl-C during the save from a capture file leaves a hidden file** as large as the picture, here 591 MB, until the next save to that name.
+
+## 2027-01-08, at d2997c4
+One new bug: with the default options, runners who follow one another in a lane can be taken for one. It affects only the suggestions and their warnings. The three bugs above are still open.
+
+### What was tried
+All of it was on the built program, and where the last review didn't look.
+- The suggestions and their warnings for 4,000 generated captures, against an independent model that sees every column. With `--threshold 0`, all agreed. With the default threshold, 53 of about 2,000 didn't.
+- Every tick and label of those pictures' rulers, read back from the pixels, at 8 to 10,000 columns a second and past an hour. All agreed.
+- The demo's runner, drawn for the camera under "Speed" in README.md.
+- Bytes lost in the middle of a capture, two heats in one, every other column dropped, huge margins, and the ways of writing `--after`.
+- Sockets, non-blocking pipes, closed standard streams, ignored signals, a stop and continue, one core, low limits on files, 40 saves to one name at once, and an output folder that's replaced or renamed during a race.
+- About 30 odd marks files, each with a start list and without, and 13 odd start lists.
+
+### The bug
+**4. Runners in one lane are taken for one thing, though the track is empty for seconds between them.** This is the race that `--all` is for, on the camera that README.md describes: 2,048 pixels at 10,000 columns a second.
+
+Input: mk.py puts runners in lane 1, each on the line for 0.05 s. `10:200` is one who arrives at 10 s, and whose body covers 200 of the lane's 256 rows.
+
+```python
+import struct, sys
+out, covered = sys.stdout.buffer, {}
+for start, body in (arg.split(":") for arg in sys.argv[1:]):
+    shape = [16] * 50 + [int(body)] * 400 + [16] * 50  # a hand, the body, a foot
+    covered.update(enumerate(shape, int(start) * 10_000))
+out.write(b"FINISH01" + struct.pack("<QH", 0, 2048))
+for n in range(90_000, 140_000):
+    pixels = (b"\x20" * 3 * covered.get(n, 0)).ljust(3 * 2048, b"\xe0")
+    out.write(struct.pack("<QQ", n, n * 100_000) + pixels)
+```
+
+Run `python3 mk.py RUNNERS > c.cap; finish picture c.cap -o c.png --lanes 8`, and look up each x with `finish times c.png`. Every run exits with 0.
+
+| RUNNERS | Added option | Right | Seen |
+|-|-|-|-|
+| `10:200 11:200` | `--all` | 10.005 and 11.005 | Only 10.005, with no warning |
+| `10:120 11:200` | | 10.005 | 11.005, the second runner, with no warning |
+| `10:200 13:200` | `--all` | 10.005 and 13.005 | No rows, and `lane 1 isn't clear from 10.001000000 to 13.048900000` |
+| `10:200 13:200` | | 10.005 | No x, and `lane 1 isn't clear from 10.001000000` |
+
+- Why: README.md says that `--all` suggests every runner in each lane, unless they overlap or last over 2 seconds, and these do neither. NOTES.md says that a lane's suggestion is for the first thing there. Adding `--threshold 0` or `--margin 51` gives the right answer in all four.
+- It doesn't take a contrived shape. The demo's own runner, drawn for that camera, does the same. Ten of them in lane 1, half a second apart, got no suggestion at all.
+
+### For the owner to decide
+Each was seen, and could hurt a user.
+- **Bytes lost in the middle of a capture give a made-up column, and a wrong time for where the picture stops.** In the demo, `{ head -c 1707718 race.cap; tail -c +1708771 race.cap; }` cuts a column short at 10.112 and goes on. Pixels are then read as a stamp that rises. The exit code is 3, but the message is `the picture stops at 16784031098.490886637`, so it doesn't show that four runners came after the damage. With a second heat appended, its header became a column, and a mark on that got 5:00.00. The format can't tell these from a long drop for certain. Should a leap of years count as damage?
+- **The default threshold cuts off hands and feet.** With 8 lanes it's 8% of a lane, and at 10,000 columns a second the margin is only 4 ms. The demo's runner, drawn for that camera and alone on the line, lost the leading hand and the trailing foot to seams. The torso was whole.
+- **A runner in a narrow lane can be cut out whole, with no warning.** With 2,048 rows and `--edges 0,60,2048`, one who covered 20 of lane 1's 60 rows was removed, and not suggested. That's below the threshold, as rule 2 allows, but above the quarter of a lane that NOTES.md says is suggested.
+- **An `--after` that falls inside a runner suggests them late, with no warning.** On the demo, `--after 9.94s` suggests a dead heat at 9.940 for the first two, who arrived at 9.936 and 9.939.
+- **A mistyped `--edges` exits with 1,** as `--edges abc` and `--edges "512, 256, 0"` do, though README.md gives 2 for a bad command line. A test expects the 1.
+- **Two of the last review's findings reach further.** Bug 1 also loses the capture if standard input is a file that's partly read already. Ditto marks in a start list's `team` column swallow the next runner, who is then missing from the results with no warning, unless they have a confirmed mark.
