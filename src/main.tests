@@ -891,6 +891,37 @@ test "--all gives the plain version's suggestions, and never changes the picture
   })
 }
 
+// One lane of 20 rows, with a runner for each of `bodies`, which is how many rows they cover. Each
+// has a hand before them and a foot behind, of one row, and the lane is clear between them.
+fn following_capture(bodies: [Int]) -> List<u8> {
+  covered = List.filled(31, 0) + bodies.flat_map(body => [1, 1, body, body, body, 1, 1, 0, 0, 0, 0])
+  words = covered[..covered.size - 1].map(rows => "!!!".repeat(rows) + "zzz".repeat(20 - rows))
+  lettered_capture(lettered_columns(words.join(" "), 0x200))
+}
+
+test "runners who follow one another are separate, though the picture has no clear column between"
+    with scenarios {
+  command = "picture - -o p --lanes 1 --threshold 2 --margin 1"
+  with_tool(() => {
+    expect run_command("{command} --all", input: following_capture([10, 10, 10])) == CommandResult {
+      stdout: """
+        bib,lane,x,confirmed,picture
+        ,1,17,no,p30f960a9
+        ,1,11,no,p30f960a9
+        ,1,5,no,p30f960a9
+
+        """,
+    }
+
+    expect run_command(command, input: following_capture([6, 16]))
+      == CommandResult { stdout: "lane,x,confirmed,picture\n1,11,no,pfe2d8bc2\n" }
+
+    // Together, these last over 2 seconds.
+    crowd = run_command("{command} --all", input: following_capture([10; 15]))
+    expect marks.parse(crowd.stdout).size == 15 and crowd.stderr == ""
+  })
+}
+
 test "--all without lanes is refused before the capture is read" with scenarios {
   with_tool(() => {
     expect outcome(start_command("picture - -o p --all")) == CommandResult {
