@@ -922,6 +922,47 @@ test "runners who follow one another are separate, though the picture has no cle
   })
 }
 
+// How many columns each part of a runner lasts, less its least, and how large their body is.
+type Extra = Int where 0 <= it <= 12
+data Figure { hand: Extra, body: Extra, foot: Extra, clear: Extra, bulk: Extra, is_in_lane_2: Bool }
+
+test "runners with a clear lane between them are never taken for one" (
+  figures: List<Figure>,
+  margin: Extra,
+) with scenarios {
+  var covered = List.filled(2, List<Int>()), torsos = List<(Int, Int)>()
+  for figure in figures {
+    edit lane = covered[Int(figure.is_in_lane_2)]
+    lane.grow_by(figure.hand, 2)
+    torsos.push((31 + lane.size, 1 + Int(figure.is_in_lane_2)))
+    lane.grow_by(3 + figure.body, 10 + 2 * figure.bulk)
+    lane.grow_by(figure.foot, 2)
+    lane.grow_by(1 + figure.clear, figure.clear % 2)
+  }
+
+  race = plain.covered_race(covered, threshold: 10, margin: 1 + margin / 3)
+  with_tool(() => {
+    printed = run_command("picture - -o p {race.options()} --all", input: race.capture())
+    times = Timetable.from_png(saved("p")) else panic("it has a timetable")
+    expect printed.exit_code == 0 and printed.stderr == ""
+    expect marks.parse(printed.stdout).map(mark => (mark.x, Int(mark.lane)))
+      == torsos.sorted()
+        .map(((at, lane)) => { (times.slots.find(:column(race.columns[at].stamp)), lane) })
+  })
+}
+
+test "only a clear lane separates things at a seam, and only kept columns judge them" (
+  seed: u32,
+  is_piped: Bool,
+) with scenarios {
+  (race, source) = (plain.faint_race(seed), if is_piped { "-" } else { "in" })
+  with_tool(() => {
+    write_file("in", race.capture())
+    printed = run_command("picture {source} -o p {race.options()}", input: race.capture())
+    expect_plain_answer(race, printed)
+  })
+}
+
 test "--all without lanes is refused before the capture is read" with scenarios {
   with_tool(() => {
     expect outcome(start_command("picture - -o p --all")) == CommandResult {

@@ -120,6 +120,44 @@ pub fn any_race(seed: u32) -> Race {
   }
 }
 
+// Takes how many of its 40 rows each lane has covered in each column, after 31 that are empty. Two
+// rows are the fewest that aren't clear. The camera takes a column every 20 ms.
+pub fn covered_race(lanes: [List<Int>], threshold: Int, margin: Int) -> Race {
+  count = lanes.map(covered => covered.size).max() else panic("there's a lane")
+  columns = List.filled_by(31 + count, n => Delivered {
+    stamp: Stamp { counter: u64(n), time: gun + u64(n) * 20_000_000 },
+    rgb: lanes.flat_map(covered => {
+      List.filled_by(3 * 40, at => u8(if at / 3 < (covered.get(n - 31) else 0) { 0 } else { 200 }))
+    }),
+  })
+
+  Race {
+    ..quiet_race(0, [], margin),
+    height: 40 * lanes.size,
+    columns,
+    threshold,
+    lanes: lanes.size,
+  }
+}
+
+// Much of what's on the line is below the threshold, so a seam may or may not hide a clear lane.
+pub fn faint_race(seed: u32) -> Race {
+  var rng = random.new(Int(seed))
+  var lanes = List.filled(1 + rng.below(3), List<Int>())
+  for edit covered in lanes {
+    while covered.size < 300 {
+      rows = one_of(edit rng, [0, 1, 2, 2, 3, 3, 10, 40])
+      covered.grow_by(one_of(edit rng, [1, 1, 4, 15]), rows)
+    }
+  }
+
+  Race {
+    ..covered_race(lanes, one_of(edit rng, [3, 10, 20]), one_of(edit rng, [1, 2, 5])),
+    after_ms: one_of(edit rng, [0, 0, 2000]),
+    suggests_all: rng.below(4) > 0,
+  }
+}
+
 // The line is empty but for the columns in `active`. Neighbors never have the same pixels.
 pub fn quiet_race(count: Int, active: [Int], margin: Int) -> Race {
   columns = List.filled_by(count, n => Delivered {
@@ -215,17 +253,18 @@ fn Race.split_at_long_gaps(self, positions: [Int]) -> List<List<Int>> {
 // The positions of three columns of something that's on the line.
 data Pass { first: Int, torso: Int, last: Int }
 
-// Takes some columns' positions, and how many of a lane's rows each of them covers.
-fn passes_in(run: [Int], covered: [Int], rows: Int) -> List<Pass> {
+// Takes some columns' positions, and how many of a lane's rows every column covers. Any clear
+// column ends a thing, which is then judged by those of its columns that are kept.
+fn passes_in(run: [Int], covered: [Int], rows: Int, kept: Set<Int>) -> List<Pass> {
   var passes = List<Pass>(), start = 0
-  while start < covered.size {
+  while start < run.size {
     var end = start
-    while end < covered.size and 100 * covered[end] >= 5 * rows { end += 1 }
-    peak = covered[start..end].max() else 0
-    if end - start >= 3 and 100 * peak >= 25 * rows {
-      var torso = start
-      while 100 * covered[torso] < 66 * peak { torso += 1 }
-      passes.push(Pass { first: run[start], torso: run[torso], last: run[end - 1] })
+    while end < run.size and 100 * covered[run[end]] >= 5 * rows { end += 1 }
+    shown = run[start..end].filter(at => kept.has(at))
+    peak = shown.map(at => covered[at]).max() else 0
+    if shown.size >= 3 and 100 * peak >= 25 * rows {
+      torso = shown.filter(at => 100 * covered[at] >= 66 * peak)[0]
+      passes.push(Pass { first: shown[0], torso, last: shown[shown.size - 1] })
     }
 
     start = end + 1
@@ -272,13 +311,14 @@ pub fn Race.expected(self) -> Expected {
     for rgb in shown { row.extend(rgb[3 * y + first..3 * y + last + 1]) }
   }
 
-  watched = kept.filter(at => @columns[at].stamp.time >= Int(gun) + @after_ms * 1_000_000)
-  runs = @split_at_long_gaps(watched)
+  watched = List
+    .filled_by(@columns.size, at => Int(at))
+    .filter(at => @columns[at].stamp.time >= Int(gun) + @after_ms * 1_000_000)
+  (runs, in_picture) = (@split_at_long_gaps(watched), Set.of(kept))
   passes = List.filled_by(@lanes, lane => {
     (top, bottom) = (lane * @height / @lanes, (lane + 1) * @height / @lanes)
-    runs.flat_map(run => {
-      passes_in(run, run.map(at => changed[at][top..bottom].count(row => row)), bottom - top)
-    })
+    covered = changed.map(column => Int(column[top..bottom].count(row => row)))
+    runs.flat_map(run => passes_in(run, covered, bottom - top, in_picture))
   })
 
   var expected = Expected { slots, rows, suggested: [], warnings: [] }
