@@ -17,6 +17,7 @@
 11. `--all` never changes the picture.
 12. With `--qualify N`, no more than N runners get a Q, and only finishers do.
 13. `--qualify` changes nobody's time, place or status.
+14. Runners with a clear lane between them are never taken for one.
 
 ## Other rules that a user would notice
 - A drop is known by the counter alone. A jump in the timestamps is taken as a change of line rate, and isn't drawn as a gap.
@@ -44,6 +45,7 @@
 - A start list's row whose cells are all empty is skipped, as a spreadsheet's blank row. A list may have no runners.
 - A start list is also refused if it isn't UTF-8, if a row has more or fewer cells than the heading, or if it has two columns for `bib`, `name`, `team` or `lane`.
 - Tabs around a start list's cell count as spaces, and both are dropped even inside its quotes.
+- A lane is clear at a column if less than 5% of its rows have changed there. A removed column can end a thing in that way, but doesn't count toward its size or its 3 columns, and is never its first or last.
 - A lane's suggestion is for the first thing that lasts 3 columns there and covers a quarter of its rows, and `--all` has one for each such thing. It's the column where that reaches about two thirds of its largest size, which is meant to be the torso.
 - If that thing lasts over 2 seconds, from its first column to its last, it isn't suggested, and without `--all` nor is anything later in its lane. Columns before the gun or before `--after` don't count toward that. These warnings follow those about a capture that broke off.
 - `--all` prints its heading even if nobody is found.

@@ -35,6 +35,8 @@ place,lane,time,seconds,x
 
 `time` is rounded up to the hundredth, and `seconds` is exact. A marks file that's written by hand needs only `lane`, `x` and `confirmed`. With `picture`, it's refused if the picture has been made again with its columns in other places. Without that, nothing checks which picture the marks are for.
 
+Two things are separate if their lane was clear at any column between them, even one that the picture leaves out. A suggestion is always one of the picture's columns.
+
 If what would be a lane's suggestion lasts more than 2 seconds, it's no runner. It may be a cloud, or the result of someone being on the line when the capture began. That lane's x is left empty for the official to fill in, and standard error says from when it isn't clear. **A shorter change of light can still be suggested,** as can one in the capture's last 2 seconds.
 
 `./finish times race.png` lists what's at every x. The times are stored inside the PNG, so use the file that `finish` wrote, and not an edited copy.

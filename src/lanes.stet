@@ -60,6 +60,10 @@ fn Rows.covered(self, changed: [u32]) -> Int {
   count
 }
 
+fn Rows.is_clear(self, column: Column) -> Bool {
+  column.changed.is_empty() or not @is_passing(@covered(column.changed))
+}
+
 // A column that covers more of a lane than any before it in the same pass.
 data Rise { covered: Int, stamp: Stamp }
 
@@ -102,6 +106,10 @@ inline fn Watch.end_pass(edit self) {
   @rises.clear()
 }
 
+// A run of removed columns. `end` is the number of the column after it, and `never_clear` has the
+// positions of the lanes in which something was passing throughout.
+data Seam { end: Size, never_clear: Set<Size> }
+
 // Sees the picture's columns in order of time, and passes over those from before `earliest`. Unless
 // it `finds_all`, it leaves each lane at its first arrival.
 pub type Spotter {
@@ -110,6 +118,7 @@ pub type Spotter {
   earliest: i128,
   finds_all: Bool,
   seen_at: u64 = 0,
+  seams: Deque<Seam> = Deque(),  // those that `see` has yet to reach
 }
 
 pub fn Spotter.new(lanes: [Rows], earliest: i128, finds_all: Bool) -> Spotter {
@@ -122,7 +131,37 @@ pub fn Spotter.needs_rows(self, activity: Size) -> Bool {
   @narrowest is some(rows) and rows.is_passing(activity)
 }
 
+// A column that the picture leaves out can end a pass, but is never part of one. Removed columns
+// come in order, and may be ahead of `see`. It's inline because they're nearly all of a capture.
+pub inline fn Spotter.note_removed(edit self, column: Column) {
+  if edit @seams.last() is some(seam) and seam.end == column.number {
+    seam.end += 1
+    if not seam.never_clear.is_empty() {
+      seam.never_clear.retain(lane => not @watches[lane].rows.is_clear(column))
+    }
+  } else {
+    @begin_seam(column)
+  }
+}
+
+fn Spotter.begin_seam(edit self, column: Column) {
+  var never_clear = Set<Size>()
+  for lane, watch in @watches {
+    if not watch.rows.is_clear(column) { never_clear.add(lane) }
+  }
+
+  @seams.push_back(Seam { end: column.number + 1, never_clear })
+}
+
+fn Spotter.cross_seam(edit self) {
+  seam = @seams.pop_front() else panic("one has been reached")
+  for lane, edit watch in @watches {
+    if not seam.never_clear.has(lane) { watch.end_pass() }
+  }
+}
+
 pub fn Spotter.see(edit self, column: Column) {
+  if @seams.first()?.end == column.number { @cross_seam() }
   if column.stamp.time < @earliest { return }
   if column.dropped_before > 0 and column.stamp.time - @seen_at > longest_crossing_ns {
     for edit watch in @watches { watch.end_pass() }

@@ -229,6 +229,7 @@ fn Strip.add_record(edit self, record: [u8], envelope: Envelope) {
       removed,
       @shortener.undecided(),
     )
+    @spotter.note_removed(removed)
   }
 
   @previous = stamp
