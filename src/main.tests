@@ -1220,6 +1220,37 @@ test "a tie for the last Q isn't settled by lane or by bib" with scenarios {
   })
 }
 
+fn refused_for_quote(name: Str, line: Int) -> CommandResult {
+  refused("{name}: a quote looks like a ditto mark, and isn't closed on line {line}")
+}
+
+test "ditto marks are refused, and don't swallow a runner" with scenarios {
+  dittoed = "lane,x,confirmed,note\n3,513,yes,lean\n5,597,yes,\"\n4,600,yes,\"\n"
+  with_heat(() => {
+    expect run_command("results p -", input: dittoed) == refused_for_quote("-", 3)
+    write_file("m", dittoed)
+    expect run_command("results p m --start-list heat") == refused_for_quote("m", 3)
+
+    write_file("list", "bib,name,team,lane\n1,A,North,3\n2,B,\",5\n3,C,\",4\n")
+    expect run_command("results p - --start-list list", input: "lane,x,confirmed\n4,600,yes\n")
+      == refused_for_quote("list", 3)
+  })
+}
+
+test "other quoted cells may have several lines, or begin with a comma" with scenarios {
+  list = "bib,name,team\n1,A,\"North\nJuniors\"\n2,\"\"\"B\"\"\",\", East\"\n3,C,\"\"\"\"\n"
+  given = "bib,x,confirmed,note\n1,597,yes,\"leaned,\nthen fell\"\n2,600,yes,\"\"\n3,DNF,yes,\n"
+  with_heat(() => {
+    write_file("list", list)
+    expect run_command("results p - --start-list list", input: given).stdout.lines()[1..] == [
+      `1,2,"""B""",", East",9.94,9.936000000,600,`,
+      `2,1,A,"North`,
+      `Juniors",9.94,9.939000000,597,`,
+      `,3,C,"""",,,,DNF`,
+    ]
+  })
+}
+
 test "--qualify needs a whole number from 1" with scenarios {
   with_tool(() => {
     _ = run_command("picture - -o p", input: drawn_capture("004"))
