@@ -1251,6 +1251,62 @@ test "other quoted cells may have several lines, or begin with a comma" with sce
   })
 }
 
+table Piece | text: Str {
+  word      | "a"
+  space     | " "
+  tab       | "\t"
+  comma     | ","
+  quote     | `""`
+  lf        | "\n"
+  crlf      | "\r\n"
+}
+
+// What's between the quotes of a row's first and last cells.
+data Notes { first: List<Piece>, last: List<Piece>, confirmed: marks.Answer }
+
+// Returns a file that serves as marks and as a start list, whose first row is its heading, and the
+// line of each cell that has several lines and begins with a comma or a line break.
+fn noted_sheet(rows: [Notes]) -> (Text, List<Int>) {
+  var text = "", suspect_lines = List<Int>()
+  for n, row in rows {
+    cells = if n == 0 { "bib,name,lane,x,confirmed" } else { "{n},,{n},0,{row.confirmed.name}" }
+    for (pieces, rest) in [(copy row.first, `1",` + "{cells},"), (copy row.last, "2\"\n")] {
+      note = pieces.first_items(4).map(piece => piece.text).join("")
+      if note.has('\n') and note.trim_chars(ascii_set(" \t"))[0] is ',' | '\r' | '\n' {
+        suspect_lines.push(1 + text.count("\n"))
+      }
+
+      text.add("\"{note}{rest}")
+    }
+  }
+
+  (text, suspect_lines)
+}
+
+test "any quote that may be a ditto mark is refused, and any other loses nobody" (
+  heading: Notes,
+  rows: List<Notes>,
+  has_order_mark: Bool,
+) with scenarios {
+  (text, suspect_lines) = noted_sheet([heading] + rows)
+  (unnoted, _) = noted_sheet(([heading] + rows).map(row => Notes { ..row, first: [], last: [] }))
+  with_tool(() => {
+    _ = run_command("picture - -o p", input: drawn_capture("004"))
+    write_file("noted", if has_order_mark { "\u{feff}{text}" } else { text })
+    write_file("bare", unnoted)
+    for files in ["noted", "noted --start-list bare", "bare --start-list noted"] {
+      usual = run_command("results p {files.replace("noted", "bare")}")
+      expect usual.exit_code == 0
+      expect run_command("results p {files}")
+        == if suspect_lines.first() is some(line) {
+          refused_for_quote("noted", line)
+        } else {
+          usual
+        }
+    }
+  })
+}
+
 test "--qualify needs a whole number from 1" with scenarios {
   with_tool(() => {
     _ = run_command("picture - -o p", input: drawn_capture("004"))
