@@ -78,6 +78,8 @@ One bad confirmed mark refuses them all. It's bad if:
 
 An unconfirmed mark's bib and x aren't checked, so spare suggestions and earlier laps can stay. Names and teams are printed as they're listed, in quotes only if they hold a comma, a double quote or a line break.
 
+**Don't write `"` as a ditto mark,** since CSV takes all that's between two of them for one cell. Marks, with a start list or without, and start lists are refused if a cell's opening quote is followed, spaces and tabs aside, by a comma or the line's end, and isn't closed on that line. That holds for every row and column, confirmed or not, read or not. So a cell of several lines can't begin with a comma or a line break, though that's valid CSV. A ditto mark with other text after it, as in `" again`, isn't caught by this rule, and can still swallow rows.
+
 ## Who goes through from a heat
 `--qualify N` adds a last column, with a start list or without. The first N finishers get a `Q` there, or all of them if fewer finished. N is a whole number from 1.
 

@@ -1,6 +1,8 @@
 import csv
 import random
 import ./capture { Stamp }
+import ./helpers
+import ./sheet { BadSheet }
 
 // The columns at x = 0, 1 and 2 are 3, 2 and 1 ns after the gun. The rest can't be marked.
 fn sample() -> Timetable {
@@ -31,6 +33,11 @@ test "a name or a team is quoted only if it holds a comma, a quote or a line bre
 test "any name and team read back from the results" (name: Text, team: Text) {
   var list = "bib,name,team\n"
   csv.add_exact_row(edit list, ["1", name, team], ',')
+  if helpers.looks_dittoed(name) or helpers.looks_dittoed(team) {
+    expect StartList.parse(list) fails BadSheet { .. }
+    return
+  }
+
   rows = csv.rows(printed(list, "bib,x,confirmed"), ',')
   spaces = ascii_set(" \t")
   expect rows.size == 2 and rows[1].size == 8

@@ -50,3 +50,8 @@ fn inflate_stored(zlib: [u8]) -> List<u8> {
   expect zlib[at..] == u32(high * 65_536 + low).be_bytes()
   out
 }
+
+// Whether a cell with this text has several lines, and begins with a comma or a line break.
+pub fn looks_dittoed(cell: Str) -> Bool {
+  cell.has('\n') and cell.replace("\r\n", "\n").trim_chars(ascii_set(" \t"))[0] is ',' | '\n'
+}

@@ -19,6 +19,7 @@ import ./qualify { Room }
 import ./results { BadMark, Placing }
 import ./save
 import ./scan
+import ./sheet { BadSheet }
 import ./shelf { Shelf }
 import ./shorten { Margin }
 import ./start_list { StartList }
@@ -320,7 +321,11 @@ fn print_results(picture_file: cli.File, marks_file: cli.FileOrDash, room: Room?
   (times, id) = read_timetable(picture_file)
   name = marks_file.text()
   text = read_text(marks_file.path(), name)
-  given = marks.parse(text) catch e { fail Refusal { message: "{name}: {e}" } }
+  given = marks.parse(text) catch e {
+    problem = if e is BadSheet(bad) { bad.message } else { "{e}" }
+    fail Refusal { message: "{name}: {problem}" }
+  }
+
   placings = results.rank(times, id, given) catch bad {
     fail Refusal { message: "{name}: lane {bad.runner}'s mark {bad.fault.message}" }
   }

@@ -705,14 +705,23 @@ test "a runner who didn't finish doesn't hold up the others" with scenarios {
   })
 }
 
-test "nothing in an unconfirmed mark changes the results" (x: Text, id: Text) with scenarios {
+test "nothing but a ditto mark in an unconfirmed row changes the results" (x: Text, id: Text)
+    with scenarios {
   others = "lane,x,confirmed,picture\n1,0,yes,\n"
   var written: Text = others
   csv.add_exact_row(edit written, ["2", x, "no", id], ',')
   with_tool(() => {
     _ = run_command("picture - -o p", input: drawn_capture("004"))
     blank = run_command("results p -", input: "{others}2,,no,\n")
-    expect blank.exit_code == 0 and run_command("results p -", input: written) == blank
+    expect blank.exit_code == 0
+    expect run_command("results p -", input: written)
+      == if helpers.looks_dittoed(x) {
+        refused_for_quote("-", 3)
+      } else if helpers.looks_dittoed(id) {
+        refused_for_quote("-", 3 + x.count("\n"))
+      } else {
+        blank
+      }
   })
 }
 
@@ -1272,9 +1281,7 @@ fn noted_sheet(rows: [Notes]) -> (Text, List<Int>) {
     cells = if n == 0 { "bib,name,lane,x,confirmed" } else { "{n},,{n},0,{row.confirmed.name}" }
     for (pieces, rest) in [(copy row.first, `1",` + "{cells},"), (copy row.last, "2\"\n")] {
       note = pieces.first_items(4).map(piece => piece.text).join("")
-      if note.has('\n') and note.trim_chars(ascii_set(" \t"))[0] is ',' | '\r' | '\n' {
-        suspect_lines.push(1 + text.count("\n"))
-      }
+      if helpers.looks_dittoed(note) { suspect_lines.push(1 + text.count("\n")) }
 
       text.add("\"{note}{rest}")
     }

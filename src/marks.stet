@@ -1,5 +1,6 @@
 // The marks file: CSV that the official fills in, with a row for each lane or runner.
 import csv
+import ./sheet
 
 pub type Lane = Int where it >= 1
 pub type Bib = Int where it >= 1
@@ -27,6 +28,7 @@ pub fn number_from_one(cell: Str) -> Bib? {
 
 // Capitals are ignored. Otherwise a `Picture` column would be passed over, and its ids not checked.
 pub fn parse(text: Str) -> List<Mark> {
+  sheet.refuse_dittos(text)
   options = csv.RecordOptions { allow_missing: ["picture"], trim_cells: true }
   csv.decode<Row>(text.lower_ascii(), ',', options).map(row => {
     Mark { lane: row.lane, x: whole_number(row.x), confirmed: row.confirmed, picture: row.picture }

@@ -2,6 +2,7 @@
 import csv
 
 const spaces = ascii_set(" \t")
+const cell_ends = ascii_set(",\n")
 
 // Why a file can't be used.
 pub data BadSheet { message: Text }
@@ -10,6 +11,40 @@ pub data BadSheet { message: Text }
 pub data Row { line: Size, cells: List<Text> }
 
 pub type Sheet { headings: List<Text>, pub readonly rows: List<Row> }
+
+// `rest` is all that follows a cell's opening quote. Two quotes in a row don't close it.
+fn closing_quote(rest: [u8]) -> Size? {
+  var at = try rest.find('"')
+  while rest.get(at + 1) == '"' { at += 2 + try rest[at + 2..].find('"') }
+  at
+}
+
+fn may_be_ditto(rest: [u8], closed_at: Size?) -> Bool {
+  is_closed_on_line = closed_at is some(end) and not rest[..end].has('\n')
+  not is_closed_on_line and rest[rest.skip(0, spaces)..] is [] | [',' | '\n', ..] | ['\r', '\n', ..]
+}
+
+// CSV takes all that's between two ditto marks for one cell, which would swallow a row.
+pub fn refuse_dittos(text: Str) {
+  bytes = text.trim_prefix("\u{feff}").bytes
+  var at = 0
+  loop {
+    at = bytes.skip(at, spaces)
+    if bytes[at..].strip_prefix(`"`) is some(rest) {
+      closed_at = closing_quote(rest)
+      if may_be_ditto(rest, closed_at) {
+        line = 1 + bytes[..at].count(byte => byte == '\n')
+        fail BadSheet {
+          message: "a quote looks like a ditto mark, and isn't closed on line {line}",
+        }
+      }
+
+      at += 1 + (closed_at else return)
+    }
+
+    at += 1 + (bytes[at..].find_in(cell_ends) else return)
+  }
+}
 
 // Leaves out the spaces around cells, and blank rows, which a spreadsheet saves as commas.
 fn filled_rows(text: Str) -> List<Row> {
@@ -24,6 +59,7 @@ fn filled_rows(text: Str) -> List<Row> {
 }
 
 pub fn Sheet.parse(text: Str) -> Sheet {
+  refuse_dittos(text)
   var rows = filled_rows(text) catch e { fail BadSheet { message: "{e}" } }
   if rows.is_empty() { return Sheet { headings: [], rows } }
   headings = rows.remove(0).cells.map(heading => heading.lower_ascii())
@@ -55,4 +91,15 @@ pub fn Row.cell(self, column: Size?) -> Str {
 
 pub fn Row.problem(self, message: Str) -> BadSheet {
   BadSheet { message: "{message}, on line {@line}" }
+}
+
+test "a ditto mark is found after spaces, and at the end of the file" {
+  text = "a,b\n\"1\n\",{each("", " \t")}\"{each("", " ", "\r\n\"", ",\"\"\n\"")}"
+  expect refuse_dittos(text) fails BadSheet {
+    message: "a quote looks like a ditto mark, and isn't closed on line 3",
+  }
+}
+
+test "only a cell's opening quote can be a ditto mark" {
+  refuse_dittos(each("6'1\",a\nb", "\"a\",b\n\"\"\n", "\"a,\"\",\n\"\"\n\",b\n", "\"\ra\n\""))
 }
