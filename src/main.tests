@@ -249,6 +249,16 @@ test "a capture with no whole column is refused, and no picture is saved" with s
   })
 }
 
+test "a picture doesn't replace another race's capture" with scenarios {
+  with_tool(() => {
+    write_file("race.cap", following_capture([10, 10, 10]))
+    write_file("old.cap", following_capture([6, 16]))
+    expect run_command("picture race.cap -o old.cap --lanes 1 --threshold 2 --margin 1")
+      == refused("the picture would overwrite the capture")
+    expect saved("old.cap") == following_capture([6, 16])
+  })
+}
+
 // A column, with three letters for each pixel. The gun is at 0.
 data Lettered { counter: Int, time: Int, rgb: Text }
 

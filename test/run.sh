@@ -34,11 +34,15 @@ cmp race.png named.png
 cmp race.png redirected.png
 
 # A capture isn't overwritten, even if it's redirected.
+spares_capture() {
+  status=0
+  "$PROGRAM" picture - -o only.cap --lanes 8 > refusal 2>&1 || status=$?
+  test "$status: $(cat refusal)" = "1: finish: the picture would overwrite the capture"
+  cmp race.cap only.cap
+}
 cp race.cap only.cap
-status=0
-"$PROGRAM" picture - -o only.cap < only.cap 2> refusal || status=$?
-test "$status: $(cat refusal)" = "1: finish: the picture would overwrite the capture"
-cmp race.cap only.cap
+spares_capture < only.cap
+spares_capture <> only.cap
 
 # A picture is saved through a link, which stays.
 ln -s linked.png link
