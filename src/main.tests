@@ -259,6 +259,65 @@ test "a picture doesn't replace another race's capture" with scenarios {
   })
 }
 
+test "just a file that begins as a capture does is spared, before anything is read" (
+  magic_size: u8,
+  rest: List<u8>,
+) with scenarios {
+  before = concat(["FINISH01".first_bytes(magic_size % 12), rest])
+  with_tool(() => {
+    write_file("p", before)
+    if before.starts_with("FINISH01") {
+      expect outcome(start_command("picture - -o p"))
+        == refused("the picture would overwrite the capture")
+      expect saved("p") == before
+    } else {
+      expect run_command("picture - -o p", input: drawn_capture("004")) == CommandResult {}
+      expect helpers.decode_png(saved("p")).width == 3
+    }
+  })
+}
+
+test "a copy that starts empty is spared, however the capture ends" with scenarios {
+  (zero_count, is_interrupted) = (each(0, 3, 28), each(false, true))
+  input = drawn_capture("{"0".repeat(40)}444") + List.filled(zero_count, u8(0))
+  with_tool(() => {
+    write_file("p", "")
+    running = start_command("picture - -o p --lanes 1")
+    wait(1s)
+    write_file("p", input)
+    running.type_bytes(input)
+    wait(1s)
+    if is_interrupted { running.signal(:int) } else { running.close_input() }
+    expect outcome(running) == refused("the picture would overwrite the capture")
+    expect saved("p") == input
+  })
+}
+
+test "a capture is spared if it turns up at any step before the picture takes its name"
+    with scenarios {
+  (command, input) = ("picture {each("in", "-")} -o p --lanes 1", drawn_capture("004"))
+  with_tool(() => {
+    write_file("in", input)
+    var steps = ""
+    loop {
+      write_file("p", "")
+      (printed, paused) = sim.pause_at_file_operation(
+        steps.size + 1,
+        1m,
+        () => run_command(command, input: input),
+        _ => write_file("p", input),
+      )
+
+      if paused is none { break }
+      is_refused = printed == refused("the picture would overwrite the capture")
+      steps.add(if saved("p") != input { "L" } else if is_refused { "r" } else { "s" })
+    }
+
+    // It's refused (r) until the picture is saved (s). Only the rename itself can lose it (L).
+    expect steps == "{"r".repeat(steps.count("r"))}L{"s".repeat(steps.count("s"))}"
+  })
+}
+
 // A column, with three letters for each pixel. The gun is at 0.
 data Lettered { counter: Int, time: Int, rgb: Text }
 
