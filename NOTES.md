@@ -18,6 +18,7 @@
 12. With `--qualify N`, no more than N runners get a Q, and only finishers do.
 13. `--qualify` changes nobody's time, place or status.
 14. Runners with a clear lane between them are never taken for one.
+15. A picture never replaces a capture.
 
 ## Other rules that a user would notice
 - A drop is known by the counter alone. A jump in the timestamps is taken as a change of line rate, and isn't drawn as a gap.
@@ -32,7 +33,7 @@
 - A capture that can't be read, or a picture or suggestions that can't be written, exit with 2 even if the capture broke off.
 - If a capture file is found to have shrunk, or a column's stamp to have changed, there's no picture.
 - If a picture can't be created at `-o`, that's reported before the capture is read. A lack of room only shows at the end.
-- A picture never overwrites the capture file, whether that's named on the command line or redirected to standard input.
+- A regular file at `-o` that can't be read may be a capture, so it isn't replaced, and the exit code is 2.
 - A picture whose stored times don't all run one way is refused as damaged, by `results` and by `times`.
 - One bad confirmed mark refuses the whole marks file, since leaving a runner out would change the others' places. A mark is bad if its x isn't a whole number, or if it's outside the picture, in a gap, on a seam, before the gun, for another picture, or its lane's second. With a start list, x may also be a status, and it's each runner who has at most one mark, not each lane.
 - An unconfirmed mark isn't checked, and doesn't hold up the others, so its x may be a remark such as DNF. Without a start list, its lane is named on standard error. Every row still needs `yes` or `no`, and a lane unless the marks go by bib, though that lane needn't be on the start list.

@@ -118,6 +118,8 @@ finish: lanes 3, 6 tie for the last Q, so none of them has one
 
 A capture or a marks file may be `-`, for standard input. The exit code is 1 if an input is refused or the lanes don't fit it, 2 for a bad command line or a file that can't be read or written, and 3 if a picture was saved but may lack runners.
 
+A picture doesn't replace a capture. `picture` refuses if `-o` is the file that the capture is read from, by name or on standard input, or is any regular file that begins with `FINISH01`, even through a link. It looks before it reads, and again when it saves, since a copy by `tee` starts empty. The exit code is then 1, even if the capture broke off, and there are no suggestions. `demo -o` does replace a capture.
+
 ## When a capture breaks off
 A capture ends at its first damage: a column that's cut short, or whose counter or timestamp doesn't rise. `picture` doesn't wait for more. It saves the picture and prints the suggestions of the columns before that, says where they stop, and exits with 3:
 

@@ -1,6 +1,6 @@
 // The camera's stream: a header, and then one record for each column. README.md gives the layout.
 
-const magic = "FINISH01"
+pub const magic = "FINISH01"
 pub const header_size = 18
 pub const stamp_size = 16
 

@@ -27,12 +27,18 @@ pub fn nameless(path: Path) -> io.File? {
   if Disk.unlink(file.handle) is :done { file } else { none }
 }
 
-// Calls `fill`, and puts the draft in the place of `path` for good. If anything fails first, the
-// draft is removed.
-pub fn Draft.publish_after<E>(self, path: Path, fill: fn(io.File) fails E) {
+// Calls `fill`, syncs, calls `last_check`, and puts the draft in the place of `path` for good. If
+// anything fails first, the draft is removed.
+pub fn Draft.publish_after<E>(
+  self,
+  path: Path,
+  fill: fn(io.File) fails E,
+  last_check: fn() fails E,
+) {
   {
     fill(@file)
     @file.sync()
+    last_check()
     match Disk.publish(@file.handle, false, false) {
       :done => {}
       :failed(reason) => fail @file.error(reason)

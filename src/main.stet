@@ -17,7 +17,7 @@ import ./pixels { Color }
 import ./png
 import ./qualify { Room }
 import ./results { BadMark, Placing }
-import ./save
+import ./save { WouldOverwriteCapture }
 import ./scan
 import ./sheet { BadSheet }
 import ./shelf { Shelf }
@@ -122,13 +122,18 @@ fn chosen_settings(options: PictureOptions, height: Size) -> Settings {
   }
 }
 
-// Opens standard input if there's no `path`, and returns none if that isn't a file.
+// `io.open_stdin` passes over a regular file that's open for writing too, or partly read.
+fn stat_stdin_file() -> system.Stat? {
+  stat = try io.stat("/dev/stdin")
+  if stat.kind is :file { stat } else { none }
+}
+
+// Opens standard input if there's no `path`, and returns none if that has to be read as a pipe.
 fn open_capture(path: Path?, options: PictureOptions) -> io.File? {
   file = if path is some(named) { io.open(named) } else { io.open_stdin() }
-  if file is some(opened)
-      and io.stat(options.out.path()) is some(out)
-      and opened.stat().is_same_file(out) {
-    fail Refusal { message: "the picture would overwrite the capture" }
+  source: system.Stat? = if file is some(opened) { opened.stat() } else { stat_stdin_file() }
+  if source is some(stat) and io.stat(options.out.path()) is some(out) and stat.is_same_file(out) {
+    fail WouldOverwriteCapture {}
   }
 
   file
@@ -401,6 +406,7 @@ fn main() -> u8 {
     match e {
       cli.Error(error) => cli.report(error)
       Refusal(refusal) => report(1, refusal.message)
+      WouldOverwriteCapture(_) => report(1, "the picture would overwrite the capture")
       io.Error(error) => report(2, error.unquoted())
     }
   }

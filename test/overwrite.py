@@ -2,7 +2,9 @@
 """Aims -o at a capture in each way that takes real files. It starts in an empty folder."""
 import itertools
 import os
+import select
 import subprocess
+import time
 from pathlib import Path
 from subprocess import PIPE
 
@@ -35,12 +37,23 @@ for out, capture in itertools.product(["held", "soft", "hard"], [DEMO, DEMO[:-1]
             assert outcome(start("-", out, stdin)) == REFUSED, (out, mode, len(read_already))
         assert held.read_bytes() == read_already + capture
 
+    # The copy only begins with FINISH01 once the program has begun to read.
     held.write_bytes(b"")
     with subprocess.Popen(["tee", "-p", "-i", "held"], stdin=PIPE, stdout=PIPE) as tee:
         program = start("-", out, tee.stdout)
+        tee.stdin.write(capture[:7])
+        tee.stdin.flush()
+        while held.stat().st_size < 7 or select.select([tee.stdout], [], [], 0)[0]:
+            assert program.poll() is None
+            time.sleep(0.001)
         tee.stdout.close()
-        tee.stdin.write(capture)
-    assert outcome(program) == REFUSED and held.read_bytes() == capture
+        tee.stdin.write(capture[7:])
+
+    # The runtime remarks on the hard link as soon as a save is rehearsed.
+    code, stdout, stderr = outcome(program)
+    remark, said = stderr.split(b"\n", 1)
+    assert b"(hard links)" in remark and (code, stdout, said) == REFUSED, (out, code, stderr)
+    assert held.read_bytes() == capture
 
 # Standard input is only spared if the capture comes from there.
 Path("race.cap").write_bytes(DEMO)
