@@ -1231,6 +1231,26 @@ test "the first finishers get a Q, by their exact times" with scenarios {
   })
 }
 
+test "an unconfirmed mark beside a confirmed one is named, unless there's a start list"
+    with scenarios {
+  given = "lane,x,confirmed\n4,600,no\n4,513,yes\n5,597,yes\n"
+  with_heat(() => {
+    expect run_command("results p - --qualify 1", input: given) == CommandResult {
+      stdout: """
+        place,lane,time,seconds,x,qualified
+        1,5,9.94,9.939000000,597,Q
+        2,4,10.03,10.023000000,513,
+
+        """,
+      stderr: "finish: lane 4 also has a mark that isn't confirmed\n",
+    }
+
+    write_file("list", "bib,name,lane\n1,A,4\n2,B,5\n")
+    listed = run_command("results p - --start-list list", input: given)
+    expect listed.exit_code == 0 and listed.stderr == ""
+  })
+}
+
 test "a runner with a status never gets a Q, or uses one up" with scenarios {
   by_bib = "bib,x,confirmed\n8,DQ,yes\n97,597,yes\n230,513,yes\n14,386,yes\n45,DNF,yes\n61,222,no\n"
   by_lane = "lane,x,confirmed\n1,222,yes\n2,DNF,yes\n3,DNS,yes\n4,600,yes\n5,DQ,yes\n6,DNS,yes\n"
