@@ -1251,6 +1251,36 @@ test "an unconfirmed mark beside a confirmed one is named, unless there's a star
   })
 }
 
+type FewLanes = Int where 1 <= it <= 6
+
+test "every lane with an unconfirmed mark is named once, in the order of the lanes' first rows" (
+  rows: List<(FewLanes, Bool)>,
+) with scenarios {
+  var given = "lane,x,confirmed\n", listed = Set<Int>(), placed = Set<Int>(), waiting = Set<Int>()
+  for n, (lane, is_confirmed) in rows {
+    listed.add(lane)
+    if is_confirmed and not placed.has(lane) {
+      given.add("{lane},0,yes\n")
+      placed.add(lane)
+    } else {
+      given.add("{lane},{["0", "2", "", "DNF", "99"][n % 5]},no\n")
+      waiting.add(lane)
+    }
+  }
+
+  warnings = listed.keys().filter(lane => waiting.has(lane)).map(lane => if placed.has(lane) {
+    "finish: lane {lane} also has a mark that isn't confirmed\n"
+  } else {
+    "finish: lane {lane} isn't confirmed, so it has no time or place\n"
+  })
+
+  with_tool(() => {
+    _ = run_command("picture - -o p", input: drawn_capture("004"))
+    printed = run_command("results p -", input: given)
+    expect printed.exit_code == 0 and printed.stderr == warnings.join("")
+  })
+}
+
 test "a runner with a status never gets a Q, or uses one up" with scenarios {
   by_bib = "bib,x,confirmed\n8,DQ,yes\n97,597,yes\n230,513,yes\n14,386,yes\n45,DNF,yes\n61,222,no\n"
   by_lane = "lane,x,confirmed\n1,222,yes\n2,DNF,yes\n3,DNS,yes\n4,600,yes\n5,DQ,yes\n6,DNS,yes\n"

@@ -189,6 +189,14 @@ pub fn rank(times: Timetable, picture_id: Str, marks: [Mark]) -> List<Placing> {
 
 // The lanes that are in the marks, but have no place yet.
 pub fn unconfirmed_lanes(marks: [Mark]) -> List<Lane> {
+  claim every mark in marks {
+    if mark.confirmed is :no { result.has(mark.lane) }
+  }
+
+  claim every lane in result {
+    marks.any(mark => mark.lane == lane and mark.confirmed is :no)
+  }
+
   var lanes = Set<Lane>()
   for mark in marks { lanes.add(mark.lane) }
   confirmed = Set.of(marks.filter(mark => mark.confirmed is :yes).map(mark => mark.lane))
