@@ -35,6 +35,8 @@ place,lane,time,seconds,x
 
 `time` is rounded up to the hundredth, and `seconds` is exact. A marks file that's written by hand needs only `lane`, `x` and `confirmed`. With `picture`, it's refused if the picture has been made again with its columns in other places. Without that, nothing checks which picture the marks are for.
 
+Standard error names each lane that has an unconfirmed mark, and the exit code stays 0. If the lane has a confirmed one too, it says `lane 4 also has a mark that isn't confirmed`.
+
 Two things are separate if their lane was clear at any column between them, even one that the picture leaves out. A suggestion is always one of the picture's columns.
 
 If what would be a lane's suggestion lasts more than 2 seconds, it's no runner. It may be a cloud, or the result of someone being on the line when the capture began. That lane's x is left empty for the official to fill in, and standard error says from when it isn't clear. **A shorter change of light can still be suggested,** as can one in the capture's last 2 seconds.
@@ -76,7 +78,7 @@ One bad confirmed mark refuses them all. It's bad if:
 - it's its runner's second, or is for another picture, even if it's a status;
 - its x is neither a status nor a real column from the gun on.
 
-An unconfirmed mark's bib and x aren't checked, so spare suggestions and earlier laps can stay. Names and teams are printed as they're listed, in quotes only if they hold a comma, a double quote or a line break.
+An unconfirmed mark's bib and x aren't checked, so spare suggestions and earlier laps can stay, and get no warning. Names and teams are printed as they're listed, in quotes only if they hold a comma, a double quote or a line break.
 
 **Don't write `"` as a ditto mark,** since CSV takes all that's between two of them for one cell. Marks, with a start list or without, and start lists are refused if a cell's opening quote is followed, spaces and tabs aside, by a comma or the line's end, and isn't closed on that line. That holds for every row and column, confirmed or not, read or not. So a cell of several lines can't begin with a comma or a line break, though that's valid CSV. A ditto mark with other text after it, as in `" again`, isn't caught by this rule, and can still swallow rows.
 

@@ -336,8 +336,13 @@ fn print_results(picture_file: cli.File, marks_file: cli.FileOrDash, room: Room?
   }
 
   io.write_stdout(results.report(placings, room))
+  placed = Set.of(placings.map(placing => placing.finish.runner))
   for lane in results.unconfirmed_lanes(given) {
-    io.print_error("finish: lane {lane} isn't confirmed, so it has no time or place")
+    if placed.has(lane) {
+      io.print_error("finish: lane {lane} also has a mark that isn't confirmed")
+    } else {
+      io.print_error("finish: lane {lane} isn't confirmed, so it has no time or place")
+    }
   }
 
   warn_of_tie(placings, room, "lanes")

@@ -187,7 +187,7 @@ pub fn rank(times: Timetable, picture_id: Str, marks: [Mark]) -> List<Placing> {
   give_places(confirmed_finishes(times, picture_id, marks))
 }
 
-// The lanes that are in the marks, but have no place yet.
+// The lanes that have an unconfirmed mark, in the order of their first marks of either kind.
 pub fn unconfirmed_lanes(marks: [Mark]) -> List<Lane> {
   claim every mark in marks {
     if mark.confirmed is :no { result.has(mark.lane) }
@@ -199,8 +199,8 @@ pub fn unconfirmed_lanes(marks: [Mark]) -> List<Lane> {
 
   var lanes = Set<Lane>()
   for mark in marks { lanes.add(mark.lane) }
-  confirmed = Set.of(marks.filter(mark => mark.confirmed is :yes).map(mark => mark.lane))
-  lanes.difference(confirmed).keys()
+  unconfirmed = Set.of(marks.filter(mark => mark.confirmed is :no).map(mark => mark.lane))
+  lanes.keys().filter(lane => unconfirmed.has(lane))
 }
 
 // The cells under `time,seconds,x`.

@@ -49,7 +49,7 @@ test "unconfirmed marks count for nothing, wherever they are" {
     confirmed(2, 5),
   ]
   expect report(ranked(sample(), given)) == "place,lane,time,seconds,x\n1,2,0.01,0.000000008,5\n"
-  expect unconfirmed_lanes(given) == [1]
+  expect unconfirmed_lanes(given) == [1, 2]
 }
 
 type FewColumns = Int where 0 <= it < 4
