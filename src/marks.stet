@@ -76,3 +76,8 @@ test "a row has to say whether it's confirmed" {
   rows = each("lane,x\n1,2", "lane,x,confirmed\n1,2,", "lane,x,confirmed\n1,2,maybe")
   expect parse(rows) fails csv.RecordError { .. }
 }
+
+test "two ignored columns may have one name" {
+  expect parse("bib,lane,x,confirmed,note,Note,bib\n7,4,17,yes,a,b,8\n")
+    == [Mark { lane: 4, x: 17, confirmed: :yes }]
+}
