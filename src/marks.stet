@@ -81,3 +81,26 @@ test "two ignored columns may have one name" {
   expect parse("bib,lane,x,confirmed,note,Note,bib\n7,4,17,yes,a,b,8\n")
     == [Mark { lane: 4, x: 17, confirmed: :yes }]
 }
+
+test "more columns change nothing, unless they repeat one that's read" (added: List<(u8, u8)>) {
+  ignored: List<Text> = ["note", "NOTE", " note", "bib", "", " "]
+  var columns: List<(Text, Text)> = [
+    ("lane", "4"),
+    ("x", "17"),
+    ("confirmed", "yes"),
+    ("picture", "p1"),
+  ]
+  repeated = each(none, some(columns[each(0..4)].0.upper_ascii()))
+  if repeated is some(name) { columns.push((name, "4")) }
+  for (name, at) in added {
+    columns.insert(at % (columns.size + 1), (ignored[name % 6], "9"))
+  }
+
+  (names, cells) = (columns.map(column => column.0), columns.map(column => column.1))
+  written = "{names.join(",")}\n{cells.join(",")}"
+  if repeated is none {
+    expect parse(written) == [Mark { lane: 4, x: 17, confirmed: :yes, picture: "p1" }]
+  } else {
+    expect parse(written) fails csv.ParseError { line: 1, kind: :duplicate_column }
+  }
+}
