@@ -26,11 +26,29 @@ pub fn number_from_one(cell: Str) -> Bib? {
   Bib.of(try whole_number(cell))
 }
 
+// `csv.decode` refuses any two columns of one name, so this renames the repeats that aren't read.
+// `lower` has no capitals, so a new name can't be taken.
+fn rename_ignored_repeats(take lower: Text) -> Text {
+  var reader = csv.reader(lower, ','), seen = Set<Text>(), changes = List<csv.Change>()
+  if not reader.next() { return lower }
+  read_names = csv.column_names<Row>()
+  for at, name in reader.row {
+    if seen.has(name) and not read_names.has(name.trim_chars(sheet.spaces)) {
+      changes.push(:set(reader.row_number, at, "Column {at + 1}: {name}"))
+    }
+
+    if not name.is_empty() { seen.add(name) }
+  }
+
+  if changes.is_empty() { return lower }
+  csv.with_changes(lower, csv.Writer.for_programs(','), changes)
+}
+
 // Capitals are ignored. Otherwise a `Picture` column would be passed over, and its ids not checked.
 pub fn parse(text: Str) -> List<Mark> {
   sheet.refuse_dittos(text)
   options = csv.RecordOptions { allow_missing: ["picture"], trim_cells: true }
-  csv.decode<Row>(text.lower_ascii(), ',', options).map(row => {
+  csv.decode<Row>(rename_ignored_repeats(text.lower_ascii()), ',', options).map(row => {
     Mark { lane: row.lane, x: whole_number(row.x), confirmed: row.confirmed, picture: row.picture }
   })
 }

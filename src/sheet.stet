@@ -1,7 +1,7 @@
 // CSV as people type it or export it, whose columns are found by their headings.
 import csv
 
-const spaces = ascii_set(" \t")
+pub const spaces = ascii_set(" \t")
 const cell_ends = ascii_set(",\n")
 
 // Why a file can't be used.
