@@ -37,7 +37,7 @@
 - A regular file at `-o` that can't be read may be a capture, so it isn't replaced, and the exit code is 2.
 - A picture whose stored times don't all run one way is refused as damaged, by `results` and by `times`.
 - One bad confirmed mark refuses the whole marks file, since leaving a runner out would change the others' places. A mark is bad if its x isn't a whole number, or if it's outside the picture, in a gap, on a seam, before the gun, for another picture, or its lane's second. With a start list, x may also be a status, and it's each runner who has at most one mark, not each lane.
-- An unconfirmed mark isn't checked, and doesn't hold up the others, so its x may be a remark such as DNF. Without a start list, its lane is named once on standard error, in the order of the lanes' first rows, confirmed or not. Every row still needs `yes` or `no`, and a lane unless the marks go by bib, though that lane needn't be on the start list.
+- An unconfirmed mark isn't checked, except for ditto marks, and doesn't hold up the others, so its x may be a remark such as DNF. Without a start list, its lane is named once on standard error, in the order of the lanes' first rows, confirmed or not. Every row still needs `yes` or `no`, and a lane unless the marks go by bib, though that lane needn't be on the start list.
 - Capitals don't matter in a marks file, and columns with other names are ignored, as `bib` is without a start list. Any number of those may share a name, but two of a column that's read refuse the marks.
 - Places go by the exact time, and runners who tie are listed by lane, or by bib if there's a start list.
 - A lane or a bib is any whole number from 1 that's below 2^63. Like an x, it may be written as +7 or 7.0.

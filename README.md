@@ -41,6 +41,8 @@ Two things are separate if their lane was clear at any column between them, even
 
 If what would be a lane's suggestion lasts more than 2 seconds, it's no runner. It may be a cloud, or the result of someone being on the line when the capture began. That lane's x is left empty for the official to fill in, and standard error says from when it isn't clear. **A shorter change of light can still be suggested,** as can one in the capture's last 2 seconds.
 
+**A gap or `--after` can make a suggestion late,** with no warning. A runner who arrives during a gap, or is already on the line at `--after`, is suggested at a later column, if at all.
+
 `./finish times race.png` lists what's at every x. The times are stored inside the PNG, so use the file that `finish` wrote, and not an edited copy.
 
 ## A whole field, by bib
@@ -118,9 +120,11 @@ finish: lanes 3, 6 tie for the last Q, so none of them has one
 | `--after 95s` | `0s` | Suggests nothing sooner after the gun, as for a race of several laps |
 | `--all` | | Suggests every runner in each lane. It needs `--lanes` or `--edges` |
 
-A capture or a marks file may be `-`, for standard input. The exit code is 1 if an input is refused or the lanes don't fit it, 2 for a bad command line or a file that can't be read or written, and 3 if a picture was saved but may lack runners.
+**The threshold can remove hands, feet or a whole runner in a very narrow lane,** since it counts the pixels of the whole column, and not of a lane. Lower `--threshold` to keep them.
 
-A picture doesn't replace a capture. `picture` refuses if `-o` is the file that the capture is read from, by name or on standard input, or is any regular file that begins with `FINISH01`, even through a link. It looks before it reads, and again when it saves, since a copy by `tee` starts empty. The exit code is then 1, even if the capture broke off, and there are no suggestions. `demo -o` does replace a capture.
+A capture or a marks file may be `-`, for standard input. The exit code is 1 if an input is refused or the lanes don't fit it, 2 for a bad command line or a file that can't be read or written, and 3 if a picture was saved but may lack runners. A mistyped `--edges` exits with 1, and not 2.
+
+A picture doesn't replace a capture. `picture` refuses if `-o` is the file that the capture is read from, by name or on standard input, or is any regular file that begins with `FINISH01`, even through a link. It looks before it reads, and again when it saves, since a copy by `tee` starts empty. The exit code is then 1, even if the capture broke off, and there are no suggestions. A capture whose first bytes reach `-o` only as the finished picture is being put in place can't be noticed. `demo -o` does replace a capture.
 
 ## When a capture breaks off
 A capture ends at its first damage: a column that's cut short, or whose counter or timestamp doesn't rise. `picture` doesn't wait for more. It saves the picture and prints the suggestions of the columns before that, says where they stop, and exits with 3:
@@ -192,6 +196,7 @@ Each step of that is proved, but handing the work from one step or core to the n
 - Just the confirmed ones get a place, and each has the exact time of the column at its x.
 - A mark in an earlier column beats one in a later column, and marks tie just if they're in the same one. A place is one more than the number of faster finishers, and the fastest are listed first.
 - Rounding to hundredths never makes a time faster, and adds less than a hundredth.
+- The lanes that are picked for a warning are just those with an unconfirmed mark. Printing the warnings, once each and in order, is only tested.
 
 **Proved, of the results with a start list** (src/field.stet):
 - Everyone on the list is in the results exactly once, and nobody else is.
@@ -208,4 +213,4 @@ That the printed Qs are on just the chosen runners' rows is only tested. So are 
 
 **Checked on every run:** counters and timestamps rise; a column still has its counter and timestamp when its pixels are set aside; the pixels that were set aside fill the picture's width exactly; and stored times match their checksum and the picture's width, and run one way.
 
-**Also only tested:** that empty stretches do get shortened, to the margin; that the track does follow the light; the colors of gaps and seams; the ruler; the PNG's chunks and checksums, and saving it whole or not at all; that a bad `-o` is reported before the capture is read; the picture's id; the suggestions and their 2-second limit, with `--all` and without, on made-up runners and clouds only; that `--all` never changes the picture; and passing on `--direction`, `--color` and the lanes' options. The whole `picture` command is compared with a plain version, src/plain.tests, on generated races: whole, damaged and interrupted. That's what shows that a capture that breaks off gives exactly the picture and suggestions of its good columns. test/live.py tries real signals, and the `tee` above. Results with a start list, and the Qs with one or without, are compared with plain versions too, and test/large_field.py takes 300,000 runners from capture to results.
+**Also only tested:** that empty stretches do get shortened, to the margin; that the track does follow the light; the colors of gaps and seams; the ruler; the PNG's chunks and checksums, and saving it whole or not at all; that a bad `-o` is reported before the capture is read; that a picture doesn't replace a capture; refusing ditto marks; the picture's id; the suggestions, their 2-second limit and that a clear lane separates runners, with `--all` and without, on made-up runners and clouds only; that `--all` never changes the picture; and passing on `--direction`, `--color` and the lanes' options. The whole `picture` command is compared with a plain version, src/plain.tests, on generated races: whole, damaged and interrupted. That's what shows that a capture that breaks off gives exactly the picture and suggestions of its good columns. test/live.py tries real signals, and the `tee` above. test/overwrite.py aims `-o` at real captures. Results with a start list, and the Qs with one or without, are compared with plain versions too, and test/large_field.py takes 300,000 runners from capture to results.
