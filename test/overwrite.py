@@ -37,8 +37,10 @@ for out, capture in itertools.product(["held", "soft", "hard"], [DEMO, DEMO[:-1]
             assert outcome(start("-", out, stdin)) == REFUSED, (out, mode, len(read_already))
         assert held.read_bytes() == read_already + capture
 
-    # The copy only begins with FINISH01 once the program has begun to read.
+    # The copy only begins with FINISH01 once the program has begun to read. The hard link comes last,
+    # since a development build remarks on one when it opens a draft or a scratch file.
     held.write_bytes(b"")
+    os.remove("hard")
     with subprocess.Popen(["tee", "-p", "-i", "held"], stdin=PIPE, stdout=PIPE) as tee:
         program = start("-", out, tee.stdout)
         tee.stdin.write(capture[:7])
@@ -48,11 +50,8 @@ for out, capture in itertools.product(["held", "soft", "hard"], [DEMO, DEMO[:-1]
             time.sleep(0.001)
         tee.stdout.close()
         tee.stdin.write(capture[7:])
-
-    # The runtime remarks on the hard link as soon as a save is rehearsed.
-    code, stdout, stderr = outcome(program)
-    remark, said = stderr.split(b"\n", 1)
-    assert b"(hard links)" in remark and (code, stdout, said) == REFUSED, (out, code, stderr)
+        os.link("held", "hard")
+    assert outcome(program) == REFUSED, out
     assert held.read_bytes() == capture
 
 # Standard input is only spared if the capture comes from there.
