@@ -1,5 +1,6 @@
 // These tests run the real main on a simulated machine.
 import csv
+import file_details
 import server/scenarios {
   CommandResult, HostProcess, check_all_or_nothing, main_host, read_file_bytes, run_command,
   start_command, wait, write_file,
@@ -256,6 +257,16 @@ test "a picture doesn't replace another race's capture" with scenarios {
     expect run_command("picture race.cap -o old.cap --lanes 1 --threshold 2 --margin 1")
       == refused("the picture would overwrite the capture")
     expect saved("old.cap") == following_capture([6, 16])
+  })
+}
+
+test "a file that can't be read may be a capture, so a picture doesn't replace it" with scenarios {
+  with_tool(() => {
+    write_file("p", "as it was")
+    main_host().run_function(() => file_details.chmod("p", 0o200))  // It could still be replaced.
+    expect outcome(start_command("picture - -o p"))
+      == CommandResult { exit_code: 2, stderr: "finish: ./p: access is denied\n" }
+    expect saved("p") == "as it was".bytes
   })
 }
 
@@ -1458,7 +1469,7 @@ test "lanes that don't fit the capture are refused" with scenarios {
     write_file("in", drawn_capture("004"))
     expect run_command("picture in -o p --lanes 5")
       == refused("--lanes must be from 1 to the capture's height, 4")
-    for edges in ["0,5", "0,two,4", "0,4,2"] {
+    for edges in ["0,5", "0,two,3", "0,two,4", "0,4,2"] {
       expect run_command("picture in -o p --edges {edges}")
         == refused("--edges must be two or more rows from 0 to 4, rising or falling")
     }
@@ -1510,5 +1521,120 @@ test "help, and an output that can't be saved" with scenarios {
     expect run_command("--help").stdout.contains("usage")
     expect run_command("demo -o nowhere/race")
       == CommandResult { exit_code: 2, stderr: "finish: nowhere/race: no such file or folder\n" }
+  })
+}
+
+// The clock leaps an hour after three columns, the first of which is before the gun. The runners
+// differ from the track by 6 levels of green, and a flash by 5. The camera drops two columns.
+fn faint_green_capture() -> List<u8> {
+  words = """
+    {"zzzzzzzzz ".repeat(4)}zuzzuzzuz {"zzzzzzzzz ".repeat(3)}{"zzzzzzztz ".repeat(3)}
+    {"zzzzzzzzz ".repeat(7)}{"ztzztzzzz ".repeat(3)}{"zzzzzzzzz ".repeat(3)}
+    """
+  var columns = lettered_columns(words, 1)
+  for edit column in columns[3..] { column.time += 0x34700 << 24 }
+  columns.remove_range(12, 14)
+  Header { gun: 2 << 24, height: 3 }.encode() + lettered_capture(columns)[capture.header_size..]
+}
+
+// The picture of `faint_green_capture` is in p, and a start list for its first two lanes in heat.
+fn with_green_picture(scene: fn()) {
+  options = "--color green --tolerance 5 --margin 1 --edges 3,2,1,0 --direction left"
+  with_tool(() => {
+    write_file("in", faint_green_capture())
+    expect run_command("picture in -o p {options}") == CommandResult {
+      stdout: "lane,x,confirmed,picture\n1,3,no,pca0f5eda\n2,12,no,pca0f5eda\n3,12,no,pca0f5eda\n",
+    }
+
+    write_file("heat", "bib,name,lane\n12,Runner A,1\n7,Runner B,2\n")
+    scene()
+  })
+}
+
+test "a gray picture has the green levels, and times from before the gun to past an hour"
+    with scenarios {
+  with_green_picture(() => {
+    expect helpers.decode_png(saved("p")).rows[2][2..7] == "ztttz".bytes
+    expect run_command("times p").stdout.lines() == [
+      "x,kind,counter,timestamp,seconds,missing",
+      "0,column,1,16777216,-0.016777216,",
+      "1,seam,,,,6",
+      "2,column,8,3603611779072,3603.578224640,",
+      "3,column,9,3603628556288,3603.595001856,",
+      "4,column,10,3603645333504,3603.611779072,",
+      "5,column,11,3603662110720,3603.628556288,",
+      "6,column,12,3603678887936,3603.645333504,",
+      "7,gap,,,,2",
+      "8,gap,,,,2",
+      "9,column,15,3603729219584,3603.695665152,",
+      "10,seam,,,,2",
+      "11,column,18,3603779551232,3603.745996800,",
+      "12,column,19,3603796328448,3603.762774016,",
+      "13,column,20,3603813105664,3603.779551232,",
+      "14,column,21,3603829882880,3603.796328448,",
+      "15,column,22,3603846660096,3603.813105664,",
+      "16,seam,,,,1",
+      "17,column,24,3603880214528,3603.846660096,",
+    ]
+  })
+}
+
+test "a tie for the last Q is named in a race of over an hour" with scenarios {
+  given = "lane,x,confirmed\n1,3,yes\n2,12,yes\n3,12,yes\n"
+  with_green_picture(() => {
+    expect run_command("results p - --qualify 2", input: given) == CommandResult {
+      stdout: """
+        place,lane,time,seconds,x,qualified
+        1,1,1:00:03.60,3603.595001856,3,Q
+        2,2,1:00:03.77,3603.762774016,12,
+        2,3,1:00:03.77,3603.762774016,12,
+
+        """,
+      stderr: "finish: lanes 2, 3 tie for the last Q, so none of them has one\n",
+    }
+  })
+}
+
+test "a mark on a seam or before the gun is refused" with scenarios {
+  with_green_picture(() => {
+    expect run_command("results p -", input: "lane,x,confirmed\n1,3,yes\n2,1,yes\n")
+      == refused("-: lane 2's mark is on a seam, where an empty stretch was removed")
+    expect run_command("results p - --start-list heat", input: "bib,x,confirmed\n12,0,yes\n")
+      == refused("-: bib 12's mark is before the gun, on line 2")
+  })
+}
+
+test "some loosely written marks pass only with a start list" with scenarios {
+  (heading, first, second) = ("lane,x,confirmed,note\n", "1,3,yes,\n", "2,12,yes,\n")
+  with_green_picture(() => {
+    for (given, message) in [
+      (
+        "{heading}1,3,yes, \"leaned, late\" \n , , , \n{second}",
+        "an unquoted cell contains a quote, on line 2"
+          + " (put the whole cell in quotes, and double any quote inside it)",
+      ),
+      (
+        "{heading}{first} , , , \n{second}",
+        "lane: is empty, but must be a whole number, on line 3",
+      ),
+      (
+        "{heading}{first},\n{second}",
+        "a row has a different number of cells than the header, on line 3",
+      ),
+      (
+        ",\n{heading}{first}{second}",
+        "lane: there's no column with this name (no field matches '' or ''), on line 1",
+      ),
+    ] {
+      expect run_command("results p -", input: given) == refused("-: {message}")
+      expect run_command("results p - --start-list heat", input: given) == CommandResult {
+        stdout: """
+          place,bib,name,team,time,seconds,x,status
+          1,12,Runner A,,1:00:03.60,3603.595001856,3,
+          2,7,Runner B,,1:00:03.77,3603.762774016,12,
+
+          """,
+      }
+    }
   })
 }
