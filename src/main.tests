@@ -11,8 +11,10 @@ import ./capture { Stamp }
 import ./helpers
 import ./plain
 import ./ruler
-
-const gun: u64 = 1_000_000_000
+import ./samples {
+  Delivered, distance_capture, drawn_capture, encode, faint_green_capture, following_capture, gray,
+  gun, lettered_columns, numbered_capture, stamp_of, steady_columns,
+}
 
 fn with_tool(scene: fn()) { scenarios.run(main, autostart: false, scene) }
 
@@ -25,17 +27,6 @@ fn saved(name: Str) -> List<u8> { read_file_bytes(name) else panic("{name} was s
 fn outcome(running: HostProcess) -> CommandResult {
   exit_code = running.wait_for_exit(10s) else panic("it doesn't wait for more")
   CommandResult { exit_code, stdout: running.stdout(), stderr: running.stderr() }
-}
-
-// Every pixel tells which column and row it came from.
-fn numbered_capture(height: capture.Height, counters: [u8]) -> List<u8> {
-  var bytes = Header { gun, height }.encode()
-  for counter in counters {
-    bytes.extend(Stamp { counter, time: gun + 1001 * u64(counter) }.encode())
-    for row in 0..height { bytes.extend([counter, u8(row), 7]) }
-  }
-
-  bytes
 }
 
 test "each x has its own column's pixels and stamp, in either direction" with scenarios {
@@ -61,23 +52,6 @@ test "each x has its own column's pixels and stamp, in either direction" with sc
     }
   })
 }
-
-// Draws a race, with a character for each column of 4 pixels: a digit is how many of them are dark,
-// from the top, and `x` is a column that the camera dropped. Column n is n ms after the gun.
-fn drawn_capture(drawing: Str) -> List<u8> {
-  var bytes = Header { gun, height: 4 }.encode()
-  for n, character in drawing.bytes {
-    dark_rows = character.to_digit(10) else continue
-    bytes.extend(stamp_of(n).encode())
-    for row in 0..4 {
-      bytes.extend([if row < dark_rows { u8(n % 100) } else { 200 }; 3])
-    }
-  }
-
-  bytes
-}
-
-fn stamp_of(n: Int) -> Stamp { Stamp { counter: u64(n), time: gun + 1_000_000 * u64(n) } }
 
 // Reads the picture `p` back as such a drawing, with `|` for a seam. It checks that each column's
 // pixels are those that came with its stamp.
@@ -123,11 +97,9 @@ test "empty stretches are shortened, and the rest keep their stamps" with scenar
 test "the usual threshold is 1% of the height, rounded up" with scenarios {
   (height, least) = each((100, 1), (101, 2), (300, 3))
   changed = each(least - 1, least)
-  var input = Header { gun, height }.encode()
-  for n in 0..40 {
-    rgb = List.filled_by(3 * height, at => u8(if n == 35 and at / 3 < changed { 0 } else { 200 }))
-    input.extend(concat([stamp_of(n).encode(), rgb]))
-  }
+  input = encode(steady_columns(40, n => {
+    gray(height, row => if n == 35 and row < changed { 0 } else { 200 })
+  }))
 
   with_tool(() => {
     expect run_command("picture - -o p --margin 1", input: input) == CommandResult {}
@@ -195,11 +167,7 @@ test "a runner may arrive on either side of a batch's edge" with scenarios {
 
 test "the usual margin is 40 columns, and the usual tolerance 32" with scenarios {
   (level, width) = each((168, 81), (167, 163))
-  var input = Header { gun, height: 1 }.encode()
-  for n in 0..300 {
-    input.extend(concat([stamp_of(n).encode(), [200, u8(if n == 150 { level } else { 200 }), 200]]))
-  }
-
+  input = encode(steady_columns(300, n => [200, u8(if n == 150 { level } else { 200 }), 200]))
   with_tool(() => {
     expect run_command("picture - -o p", input: input) == CommandResult {}
     expect helpers.decode_png(saved("p")).width == width
@@ -207,11 +175,7 @@ test "the usual margin is 40 columns, and the usual tolerance 32" with scenarios
 }
 
 test "fading daylight isn't activity" with scenarios {
-  var input = Header { gun, height: 1 }.encode()
-  for n in 0..3000 {
-    input.extend(concat([stamp_of(n).encode(), [u8(200 - n / 300); 3]]))
-  }
-
+  input = encode(steady_columns(3000, n => gray(1, _ => 200 - n / 300)))
   with_tool(() => {
     expect run_command("picture - -o p --tolerance 2 --margin 1", input: input) == CommandResult {}
     expect helpers.decode_png(saved("p")).width == 3
@@ -329,28 +293,10 @@ test "a capture is spared if it turns up at any step before the picture takes it
   })
 }
 
-// A column, with three letters for each pixel. The gun is at 0.
-data Lettered { counter: Int, time: Int, rgb: Text }
-
-// `first` and `step` are times in units of 2^24 ns, so they usually begin at 9.932111872 s.
-fn lettered_columns(words: Str, first: Int = 0x250, step: Int = 1) -> List<Lettered> {
-  rgbs = words.words().list()
-  List.filled_by(rgbs.size, n => Lettered {
-    counter: n + 1,
-    time: (first + n * step) << 24,
-    rgb: rgbs[n],
-  })
-}
-
-fn lettered_capture(columns: [Lettered]) -> List<u8> {
-  Header { gun: 0, height: columns[0].rgb.size / 3 }.encode() + columns.flat_map(column => {
-    concat([Stamp { counter: u64(column.counter), time: u64(column.time) }.encode(), column.rgb])
-  })
-}
-
 test "a race whose last byte is missing still gets its results" with scenarios {
-  whole = lettered_capture(
-    lettered_columns("{"zzzzzz ".repeat(5)}zzzAAA AAAAAA AAAAAA AAAzzz zzzzzz zzzzzz")
+  whole = encode(
+    lettered_columns("{"zzzzzz ".repeat(5)}zzzAAA AAAAAA AAAAAA AAAzzz zzzzzz zzzzzz"),
+    gun_time: 0,
   )
   with_tool(() => {
     printed = run_command("picture - -o p --lanes 2", input: whole[..whole.size - 1])
@@ -374,9 +320,9 @@ test "a race whose last byte is missing still gets its results" with scenarios {
 test "the track isn't learned from what follows a repeated counter" with scenarios {
   var columns =
     lettered_columns("{"zzzzzz ".repeat(4)}{"AAAzzz ".repeat(3)}zzzzzz {"AAAAAA ".repeat(12)}")
-  for edit column in columns[8..] { column.counter -= 1 }
+  for edit column in columns[8..] { column.stamp.counter -= 1 }
   with_tool(() => {
-    write_file("in", lettered_capture(columns))
+    write_file("in", encode(columns, gun_time: 0))
     expect run_command("picture in -o p --lanes 2") == CommandResult {
       exit_code: 3,
       stdout: "lane,x,confirmed,picture\n1,3,no,pd0500e5d\n2,,no,pd0500e5d\n",
@@ -402,10 +348,11 @@ test "the track isn't learned from what follows a repeated counter" with scenari
 }
 
 test "one good column makes a picture, and less than one doesn't" with scenarios {
-  input = lettered_capture([(1, 0x250), (5, 0x250), (6, 0x251)].map(((counter, tick)) => {
-    Lettered { counter, time: tick << 24, rgb: "zzzzzz" }
-  }))
+  columns = [(1, 0x250), (5, 0x250), (6, 0x251)].map(((counter, tick)) => {
+    Delivered { stamp: Stamp { counter: u64(counter), time: u64(tick << 24) }, rgb: "zzzzzz".bytes }
+  })
 
+  input = encode(columns, gun_time: 0)
   with_tool(() => {
     expect run_command("picture - -o p --lanes 2", input: input[..39])
       == refused("-: the column at byte 18 is cut short")
@@ -454,11 +401,10 @@ test "nothing is waited for after a damaged column" with scenarios {
 
 test "the first damage is reported, whichever core meets it" with scenarios {
   (first, source) = (each(1, 255, 256, 700, 1199), each("in", "-"))
-  var input = Header { gun, height: 1 }.encode()
-  for n in 0..1200 {
+  input = encode(List.filled_by(1200, n => {
     is_damaged = n == first or n == first + 300
-    input.extend(concat([stamp_of(if is_damaged { n - 1 } else { n }).encode(), [0, 0, 0]]))
-  }
+    Delivered { stamp: stamp_of(if is_damaged { n - 1 } else { n }), rgb: [0, 0, 0] }
+  }))
 
   offset = 18 + 19 * first
   stop = "finish: the picture stops at {(F64(first - 1) / 1000.0).to_fixed(9)}\n"
@@ -843,18 +789,17 @@ test "a flash before a long gap isn't taken for the runner after it" with scenar
 
 // The light falls by a quarter from 10 s to 11 s. Lanes 1 and 2 have runners at 12.0 s and 12.1 s.
 test "a cloud isn't suggested as a runner" with scenarios {
-  var input = Header { gun, height: 4 }.encode()
+  var columns = List<Delivered>()
   for ms in 9000..=14_000 by 10 {
-    light = u8(200 - (ms - 10_000).clamp(0, 1000) / 20)
-    input.extend(Stamp { counter: u64(ms / 10), time: stamp_of(ms).time }.encode())
-    for row in 0..4 {
-      has_runner = row < 2 and 0 <= ms - 12_000 - 100 * row < 50
-      input.extend([if has_runner { 0 } else { light }; 3])
-    }
+    light = 200 - (ms - 10_000).clamp(0, 1000) / 20
+    columns.push(Delivered {
+      stamp: Stamp { ..stamp_of(ms), counter: u64(ms / 10) },
+      rgb: gray(4, row => if row < 2 and 0 <= ms - 12_000 - 100 * row < 50 { 0 } else { light }),
+    })
   }
 
   with_tool(() => {
-    printed = run_command("picture - -o p --lanes 4", input: input)
+    printed = run_command("picture - -o p --lanes 4", input: encode(columns))
     expect marks.parse(printed.stdout).map(mark => mark.x) == [none, none, none, none]
     expect printed.exit_code == 0
     expect printed.stderr
@@ -868,9 +813,9 @@ test "exactly 2 seconds is a runner, and a nanosecond more isn't" with scenarios
   var columns = lettered_columns("{"zzzzzz ".repeat(6)}AAAAAA AAAAAA AAAAAA zzzAAA zzzzzz")
   times = List.filled_by(6, n => (0x200 + n) << 24)
     + [8_724_179_968, 0x240 << 24, 10_724_179_968, 10_724_179_969, 0x300 << 24]
-  for n, edit column in columns { column.time = times[n] }
+  for n, edit column in columns { column.stamp.time = u64(times[n]) }
   with_tool(() => {
-    expect run_command("picture - -o p --lanes 2", input: lettered_capture(columns))
+    expect run_command("picture - -o p --lanes 2", input: encode(columns, gun_time: 0))
       == CommandResult {
         stdout: "lane,x,confirmed,picture\n1,4,no,pf251e836\n2,,no,pf251e836\n",
         stderr: "finish: lane 2 isn't clear from 8.724179968, so it has no suggestion\n",
@@ -883,10 +828,10 @@ test "a runner before a cloud is suggested, and one after it isn't" with scenari
     "{"zzzzzz ".repeat(9)}AAAzzz AAAzzz AAAzzz zzzzzz"
       + " PPPPPP PPPPPP PPPPPP zzzzzz zzzAAA zzzAAA zzzAAA zzzzzz"
   )
-  columns[14].time = 0x300 << 24
-  for n, edit column in columns[15..] { column.time = (0x320 + n) << 24 }
+  columns[14].stamp.time = 0x300 << 24
+  for n, edit column in columns[15..] { column.stamp.time = u64((0x320 + n) << 24) }
   with_tool(() => {
-    expect run_command("picture - -o p --lanes 2", input: lettered_capture(columns))
+    expect run_command("picture - -o p --lanes 2", input: encode(columns, gun_time: 0))
       == CommandResult {
         stdout: "lane,x,confirmed,picture\n1,11,no,pd56c0026\n2,,no,pd56c0026\n",
         stderr: "finish: lane 2 isn't clear from 10.150215680, so it has no suggestion\n",
@@ -902,16 +847,6 @@ test "nothing that lasts over 2 seconds is suggested" (seed: u32, rate: u8) with
     printed = run_command("picture - -o p {race.options()}", input: race.capture())
     expect_plain_answer(race, printed)
   })
-}
-
-// Five runners finish in lanes 1 and 2 of three, and something flashes by between them.
-fn distance_capture() -> List<u8> {
-  words = """
-    zzzzzzzzz zzzzzzzzz zzzAAAzzz zzzAAAzzz AAAAAAzzz AAAzzzzzz AAAzzzzzz zzzzzzzzz AAAAAAzzz
-    AAAAAAzzz AAAAAAzzz zzzzzzzzz AAAzzzzzz AAAzzzzzz zzzzzzzzz zzzzzzzzz AAAzzzzzz AAAzzzzzz
-    AAAzzzzzz zzzzzzzzz zzzzzzzzz zzzzzzzzz zzzzzzzzz zzzzzzzzz zzzzzzzzz
-    """
-  lettered_capture(lettered_columns(words, 0x1a00, 4))
 }
 
 test "--all suggests every runner, earliest first and then by lane" with scenarios {
@@ -940,8 +875,8 @@ test "--all goes on after a cloud, even in a capture that breaks off" with scena
     AAAzzz AAAzzz AAAzzz zzzzzz zzzzzz zzzzzz zzzAAA zzzAAA zzzAAA {"zzzzzz ".repeat(9)}
     """
   var columns = lettered_columns(words, 0x200, 0x10)
-  for n, edit column in columns { column.time += (n / 8 * 0x80) << 24 }
-  whole = lettered_capture(columns)
+  for n, edit column in columns { column.stamp.time += u64((n / 8 * 0x80) << 24) }
+  whole = encode(columns, gun_time: 0)
   command = "picture - -o p --edges 0,1,2 --all --after 10s --direction left"
   with_tool(() => {
     expect run_command(command, input: whole[..whole.size - 1]) == CommandResult {
@@ -978,14 +913,6 @@ test "--all gives the plain version's suggestions, and never changes the picture
     _ = run_command("picture in -o usual {usual.options()}")
     expect saved("p") == saved("usual")
   })
-}
-
-// One lane of 20 rows, with a runner for each of `bodies`, which is how many rows they cover. Each
-// has a hand before them and a foot behind, of one row, and the lane is clear between them.
-fn following_capture(bodies: [Int]) -> List<u8> {
-  covered = List.filled(31, 0) + bodies.flat_map(body => [1, 1, body, body, body, 1, 1, 0, 0, 0, 0])
-  words = covered[..covered.size - 1].map(rows => "!!!".repeat(rows) + "zzz".repeat(20 - rows))
-  lettered_capture(lettered_columns(words.join(" "), 0x200))
 }
 
 test "runners who follow one another are separate, though the picture has no clear column between"
@@ -1522,19 +1449,6 @@ test "help, and an output that can't be saved" with scenarios {
     expect run_command("demo -o nowhere/race")
       == CommandResult { exit_code: 2, stderr: "finish: nowhere/race: no such file or folder\n" }
   })
-}
-
-// The clock leaps an hour after three columns, the first of which is before the gun. The runners
-// differ from the track by 6 levels of green, and a flash by 5. The camera drops two columns.
-fn faint_green_capture() -> List<u8> {
-  words = """
-    {"zzzzzzzzz ".repeat(4)}zuzzuzzuz {"zzzzzzzzz ".repeat(3)}{"zzzzzzztz ".repeat(3)}
-    {"zzzzzzzzz ".repeat(7)}{"ztzztzzzz ".repeat(3)}{"zzzzzzzzz ".repeat(3)}
-    """
-  var columns = lettered_columns(words, 1)
-  for edit column in columns[3..] { column.time += 0x34700 << 24 }
-  columns.remove_range(12, 14)
-  Header { gun: 2 << 24, height: 3 }.encode() + lettered_capture(columns)[capture.header_size..]
 }
 
 // The picture of `faint_green_capture` is in p, and a start list for its first two lanes in heat.

@@ -1,11 +1,8 @@
 // A plain version of the `picture` command, a pixel at a time, and races to compare the two on.
 import random
-import ./capture { Header, Stamp }
+import ./capture { Stamp }
+import ./samples { Delivered, encode, gun, steady_columns }
 import ./timetable { Slot }
-
-const gun: u64 = 1_000_000_000
-
-pub data Delivered { stamp: Stamp, rgb: List<u8> }
 
 // A capture, and the options that it's run with. `color` is 0 for red, 1 for green and 2 for blue.
 pub data Race {
@@ -21,11 +18,7 @@ pub data Race {
   suggests_all: Bool = false,
 }
 
-pub fn Race.capture(self) -> List<u8> {
-  var bytes = Header { gun, height: @height }.encode()
-  for column in @columns { bytes.extend(concat([column.stamp.encode(), column.rgb])) }
-  bytes
-}
+pub fn Race.capture(self) -> List<u8> { encode(@columns) }
 
 pub fn Race.first(self, count: Int) -> Race { Race { ..self, columns: @columns[..count] } }
 
@@ -47,17 +40,18 @@ pub type Flaw = one_byte | all_but_a_byte | same_counter | same_time | zeros
 // Returns the capture with one more column, which has the flaw, and what's said of that. Unless
 // it's cut short, `more` columns follow it, which are in order but look nothing like the track.
 pub fn Race.damaged(self, flaw: Flaw, more: Int) -> (List<u8>, Text) {
-  var bytes = @capture()
-  (offset, last) = (bytes.size, @columns[@columns.size - 1].stamp)
+  var columns = @columns
+  (offset, last) = (@capture().size, @columns[@columns.size - 1].stamp)
   rgb = @columns[0].rgb.map(level => level ^ 0x80)
   for n in 1..=1 + more {
     var stamp = Stamp { counter: last.counter + u64(n), time: last.time + u64(n) }
     if n == 1 and flaw is :same_counter { stamp.counter = last.counter }
     if n == 1 and flaw is :same_time { stamp.time = last.time }
     if n == 1 and flaw is :zeros { stamp = Stamp { counter: 0, time: 0 } }
-    bytes.extend(concat([stamp.encode(), rgb]))
+    columns.push(Delivered { stamp, rgb })
   }
 
+  var bytes = encode(columns)
   if flaw is :one_byte { bytes.truncate(offset + 1) }
   if flaw is :all_but_a_byte { bytes.truncate(offset + 15 + rgb.size) }
   message = match flaw {
@@ -160,9 +154,8 @@ pub fn faint_race(seed: u32) -> Race {
 
 // The line is empty but for the columns in `active`. Neighbors never have the same pixels.
 pub fn quiet_race(count: Int, active: [Int], margin: Int) -> Race {
-  columns = List.filled_by(count, n => Delivered {
-    stamp: Stamp { counter: u64(n), time: gun + u64(n) * 1_000_000 },
-    rgb: [u8(if active.has(n) { 0 } else { 200 }), u8(n % 23), u8(n % 29)],
+  columns = steady_columns(count, n => {
+    [u8(if active.has(n) { 0 } else { 200 }), u8(n % 23), u8(n % 29)]
   })
 
   Race {
