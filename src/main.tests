@@ -1,201 +1,22 @@
 // These tests run the real main on a simulated machine.
 import csv
-import file_details
-import server/scenarios {
-  CommandResult, HostProcess, check_all_or_nothing, main_host, read_file_bytes, run_command,
-  start_command, wait, write_file,
-}
 import sim
 import unix { SignalKind }
+import server/scenarios {
+  CommandResult, read_file_bytes, run_command, start_command, wait, write_file,
+}
 import ./capture { Stamp }
 import ./helpers
 import ./plain
-import ./ruler
 import ./samples {
-  Delivered, distance_capture, drawn_capture, encode, faint_green_capture, following_capture, gray,
-  gun, lettered_columns, numbered_capture, stamp_of, steady_columns,
+  Delivered, distance_capture, drawn_capture, encode, following_capture, gray, gun,
+  lettered_columns, numbered_capture, stamp_of,
+}
+import ./scenes/stage {
+  expect_plain_answer, outcome, refused, saved, saved_times, with_green_picture, with_heat,
 }
 
-fn with_tool(scene: fn()) { scenarios.run(main, autostart: false, scene) }
-
-fn refused(message: Str) -> CommandResult {
-  CommandResult { exit_code: 1, stderr: "finish: {message}\n" }
-}
-
-fn saved(name: Str) -> List<u8> { read_file_bytes(name) else panic("{name} was saved") }
-
-fn outcome(running: HostProcess) -> CommandResult {
-  exit_code = running.wait_for_exit(10s) else panic("it doesn't wait for more")
-  CommandResult { exit_code, stdout: running.stdout(), stderr: running.stderr() }
-}
-
-test "each x has its own column's pixels and stamp, in either direction" with scenarios {
-  (direction, height) = (each("left", "right"), each(1, 32, 135))
-  counters = List.filled_by(70, i => u8(if i < 20 { i } else { i + 3 }))
-  with_tool(() => {
-    input = numbered_capture(height, counters)
-    expect run_command("picture - -o p --threshold 0 --direction {direction}", input: input)
-      == CommandResult {}
-    image = helpers.decode_png(saved("p"))
-    times = Timetable.from_png(saved("p")) else panic("it has a timetable")
-    expect image.width == 73 and image.rows.size == height + ruler.height and times.gun == gun
-    for counter in 0..73 {
-      x = if direction == "left" { counter } else { 72 - counter }
-      if 20 <= counter < 23 {
-        expect times.slots[x] == :gap(3) and image.pixel(x, 0) == [255, 0, 255]
-        continue
-      }
-
-      expect times.slots[x]
-        == :column(Stamp { counter: u64(counter), time: gun + 1001 * u64(counter) })
-      for y in 0..height { expect image.pixel(x, y) == [u8(counter), u8(y), 7] }
-    }
-  })
-}
-
-// Reads the picture `p` back as such a drawing, with `|` for a seam. It checks that each column's
-// pixels are those that came with its stamp.
-fn redrawn(drawing: Str) -> Text {
-  image = helpers.decode_png(saved("p"))
-  times = Timetable.from_png(saved("p")) else panic("it has a timetable")
-  var shown = ""
-  for x, slot in times.slots {
-    (character, top): (u8, [u8; 3]) = match slot {
-      :column(stamp) => {
-        n = Int(stamp.counter)
-        expect stamp == stamp_of(n)
-        (drawing[n], [if drawing[n] == '0' { 200 } else { u8(n % 100) }; 3])
-      }
-      :gap(_) => ('x', [255, 0, 255])
-      :seam(_) => ('|', [0, 200, 255])
-    }
-
-    expect image.pixel(x, 0) == top
-    shown.push_char(Char(character))
-  }
-
-  shown
-}
-
-test "empty stretches are shortened, and the rest keep their stamps" with scenarios {
-  drawing = "{"0".repeat(40)}1234210000000300004000000xx000000"
-  with_tool(() => {
-    write_file("in", drawn_capture(drawing))
-    for (options, expected) in [
-      ("--margin 2 --direction left", "00|0012342100|0030000400|00xx00|00"),
-      ("--margin 1 --threshold 3 --direction left", "0|2342|030|040|0xx0|0"),
-      ("--margin 1 --threshold 3", "0|0xx0|040|030|2432|0"),
-      ("--margin 1 --tolerance 200 --direction left", "0|0xx0|0"),
-      ("--margin 1 --threshold 0 --direction left", drawing),
-    ] {
-      expect run_command("picture in -o p {options}") == CommandResult {}
-      expect redrawn(drawing) == expected
-    }
-  })
-}
-
-test "the usual threshold is 1% of the height, rounded up" with scenarios {
-  (height, least) = each((100, 1), (101, 2), (300, 3))
-  changed = each(least - 1, least)
-  input = encode(steady_columns(40, n => {
-    gray(height, row => if n == 35 and row < changed { 0 } else { 200 })
-  }))
-
-  with_tool(() => {
-    expect run_command("picture - -o p --margin 1", input: input) == CommandResult {}
-    times = Timetable.from_png(saved("p")) else panic("it has a timetable")
-    expect times.slots.has(:column(stamp_of(35))) == (changed == least)
-  })
-}
-
-fn ruler_rows(times: Timetable, pixel_size: Int) -> List<List<u8>> {
-  scale = ruler.Ruler.new(times)
-  List.filled_by(ruler.height, y => {
-    var gray = List.filled(times.slots.size, u8(0))
-    scale.draw_row(y, edit gray)
-    List.filled_by(pixel_size * gray.size, at => gray[at / pixel_size])
-  })
-}
-
-// Checks the picture `p`, and what was printed with it. `breaks` has the reasons why the capture
-// broke off after the race's last column, if it did.
-fn expect_plain_answer(race: plain.Race, printed: CommandResult, breaks: [Text] = []) {
-  expected = race.expected()
-  var warnings = copy breaks
-  if not breaks.is_empty() {
-    warnings.push("the picture stops at {race.seconds_at(race.columns.size - 1)}")
-  }
-
-  warnings.extend(expected.warnings)
-  expect printed.exit_code == if breaks.is_empty() { 0 } else { 3 }
-  expect printed.stderr == warnings.map(warning => "finish: {warning}\n").join("")
-
-  times = Timetable.from_png(saved("p")) else panic("it has a timetable")
-  expect times.slots == expected.slots
-  image = helpers.decode_png(saved("p"))
-  expect image.rows[..race.height] == expected.rows
-  expect image.rows[race.height..] == ruler_rows(times, image.pixel_size)
-  expect marks.parse(printed.stdout).map(mark => (Int(mark.lane), mark.x)) == expected.suggested
-}
-
-test "a file gives the plain version's picture and suggestions" (seed: u32) with scenarios {
-  race = plain.any_race(seed)
-  with_tool(() => {
-    write_file("in", race.capture())
-    expect_plain_answer(race, run_command("picture in -o p {race.options()}"))
-  })
-}
-
-test "so does a pipe" (seed: u32) with scenarios {
-  race = plain.any_race(seed)
-  with_tool(() => {
-    printed = run_command("picture - -o p {race.options()}", input: race.capture())
-    expect_plain_answer(race, printed)
-  })
-}
-
-// A batch has 256 of these columns. After a quiet one, a runner's margin has to be fetched from it.
-test "a runner may arrive on either side of a batch's edge" with scenarios {
-  (source, margin, arrival) = (each("in", "-"), each(1, 3, 300), each(767..772))
-  race = plain.quiet_race(1030, [arrival, 1023], margin)
-  with_tool(() => {
-    write_file("in", race.capture())
-    printed = run_command("picture {source} -o p {race.options()}", input: race.capture())
-    expect_plain_answer(race, printed)
-  })
-}
-
-test "the usual margin is 40 columns, and the usual tolerance 32" with scenarios {
-  (level, width) = each((168, 81), (167, 163))
-  input = encode(steady_columns(300, n => [200, u8(if n == 150 { level } else { 200 }), 200]))
-  with_tool(() => {
-    expect run_command("picture - -o p", input: input) == CommandResult {}
-    expect helpers.decode_png(saved("p")).width == width
-  })
-}
-
-test "fading daylight isn't activity" with scenarios {
-  input = encode(steady_columns(3000, n => gray(1, _ => 200 - n / 300)))
-  with_tool(() => {
-    expect run_command("picture - -o p --tolerance 2 --margin 1", input: input) == CommandResult {}
-    expect helpers.decode_png(saved("p")).width == 3
-  })
-}
-
-test "one color comes out in gray, and a gap still shows" with scenarios {
-  with_tool(() => {
-    write_file("in", numbered_capture(9, [3, 4, 6]))
-    for (color, top, bottom) in [
-      ("red", [u8(6), 255, 4, 3], [u8(6), 0, 4, 3]),
-      ("green", [0, 255, 0, 0], [8, 0, 8, 8]),
-      ("blue", [7, 255, 7, 7], [7, 0, 7, 7]),
-    ] {
-      expect run_command("picture in -o p --color {color}") == CommandResult {}
-      image = helpers.decode_png(saved("p"))
-      expect image.rows[0] == top and image.rows[8] == bottom
-    }
-  })
-}
+pub fn with_tool(scene: fn()) { scenarios.run(main, autostart: false, scene) }
 
 test "a capture with no whole column is refused, and no picture is saved" with scenarios {
   with_tool(() => {
@@ -210,86 +31,6 @@ test "a capture with no whole column is refused, and no picture is saved" with s
     }
 
     expect read_file_bytes("p") is none
-    expect run_command("picture in -o ./in") == refused("the picture would overwrite the capture")
-  })
-}
-
-test "a picture doesn't replace another race's capture" with scenarios {
-  with_tool(() => {
-    write_file("race.cap", following_capture([10, 10, 10]))
-    write_file("old.cap", following_capture([6, 16]))
-    expect run_command("picture race.cap -o old.cap --lanes 1 --threshold 2 --margin 1")
-      == refused("the picture would overwrite the capture")
-    expect saved("old.cap") == following_capture([6, 16])
-  })
-}
-
-test "a file that can't be read may be a capture, so a picture doesn't replace it" with scenarios {
-  with_tool(() => {
-    write_file("p", "as it was")
-    main_host().run_function(() => file_details.chmod("p", 0o200))  // It could still be replaced.
-    expect outcome(start_command("picture - -o p"))
-      == CommandResult { exit_code: 2, stderr: "finish: ./p: access is denied\n" }
-    expect saved("p") == "as it was".bytes
-  })
-}
-
-test "just a file that begins as a capture does is spared, before anything is read" (
-  magic_size: u8,
-  rest: List<u8>,
-) with scenarios {
-  before = concat(["FINISH01".first_bytes(magic_size % 12), rest])
-  with_tool(() => {
-    write_file("p", before)
-    if before.starts_with("FINISH01") {
-      expect outcome(start_command("picture - -o p"))
-        == refused("the picture would overwrite the capture")
-      expect saved("p") == before
-    } else {
-      expect run_command("picture - -o p", input: drawn_capture("004")) == CommandResult {}
-      expect helpers.decode_png(saved("p")).width == 3
-    }
-  })
-}
-
-test "a copy that starts empty is spared, however the capture ends" with scenarios {
-  (zero_count, is_interrupted) = (each(0, 3, 28), each(false, true))
-  input = drawn_capture("{"0".repeat(40)}444") + List.filled(zero_count, u8(0))
-  with_tool(() => {
-    write_file("p", "")
-    running = start_command("picture - -o p --lanes 1")
-    wait(1s)
-    write_file("p", input)
-    running.type_bytes(input)
-    wait(1s)
-    if is_interrupted { running.signal(:int) } else { running.close_input() }
-    expect outcome(running) == refused("the picture would overwrite the capture")
-    expect saved("p") == input
-  })
-}
-
-test "a capture is spared if it turns up at any step before the picture takes its name"
-    with scenarios {
-  (command, input) = ("picture {each("in", "-")} -o p --lanes 1", drawn_capture("004"))
-  with_tool(() => {
-    write_file("in", input)
-    var steps = ""
-    loop {
-      write_file("p", "")
-      (printed, paused) = sim.pause_at_file_operation(
-        steps.size + 1,
-        1m,
-        () => run_command(command, input: input),
-        _ => write_file("p", input),
-      )
-
-      if paused is none { break }
-      is_refused = printed == refused("the picture would overwrite the capture")
-      steps.add(if saved("p") != input { "L" } else if is_refused { "r" } else { "s" })
-    }
-
-    // It's refused (r) until the picture is saved (s). Only the rename itself can lose it (L).
-    expect steps == "{"r".repeat(steps.count("r"))}L{"s".repeat(steps.count("s"))}"
   })
 }
 
@@ -425,21 +166,6 @@ test "the first damage is reported, whichever core meets it" with scenarios {
   })
 }
 
-test "cores that work at once give the same picture, in any order" with scenarios {
-  source = each("in", "-")
-  input = drawn_capture("{"0".repeat(250)}4x{"0".repeat(262)}1234{"0".repeat(500)}3333xx0")
-  options = "--margin 9 --lanes 2"
-  with_tool(() => {
-    write_file("in", input)
-    piped = run_command("picture - -o piped {options}", input: input)
-    simulate(only: [], () => {
-      expect run_command("picture {source} -o p {options}", input: input) == piped
-    })
-
-    expect saved("p") == saved("piped")
-  })
-}
-
 test "cores that work at once all stop at the damage, in any order" with scenarios {
   (source, good) = (each("in", "-"), plain.quiet_race(each(256, 300), [250, 251, 252], 9))
   (input, message) = good.damaged(:same_counter, 900)
@@ -450,21 +176,6 @@ test "cores that work at once all stop at the damage, in any order" with scenari
     })
 
     expect_plain_answer(good, printed, ["{source}: {message}"])
-  })
-}
-
-test "a capture may arrive in pieces of any size" (seed: u32) with scenarios {
-  race = plain.any_race(seed)
-  input = race.capture()
-  with_tool(() => {
-    running = start_command("picture - -o p {race.options()}")
-    for piece in input.chunks(1 + input.size / 50) {
-      running.type_bytes(piece)
-      wait(1ms)
-    }
-
-    running.close_input()
-    expect_plain_answer(race, outcome(running))
   })
 }
 
@@ -625,35 +336,6 @@ test "a file's growth is reported at any moment until it has been read" with sce
     }
 
     expect operation > begun
-  })
-}
-
-test "a missing folder is reported while the camera is still sending" with scenarios {
-  with_tool(() => {
-    running = start_command("picture - -o nowhere/p")
-    running.type_bytes(drawn_capture("0".repeat(40)))
-    expect running.wait_for_exit(10s) == 2
-    expect running.stderr() == "finish: nowhere/p: no such file or folder\n"
-  })
-}
-
-// A live race can't be sent again.
-test "a command that can't work says so before the first column" with scenarios {
-  out = each("new", "old", "/dev/null", "nowhere/p", "old/p", "folder", "denied", "/dev/tty")
-  options = each("", "--lanes 4", "--lanes 5", "--edges 0,5", "--lanes 1 --edges 0,4")
-  (command, input) = ("picture - -o {out} {options}", drawn_capture("004"))
-  with_tool(() => {
-    for name in ["old", "folder/other", "/dev/tty"] { write_file(name, "as it was") }
-    main_host().edit_disk(disk => { disk.denied = ["denied"] })
-
-    running = start_command(command)
-    running.type_bytes(input[..capture.header_size])
-    early_exit = running.wait_for_exit(10s)
-    expect read_file_bytes("new") is none and saved("old") == "as it was".bytes
-
-    whole = run_command(command, input: input)
-    expect early_exit == if whole.exit_code == 0 { none } else { whole.exit_code }
-    expect running.stderr() == whole.stderr
   })
 }
 
@@ -959,7 +641,7 @@ test "runners with a clear lane between them are never taken for one" (
   race = plain.covered_race(covered, threshold: 10, margin: 1 + margin / 3)
   with_tool(() => {
     printed = run_command("picture - -o p {race.options()} --all", input: race.capture())
-    times = Timetable.from_png(saved("p")) else panic("it has a timetable")
+    times = saved_times("p")
     expect printed.exit_code == 0 and printed.stderr == ""
     expect marks.parse(printed.stdout).map(mark => (mark.x, Int(mark.lane)))
       == torsos.sorted()
@@ -1121,27 +803,6 @@ test "without a start list, bibs and statuses mean nothing" with scenarios {
       == refused("-: lane 1's mark is confirmed more than once")
     expect run_command("results p -", input: "lane,x,confirmed\n1,DNF,yes\n")
       == refused("-: lane 1's mark has no whole number for its x")
-  })
-}
-
-const heat_list = """
-  bib,name,team,lane
-  61,Runner A,North,1
-  14,Runner B,,2
-  230,Runner C,"Harriers, East",3
-  8,Runner D,South,4
-  97,Runner E,North,5
-  45,Runner F,South,6
-
-  """
-
-// The demo race's picture is in p, and `heat_list` is in heat.
-fn with_heat(scene: fn()) {
-  with_tool(() => {
-    expect run_command("demo -o race") == CommandResult {}
-    expect run_command("picture race -o p") == CommandResult {}
-    write_file("heat", heat_list)
-    scene()
   })
 }
 
@@ -1405,91 +1066,11 @@ test "lanes that don't fit the capture are refused" with scenarios {
   })
 }
 
-test "whatever fails, the picture is the old one or the new one" with scenarios {
-  (source, input) = (each("in", "-"), numbered_capture(2, [1, 2]))
-  with_tool(() => {
-    write_file("in", input)
-    write_file("p", "the old picture")
-    check_all_or_nothing("picture {source} -o p", input: input)
-  })
-}
-
-test "a disk only needs room for the picture itself" with scenarios {
-  (color, spare) = (each("", "--color red"), each(-1, 0, 20_000, 60_000))
-  with_tool(() => {
-    write_file("in", numbered_capture(100, List.filled_by(255, i => u8(i))))
-    expect run_command("picture in -o roomy --threshold 0 {color}") == CommandResult {}
-    room = saved("roomy").size + spare
-    main_host().edit_disk(disk => { disk.free_bytes = room })
-    ended = run_command("picture in -o p --threshold 0 {color}")
-    if spare < 0 {
-      expect ended == CommandResult { exit_code: 2, stderr: "finish: p: the disk is full\n" }
-      expect read_file_bytes("p") is none
-    } else {
-      expect ended == CommandResult {} and saved("p") == saved("roomy")
-    }
-  })
-}
-
-test "a picture can be thrown away, but not saved in a missing folder" with scenarios {
-  with_tool(() => {
-    race = plain.any_race(1)
-    write_file("in", race.capture())
-    printed = run_command("picture in -o p {race.options()}")
-    expect_plain_answer(race, printed)
-    expect run_command("picture in -o /dev/null {race.options()}") == printed
-    expect run_command("picture in -o nowhere/p")
-      == CommandResult { exit_code: 2, stderr: "finish: nowhere/p: no such file or folder\n" }
-  })
-}
-
 test "help, and an output that can't be saved" with scenarios {
   with_tool(() => {
     expect run_command("--help").stdout.contains("usage")
     expect run_command("demo -o nowhere/race")
       == CommandResult { exit_code: 2, stderr: "finish: nowhere/race: no such file or folder\n" }
-  })
-}
-
-// The picture of `faint_green_capture` is in p, and a start list for its first two lanes in heat.
-fn with_green_picture(scene: fn()) {
-  options = "--color green --tolerance 5 --margin 1 --edges 3,2,1,0 --direction left"
-  with_tool(() => {
-    write_file("in", faint_green_capture())
-    expect run_command("picture in -o p {options}") == CommandResult {
-      stdout: "lane,x,confirmed,picture\n1,3,no,pca0f5eda\n2,12,no,pca0f5eda\n3,12,no,pca0f5eda\n",
-    }
-
-    write_file("heat", "bib,name,lane\n12,Runner A,1\n7,Runner B,2\n")
-    scene()
-  })
-}
-
-test "a gray picture has the green levels, and times from before the gun to past an hour"
-    with scenarios {
-  with_green_picture(() => {
-    expect helpers.decode_png(saved("p")).rows[2][2..7] == "ztttz".bytes
-    expect run_command("times p").stdout.lines() == [
-      "x,kind,counter,timestamp,seconds,missing",
-      "0,column,1,16777216,-0.016777216,",
-      "1,seam,,,,6",
-      "2,column,8,3603611779072,3603.578224640,",
-      "3,column,9,3603628556288,3603.595001856,",
-      "4,column,10,3603645333504,3603.611779072,",
-      "5,column,11,3603662110720,3603.628556288,",
-      "6,column,12,3603678887936,3603.645333504,",
-      "7,gap,,,,2",
-      "8,gap,,,,2",
-      "9,column,15,3603729219584,3603.695665152,",
-      "10,seam,,,,2",
-      "11,column,18,3603779551232,3603.745996800,",
-      "12,column,19,3603796328448,3603.762774016,",
-      "13,column,20,3603813105664,3603.779551232,",
-      "14,column,21,3603829882880,3603.796328448,",
-      "15,column,22,3603846660096,3603.813105664,",
-      "16,seam,,,,1",
-      "17,column,24,3603880214528,3603.846660096,",
-    ]
   })
 }
 
