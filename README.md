@@ -191,14 +191,14 @@ Each step of that is proved, but handing the work from one step or core to the n
 - `picture` never chooses 0 once it has found damage or growth, or has caught a signal. Noticing the growth and the signals, and exiting with the code that it chose, are only tested.
 - Nothing exits with 3 unless a picture was saved.
 
-**Proved, of the results by lane** (src/results.stet):
+**Proved, of the results by lane** (src/lane_results.stet):
 - Marks are accepted just if each confirmed one is on a real column, doesn't name another picture, isn't before the gun, and is its lane's only confirmed one.
 - Just the confirmed ones get a place, and each has the exact time of the column at its x.
 - A mark in an earlier column beats one in a later column, and marks tie just if they're in the same one. A place is one more than the number of faster finishers, and the fastest are listed first.
 - Rounding to hundredths never makes a time faster, and adds less than a hundredth.
 - The lanes that are picked for a warning are just those with an unconfirmed mark. Printing the warnings, once each and in order, is only tested.
 
-**Proved, of the results with a start list** (src/field.stet):
+**Proved, of the results with a start list** (src/field_results.stet):
 - Everyone on the list is in the results exactly once, and nobody else is.
 - A runner's time or status is that of their own confirmed mark, which has their bib or a lane that's theirs alone. Just those with no such mark are `PENDING`.
 - Marks are accepted just if each confirmed one is a listed runner's only confirmed one, doesn't name another picture, and is a status or on a real column from the gun on.

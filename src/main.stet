@@ -6,9 +6,10 @@ import tasks
 import ./capture { Damage, Header }
 import ./demo
 import ./ending { Ending }
-import ./field
 import ./field_marks
+import ./field_results
 import ./interrupt
+import ./lane_results
 import ./lanes
 import ./layout
 import ./marks { Mark }
@@ -331,13 +332,13 @@ fn print_results(picture_file: cli.File, marks_file: cli.FileOrDash, room: Room?
     fail Refusal { message: "{name}: {problem}" }
   }
 
-  placings = results.rank(times, id, given) catch bad {
+  placings = lane_results.rank(times, id, given) catch bad {
     fail Refusal { message: "{name}: lane {bad.runner}'s mark {bad.fault.message}" }
   }
 
-  io.write_stdout(results.report(placings, room))
+  io.write_stdout(lane_results.report(placings, room))
   placed = Set.of(placings.map(placing => placing.finish.runner))
-  for lane in results.unconfirmed_lanes(given) {
+  for lane in lane_results.unconfirmed_lanes(given) {
     if placed.has(lane) {
       io.print_error("finish: lane {lane} also has a mark that isn't confirmed")
     } else {
@@ -367,7 +368,7 @@ fn print_field_results(
     fail Refusal { message: "{marks_name}: {bad.message}" }
   }
 
-  standings = field.rank(times, id, list, given) catch bad {
+  standings = field_results.rank(times, id, list, given) catch bad {
     fail Refusal { message: "{marks_name}: {bad.message()}" }
   }
 

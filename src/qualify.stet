@@ -45,25 +45,3 @@ pub fn tie_warning(placings: [Placing], room: Room, numbers: Str) -> Text? {
   prize = if spare == 1 { "Q" } else { "{spare} Qs" }
   "{numbers} {listed} tie for the last {prize}, so none of them has one"
 }
-
-// The results' last column. Its heading and cells begin with their comma, or are nothing at all.
-pub type Column = absent | q_for_first(rows: Size)
-
-pub fn Column.new(placings: [Placing], room: Room?) -> Column {
-  proved require are_fastest_first(placings)
-
-  if room is some(given) { :q_for_first(count(placings, given)) } else { :absent }
-}
-
-pub fn Column.heading(self) -> Str {
-  if self is :absent { "" } else { ",qualified" }
-}
-
-pub fn Column.empty_cell(self) -> Str {
-  if self is :absent { "" } else { "," }
-}
-
-// `row` counts the finishers from 0.
-pub fn Column.cell(self, row: Size) -> Str {
-  if self is :q_for_first(rows) and row < rows { ",Q" } else { @empty_cell() }
-}

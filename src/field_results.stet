@@ -1,8 +1,10 @@
-// Gives everyone on a start list a place or a status.
+// The results with a start list, in which everyone on it has a place or a status.
+import ./clock { exact_seconds, official_time }
 import ./field_marks { FieldMark, Owner, Ruling, Status }
 import ./marks { Bib }
 import ./qualify { Room }
 import ./results { Finish, Placing, are_fastest_first, is_timed_by }
+import ./results_table { ResultsTable }
 import ./start_list { StartList, has_lane }
 import ./timetable { Timetable, falls, rises }
 
@@ -271,25 +273,25 @@ fn quoted(cell: Str) -> Text {
   "\"{cell.replace("\"", "\"\"")}\""
 }
 
-// The cells under `bib,name,team`.
-fn runner_cells(list: StartList, bib: Bib) -> Text {
+fn name_and_team_cells(list: StartList, bib: Bib) -> (Text, Text) {
   runner = list.runners.get(bib) else panic("only listed runners are ranked")
-  "{bib},{quoted(runner.name)},{quoted(runner.team)}"
+  (quoted(runner.name), quoted(runner.team))
 }
 
 pub fn Standings.report(self, list: StartList, room: Room? = none) -> Text {
   proved require are_fastest_first(@placings)
 
-  qualified = qualify.Column.new(@placings, room)
-  var text = "place,bib,name,team,time,seconds,x,status{qualified.heading()}\n"
-  for row, Placing { place, finish } in @placings {
-    runner = runner_cells(list, finish.runner)
-    text.add("{place},{runner},{finish.time_cells()},{qualified.cell(row)}\n")
+  var rows = ResultsTable.new("place,bib,name,team,time,seconds,x,status", @placings, room)
+  for Placing { place, finish } in @placings {
+    (name, team) = name_and_team_cells(list, finish.runner)
+    (time, seconds) = (official_time(finish.elapsed), exact_seconds(finish.elapsed))
+    rows.add_row("{place},{finish.runner},{name},{team},{time},{seconds},{finish.x},")
   }
 
   for Unplaced { bib, status } in @unplaced {
-    text.add(",{runner_cells(list, bib)},,,,{status.label}{qualified.empty_cell()}\n")
+    (name, team) = name_and_team_cells(list, bib)
+    rows.add_row(",{bib},{name},{team},,,,{status.label}")
   }
 
-  text
+  rows.into_text()
 }

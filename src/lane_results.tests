@@ -1,5 +1,6 @@
 import ./capture { Stamp }
 import ./png
+import ./results { Fault }
 import ./timetable { Slot }
 
 fn column(time: u64) -> Slot { :column(Stamp { counter: time, time }) }

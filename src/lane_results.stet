@@ -1,0 +1,147 @@
+// The results without a start list, in which a runner goes by their lane.
+import ./clock { exact_seconds, official_time }
+import ./marks { Lane, Mark }
+import ./qualify { Room }
+import ./results { BadMark, Finish, Placing, are_fastest_first, is_timed_by }
+import ./results_table { ResultsTable }
+import ./timetable { Timetable, falls, rises }
+
+spec fn confirms(mark: Mark, finish: Finish) -> Bool {
+  mark.confirmed is :yes and mark.lane == finish.runner and mark.x == finish.x
+}
+
+// The mark is on a real column of this picture, which wasn't taken before the gun.
+spec fn is_good(mark: Mark, times: Timetable, picture_id: Str) -> Bool {
+  (mark.picture is none or mark.picture == picture_id)
+    and mark.x is some(x)
+    and times.slots.get(x) is some(:column(stamp))
+    and stamp.time >= times.gun
+}
+
+// Each confirmed mark is good, and no lane has two.
+spec fn are_acceptable(marks: [Mark], times: Timetable, picture_id: Str) -> Bool {
+  every at, mark in marks {
+    if mark.confirmed is :yes {
+      is_good(mark, times, picture_id) and every before in 0..at {
+        marks[before].confirmed is :no or marks[before].lane != mark.lane
+      }
+    }
+  }
+}
+
+fn confirmed_finishes(times: Timetable, picture_id: Str, marks: [Mark]) -> List<Finish> {
+  claim succeeds == are_acceptable(marks, times, picture_id)
+  claim if succeeds { result.size == marks.count(mark => mark.confirmed is :yes) }
+  claim if succeeds {
+    every finish in result {
+      is_timed_by(finish, times) and marks.any(mark => confirms(mark, finish))
+    }
+  }
+
+  claim if succeeds {
+    every mark in marks {
+      if mark.confirmed is :yes { result.any(finish => confirms(mark, finish)) }
+    }
+  }
+
+  var finishes = List<Finish>(), lanes = Set<Int>()
+  for at, mark in marks {
+    invariant every lane in lanes {
+      any i in 0..at { marks[i].confirmed is :yes and marks[i].lane == lane }
+    }
+
+    if mark.confirmed is :no { continue }
+    lane = mark.lane
+    if mark.picture is some(id) and id != picture_id {
+      fail BadMark { runner: lane, fault: :other_picture }
+    }
+
+    if lanes.has(lane) { fail BadMark { runner: lane, fault: :repeated } }
+    x = mark.x else fail BadMark { runner: lane, fault: :no_x }
+    finishes.push(results.finish_at(times, lane, x))
+    lanes.add(lane)
+  }
+
+  finishes
+}
+
+// One bad mark fails them all, since leaving a runner out would change the others' places.
+pub fn rank(times: Timetable, picture_id: Str, marks: [Mark]) -> List<Placing> {
+  proved require rises(times.slots) or falls(times.slots)
+
+  // Good marks are accepted, and no others.
+  claim succeeds == are_acceptable(marks, times, picture_id)
+
+  // Only a confirmed mark gets a place, and its time is that of the column that was marked.
+  claim if succeeds {
+    every placing in result {
+      is_timed_by(placing.finish, times) and marks.any(mark => confirms(mark, placing.finish))
+    }
+  }
+
+  // No confirmed runner is left out, or placed twice.
+  claim if succeeds { result.size == marks.count(mark => mark.confirmed is :yes) }
+  claim if succeeds {
+    every mark in marks {
+      if mark.confirmed is :yes { result.any(placing => confirms(mark, placing.finish)) }
+    }
+  }
+
+  // The fastest come first, and a place is one more than the number of faster runners.
+  claim if succeeds { are_fastest_first(result) }
+  claim if succeeds {
+    every a in result {
+      a.place == 1 + result.count(b => b.finish.elapsed < a.finish.elapsed)
+    }
+  }
+
+  // Marks in the same column tie, and one runner beats another just when their time is earlier.
+  claim if succeeds {
+    every a in result {
+      every b in result {
+        (a.place < b.place) == (a.finish.elapsed < b.finish.elapsed)
+          and if a.finish.x == b.finish.x { a.place == b.place }
+      }
+    }
+  }
+
+  // A mark that's nearer the winner's end beats one that's farther, so no other marks tie.
+  claim if succeeds {
+    every a in result {
+      every b in result {
+        (if rises(times.slots) { (a.place < b.place) == (a.finish.x < b.finish.x) })
+          and (if falls(times.slots) { (a.place < b.place) == (a.finish.x > b.finish.x) })
+      }
+    }
+  }
+
+  results.give_places(confirmed_finishes(times, picture_id, marks))
+}
+
+// The lanes that have an unconfirmed mark, in the order of their first marks of either kind.
+pub fn unconfirmed_lanes(marks: [Mark]) -> List<Lane> {
+  claim every mark in marks {
+    if mark.confirmed is :no { result.has(mark.lane) }
+  }
+
+  claim every lane in result {
+    marks.any(mark => mark.lane == lane and mark.confirmed is :no)
+  }
+
+  var lanes = Set<Lane>()
+  for mark in marks { lanes.add(mark.lane) }
+  unconfirmed = Set.of(marks.filter(mark => mark.confirmed is :no).map(mark => mark.lane))
+  lanes.keys().filter(lane => unconfirmed.has(lane))
+}
+
+pub fn report(placings: [Placing], room: Room? = none) -> Text {
+  proved require are_fastest_first(placings)
+
+  var rows = ResultsTable.new("place,lane,time,seconds,x", placings, room)
+  for Placing { place, finish } in placings {
+    (time, seconds) = (official_time(finish.elapsed), exact_seconds(finish.elapsed))
+    rows.add_row("{place},{finish.runner},{time},{seconds},{finish.x}")
+  }
+
+  rows.into_text()
+}
