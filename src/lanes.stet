@@ -1,7 +1,6 @@
-// Suggests where each lane's runner arrives. These are only guesses, for an official to confirm.
+// Watches each lane for what arrives in it. suggestions.stet turns that into rows of marks.
 import ./activity { group_rows }
-import ./capture { Header, Stamp }
-import ./clock { exact_seconds }
+import ./capture { Stamp }
 import ./layout { Column }
 
 // Something is *passing* while it covers this much of a lane's rows.
@@ -110,20 +109,20 @@ inline fn Watch.end_pass(edit self) {
 // positions of the lanes in which something was passing throughout.
 data Seam { end: Size, never_clear: Set<Size> }
 
-// Sees the picture's columns in order of time, and passes over those from before `earliest`. Unless
-// it `finds_all`, it leaves each lane at its first arrival.
+// Sees the picture's columns in order of time, and passes over those from before `earliest`. It
+// stops watching a lane that has had `most_arrivals`.
 pub type Spotter {
   watches: List<Watch>,
   narrowest: Rows?,
   earliest: i128,
-  finds_all: Bool,
+  most_arrivals: Int,
   seen_at: u64 = 0,
   seams: Deque<Seam> = Deque(),  // those that `see` has yet to reach
 }
 
-pub fn Spotter.new(lanes: [Rows], earliest: i128, finds_all: Bool) -> Spotter {
+pub fn Spotter.new(lanes: [Rows], earliest: i128, most_arrivals: Int) -> Spotter {
   watches = lanes.map(rows => Watch { rows })
-  Spotter { watches, narrowest: lanes.min_by(rows => rows.size()), earliest, finds_all }
+  Spotter { watches, narrowest: lanes.min_by(rows => rows.size()), earliest, most_arrivals }
 }
 
 // Whether a column with this activity has to bring its `changed` rows to `see`.
@@ -168,9 +167,8 @@ pub fn Spotter.see(edit self, column: Column) {
   }
 
   @seen_at = column.stamp.time
-  most_arrivals = if @finds_all { Int.max_value() } else { 1 }
   for edit watch in @watches {
-    if watch.arrivals.size < most_arrivals { watch.see(column) }
+    if watch.arrivals.size < @most_arrivals { watch.see(column) }
   }
 }
 
@@ -178,48 +176,4 @@ pub fn Spotter.see(edit self, column: Column) {
 pub fn Spotter.finish(take self) -> List<List<Arrival>> {
   for edit watch in @watches { watch.end_pass() }
   @watches.map(watch => watch.arrivals)
-}
-
-// A line for each lane whose first arrival stayed too long.
-pub fn warnings(arrivals: [List<Arrival>], header: Header) -> List<Text> {
-  var lines = List<Text>()
-  for i, in_lane in arrivals {
-    [:unclear(first, _), ..] = in_lane else continue
-    from = exact_seconds(header.elapsed_at(first))
-    lines.push("lane {i + 1} isn't clear from {from}, so it has no suggestion")
-  }
-
-  lines
-}
-
-// A line for each thing that stayed too long, earliest first and then by lane.
-pub fn all_warnings(arrivals: [List<Arrival>], header: Header) -> List<Text> {
-  var stays = List<(i128, Int, i128)>()
-  for i, in_lane in arrivals {
-    for arrival in in_lane {
-      :unclear(first, lasted_ns) = arrival else continue
-      from = header.elapsed_at(first)
-      stays.push((from, i + 1, from + i128(lasted_ns)))
-    }
-  }
-
-  stays.sort()
-  stays.map(((from, lane, to)) => {
-    "lane {lane} isn't clear from {exact_seconds(from)} to {exact_seconds(to)}"
-  })
-}
-
-pub data Sighting { lane: Int, torso: Stamp }
-
-// Every runner, earliest first and then by lane.
-pub fn all_runners(arrivals: [List<Arrival>]) -> List<Sighting> {
-  var runners = List<Sighting>()
-  for i, in_lane in arrivals {
-    for arrival in in_lane {
-      if arrival is :runner(torso) { runners.push(Sighting { lane: i + 1, torso }) }
-    }
-  }
-
-  runners.sort_by(runner => (runner.torso.time, runner.lane))
-  runners
 }

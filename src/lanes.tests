@@ -24,7 +24,7 @@ fn arrival_in(covered: [Int], gap_at: Int = 0, dropped: u64 = 0) -> Int? {
     Stamp { counter, time: counter * 1_000_000 }
   })
 
-  var spotter = Spotter.new([Rows { top: 0, bottom: 30 }], 0, finds_all: false)
+  var spotter = Spotter.new([Rows { top: 0, bottom: 30 }], 0, most_arrivals: 1)
   for at, rows in covered {
     changed: List<u32> = if spotter.needs_rows(rows) { [(u32(1) << rows) - 1] } else { [] }
     dropped_before = if at == gap_at { dropped } else { 0 }

@@ -12,7 +12,7 @@ import ./interrupt
 import ./lane_results
 import ./lanes
 import ./layout
-import ./marks { Mark }
+import ./marks
 import ./picture { Direction, Look, Picture, TooWide }
 import ./pixels { Color }
 import ./png
@@ -26,6 +26,7 @@ import ./shorten { Margin }
 import ./start_list { StartList }
 import ./stream
 import ./strip { Finished, Settings, Strip }
+import ./suggestions { Scope, Suggestions }
 import ./timetable { Timetable }
 
 // Makes finish pictures from a race camera's columns, and reads times from an official's marks.
@@ -97,6 +98,10 @@ fn read_opening(edit reader: io.Reader, header: Header) {
   }
 }
 
+fn PictureOptions.scope(self) -> Scope {
+  if @all { :every_runner } else { :first_in_lane }
+}
+
 fn chosen_lanes(options: PictureOptions, height: Size) -> List<lanes.Rows> {
   if options.lanes is some(count) {
     return lanes.even(count, height)
@@ -119,7 +124,7 @@ fn chosen_settings(options: PictureOptions, height: Size) -> Settings {
     margin: options.margin,
     lanes: chosen_lanes(options, height),
     after: options.after,
-    finds_all: options.all,
+    scope: options.scope(),
   }
 }
 
@@ -172,11 +177,7 @@ fn read_capture(
 }
 
 // Returns the picture, the head of its file and the suggested marks.
-fn compose(
-  take finished: Finished,
-  look: Look,
-  suggests_all: Bool,
-) -> (Picture, List<u8>, List<Mark>) {
+fn compose(take finished: Finished, look: Look, scope: Scope) -> (Picture, List<u8>, Suggestions) {
   // The times that are saved are those of every kept column, with its gap and seam.
   spec slots = layout.laid_out((old finished).layout.columns)
   claim if succeeds {
@@ -200,17 +201,11 @@ fn compose(
   }
 
   id = timetable.picture_id(head) else panic("the head was just made")
-  suggested = if suggests_all {
-    picture.suggest_all(times, id, arrivals)
-  } else {
-    picture.suggest(times, id, arrivals)
-  }
-
-  (made, head, suggested)
+  (made, head, suggestions.make(scope, arrivals, header, times, id))
 }
 
 // What there is to tell once a picture is saved.
-data Findings { ending: Ending, suggested: List<Mark>, lane_warnings: List<Text> }
+data Findings { ending: Ending, suggested: Suggestions }
 
 // Reads the capture and saves its picture.
 fn develop(
@@ -225,16 +220,10 @@ fn develop(
 
   has_grown = file is some(opened) and reader.size() is some(size) and opened.size() > size
   ended = Ending { ..finished.ending, has_grown }
-  lane_warnings = if options.all {
-    lanes.all_warnings(finished.arrivals, finished.header)
-  } else {
-    lanes.warnings(finished.arrivals, finished.header)
-  }
-
   look = Look { direction: options.direction, color: options.color }
-  (made, head, suggested) = compose(finished, look, options.all)
+  (made, head, suggested) = compose(finished, look, options.scope())
   save.picture(options.out.path(), made, head, panels)
-  Findings { ending: ended, suggested, lane_warnings }
+  Findings { ending: ended, suggested }
 }
 
 // Returns the exit code.
@@ -272,11 +261,8 @@ fn make_picture(source: cli.FileOrDash, options: PictureOptions) -> u8 {
   }
 
   if is_interrupted { found.ending.interrupt() }
-  for warning in found.ending.warnings(source.text()) + found.lane_warnings { warn(warning) }
-  if has_lanes {
-    io.write_stdout(marks.text(found.suggested, has_bibs: options.all))
-  }
-
+  for warning in found.ending.warnings(source.text()) + found.suggested.warnings { warn(warning) }
+  if has_lanes { io.write_stdout(found.suggested.csv) }
   if found.ending.is_whole() { 0 } else { 3 }
 }
 

@@ -53,21 +53,10 @@ pub fn parse(text: Str) -> List<Mark> {
   })
 }
 
-// With `has_bibs`, an empty column for them comes first.
-pub fn text(marks: [Mark], has_bibs: Bool = false) -> Text {
-  var out = "{if has_bibs { "bib," } else { "" }}lane,x,confirmed,picture\n"
-  for mark in marks {
-    if has_bibs { out.add(",") }
-    x = if mark.x is some(known) { "{known}" } else { "" }
-    out.add("{mark.lane},{x},{mark.confirmed.name},{mark.picture else ""}\n")
-  }
-
-  out
-}
-
 test "marks read back" (lane: Lane, x: Int?, confirmed: Answer) {
   mark = Mark { lane, x, confirmed, picture: "p0123abcd" }
-  expect parse(text([mark])) == [mark]
+  x_cell = if x is some(known) { "{known}" } else { "" }
+  expect parse("lane,x,confirmed,picture\n{lane},{x_cell},{confirmed.name},p0123abcd\n") == [mark]
 }
 
 test "columns are found by name, and the picture is optional" {

@@ -4,10 +4,7 @@ part proofs/picture
 
 import io
 import ./adler { Adler }
-import ./capture { Stamp }
-import ./lanes { Arrival }
 import ./layout { Layout }
-import ./marks { Mark }
 import ./pixels { Color, band_rows, band_size, plane }
 import ./png
 import ./ruler { Ruler }
@@ -36,35 +33,6 @@ pub fn timetable_of(gun: u64, take layout: Layout, direction: Direction) -> Time
   var slots = layout.into_slots()
   if direction is :right { slots.reverse() }
   Timetable { gun, slots }
-}
-
-// Returns an unconfirmed mark for each lane, which has no x unless its first arrival is a runner.
-pub fn suggest(times: Timetable, id: Str, arrivals: [List<Arrival>]) -> List<Mark> {
-  List.filled_by(arrivals.size, i => {
-    x: Int? = match arrivals[i].first() {
-      some(:runner(stamp)) => times.slots.find(:column(stamp)) else panic("it was kept")
-      none | some(:unclear(_, _)) => none
-    }
-
-    Mark { lane: i + 1, x, confirmed: :no, picture: id }
-  })
-}
-
-// Returns an unconfirmed mark for every runner, earliest first and then by lane.
-pub fn suggest_all(times: Timetable, id: Str, arrivals: [List<Arrival>]) -> List<Mark> {
-  runners = lanes.all_runners(arrivals)
-
-  // One pass finds them all, since a search for each would be slow with a large field.
-  torsos = Set.of(runners.map(runner => runner.torso))
-  var xs = Map<Stamp, Int>()
-  for x, slot in times.slots {
-    if slot is :column(stamp) and torsos.has(stamp) { xs[stamp] = x }
-  }
-
-  runners.map(runner => {
-    x = xs.get(runner.torso) else panic("it was kept")
-    Mark { lane: runner.lane, x, confirmed: :no, picture: id }
-  })
 }
 
 // `height` leaves out the ruler. A Picture doesn't keep its timetable, which takes megabytes.

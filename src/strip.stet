@@ -9,21 +9,21 @@ import ./layout { Column, Layout }
 import ./panel { Plan, Source }
 import ./pixels
 import ./shorten { Margin, Shortener }
+import ./suggestions { Scope }
 import ./timetable { is_before }
 
 // The background follows the light once in this many empty columns. That's several levels a second
 // at a usual line rate.
 const follow_interval = 256
 
-// Nothing is suggested sooner than `after` the gun, and only a lane's first runner unless
-// `finds_all`.
+// Nothing is suggested sooner than `after` the gun.
 pub data Settings {
   tolerance: u8,
   threshold: Size,
   margin: Margin,
   lanes: List<lanes.Rows>,
   after: Duration,
-  finds_all: Bool = false,
+  scope: Scope = :first_in_lane,
 }
 
 pub type Strip {
@@ -150,7 +150,7 @@ pub fn Strip.new(header: Header, settings: Settings, opening: [u8]) -> Strip {
     spotter: Spotter.new(
       settings.lanes,
       i128(header.gun) + i128(settings.after.micros()) * 1000,
-      settings.finds_all,
+      settings.scope.most_arrivals,
     ),
   }
 }
