@@ -1,7 +1,7 @@
 // The results with a start list, in which everyone on it has a place or a status.
 import ./clock { exact_seconds, official_time }
-import ./field_marks { FieldMark, Owner, Ruling, Status }
-import ./marks { Bib }
+import ./marks { FieldMark, Owner, Ruling, Status }
+import ./numbers { Bib }
 import ./qualify { Room }
 import ./results { Finish, Placing, are_fastest_first, is_timed_by }
 import ./results_table { ResultsTable }
@@ -23,7 +23,8 @@ pub fn BadFieldMark.message(self) -> Text {
     :of_runner(_, fault) => fault.message
   }
 
-  "{@mark.owner.mark_name()} {problem}, on line {@mark.line}"
+  line = @mark.line else panic("a field's marks are read with their lines")
+  "{@mark.owner.mark_name()} {problem}, on line {line}"
 }
 
 // What a confirmed mark gives its runner.

@@ -12,7 +12,7 @@ fn sample() -> Timetable {
 
 fn printed(list_text: Str, marks_text: Str, room: Room? = none) -> Text {
   list = StartList.parse(list_text)
-  rank(sample(), "this", list, field_marks.parse(marks_text)).report(list, room)
+  rank(sample(), "this", list, marks.parse_for_field(marks_text)).report(list, room)
 }
 
 test "a name or a team is quoted only if it holds a comma, a quote or a line break" {

@@ -1,35 +1,36 @@
 // The results without a start list, in which a runner goes by their lane.
 import ./clock { exact_seconds, official_time }
-import ./marks { Lane, Mark }
+import ./marks { LaneMark }
+import ./numbers { Lane }
 import ./qualify { Room }
 import ./results { BadMark, Finish, Placing, are_fastest_first, is_timed_by }
 import ./results_table { ResultsTable }
 import ./timetable { Timetable, falls, rises }
 
-spec fn confirms(mark: Mark, finish: Finish) -> Bool {
-  mark.confirmed is :yes and mark.lane == finish.runner and mark.x == finish.x
+spec fn confirms(mark: LaneMark, finish: Finish) -> Bool {
+  mark.confirmed is :yes and mark.owner == finish.runner and mark.reading == :x(finish.x)
 }
 
 // The mark is on a real column of this picture, which wasn't taken before the gun.
-spec fn is_good(mark: Mark, times: Timetable, picture_id: Str) -> Bool {
+spec fn is_good(mark: LaneMark, times: Timetable, picture_id: Str) -> Bool {
   (mark.picture is none or mark.picture == picture_id)
-    and mark.x is some(x)
+    and mark.reading is :x(x)
     and times.slots.get(x) is some(:column(stamp))
     and stamp.time >= times.gun
 }
 
 // Each confirmed mark is good, and no lane has two.
-spec fn are_acceptable(marks: [Mark], times: Timetable, picture_id: Str) -> Bool {
+spec fn are_acceptable(marks: [LaneMark], times: Timetable, picture_id: Str) -> Bool {
   every at, mark in marks {
     if mark.confirmed is :yes {
       is_good(mark, times, picture_id) and every before in 0..at {
-        marks[before].confirmed is :no or marks[before].lane != mark.lane
+        marks[before].confirmed is :no or marks[before].owner != mark.owner
       }
     }
   }
 }
 
-fn confirmed_finishes(times: Timetable, picture_id: Str, marks: [Mark]) -> List<Finish> {
+fn confirmed_finishes(times: Timetable, picture_id: Str, marks: [LaneMark]) -> List<Finish> {
   claim succeeds == are_acceptable(marks, times, picture_id)
   claim if succeeds { result.size == marks.count(mark => mark.confirmed is :yes) }
   claim if succeeds {
@@ -47,17 +48,17 @@ fn confirmed_finishes(times: Timetable, picture_id: Str, marks: [Mark]) -> List<
   var finishes = List<Finish>(), lanes = Set<Int>()
   for at, mark in marks {
     invariant every lane in lanes {
-      any i in 0..at { marks[i].confirmed is :yes and marks[i].lane == lane }
+      any i in 0..at { marks[i].confirmed is :yes and marks[i].owner == lane }
     }
 
     if mark.confirmed is :no { continue }
-    lane = mark.lane
+    lane = mark.owner
     if mark.picture is some(id) and id != picture_id {
       fail BadMark { runner: lane, fault: :other_picture }
     }
 
     if lanes.has(lane) { fail BadMark { runner: lane, fault: :repeated } }
-    x = mark.x else fail BadMark { runner: lane, fault: :no_x }
+    :x(x) = mark.reading else fail BadMark { runner: lane, fault: :no_x }
     finishes.push(results.finish_at(times, lane, x))
     lanes.add(lane)
   }
@@ -66,7 +67,7 @@ fn confirmed_finishes(times: Timetable, picture_id: Str, marks: [Mark]) -> List<
 }
 
 // One bad mark fails them all, since leaving a runner out would change the others' places.
-pub fn rank(times: Timetable, picture_id: Str, marks: [Mark]) -> List<Placing> {
+pub fn rank(times: Timetable, picture_id: Str, marks: [LaneMark]) -> List<Placing> {
   proved require rises(times.slots) or falls(times.slots)
 
   // Good marks are accepted, and no others.
@@ -119,18 +120,18 @@ pub fn rank(times: Timetable, picture_id: Str, marks: [Mark]) -> List<Placing> {
 }
 
 // The lanes that have an unconfirmed mark, in the order of their first marks of either kind.
-pub fn unconfirmed_lanes(marks: [Mark]) -> List<Lane> {
+pub fn unconfirmed_lanes(marks: [LaneMark]) -> List<Lane> {
   claim every mark in marks {
-    if mark.confirmed is :no { result.has(mark.lane) }
+    if mark.confirmed is :no { result.has(mark.owner) }
   }
 
   claim every lane in result {
-    marks.any(mark => mark.lane == lane and mark.confirmed is :no)
+    marks.any(mark => mark.owner == lane and mark.confirmed is :no)
   }
 
   var lanes = Set<Lane>()
-  for mark in marks { lanes.add(mark.lane) }
-  unconfirmed = Set.of(marks.filter(mark => mark.confirmed is :no).map(mark => mark.lane))
+  for mark in marks { lanes.add(mark.owner) }
+  unconfirmed = Set.of(marks.filter(mark => mark.confirmed is :no).map(mark => mark.owner))
   lanes.keys().filter(lane => unconfirmed.has(lane))
 }
 

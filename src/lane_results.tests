@@ -1,11 +1,14 @@
 import ./capture { Stamp }
+import ./marks { Reading }
 import ./png
 import ./results { Fault }
 import ./timetable { Slot }
 
 fn column(time: u64) -> Slot { :column(Stamp { counter: time, time }) }
 
-fn confirmed(lane: Lane, x: Int?) -> Mark { Mark { lane, x, confirmed: :yes } }
+fn confirmed(lane: Lane, x: Int) -> LaneMark {
+  LaneMark { owner: lane, reading: :x(x), confirmed: :yes }
+}
 
 fn sample() -> Timetable {
   Timetable { gun: 10, slots: [column(9), column(10), :gap(1), column(12), :seam(5), column(18)] }
@@ -15,7 +18,7 @@ fn id_of(times: Timetable) -> Text {
   timetable.picture_id(png.head(times.slots.size, 1, :rgb, times.encode())) else panic("it's whole")
 }
 
-fn ranked(times: Timetable, marks: [Mark]) -> List<Placing> { rank(times, id_of(times), marks) }
+fn ranked(times: Timetable, marks: [LaneMark]) -> List<Placing> { rank(times, id_of(times), marks) }
 
 test "a confirmed mark has to be on a real column after the gun" {
   for (x, fault) in [
@@ -28,7 +31,8 @@ test "a confirmed mark has to be on a real column after the gun" {
     expect ranked(sample(), [confirmed(1, 1), confirmed(2, x)]) fails BadMark { runner: 2, fault }
   }
 
-  expect ranked(sample(), [confirmed(1, none)]) fails BadMark { runner: 1, fault: :no_x }
+  without_x = LaneMark { owner: 1, reading: each(Reading.remark, :status(:dnf)), confirmed: :yes }
+  expect ranked(sample(), [without_x]) fails BadMark { runner: 1, fault: :no_x }
 }
 
 test "a lane is confirmed once, and on this picture" {
@@ -37,7 +41,7 @@ test "a lane is confirmed once, and on this picture" {
     fault: :repeated,
   }
 
-  mark = Mark { ..confirmed(1, 1), picture: id_of(sample()) }
+  mark = LaneMark { ..confirmed(1, 1), picture: id_of(sample()) }
   expect ranked(sample(), [mark]).size == 1
   mirrored = Timetable { ..sample(), slots: sample().slots.reversed() }
   expect ranked(mirrored, [mark]) fails BadMark { runner: 1, fault: :other_picture }
@@ -45,8 +49,8 @@ test "a lane is confirmed once, and on this picture" {
 
 test "unconfirmed marks count for nothing, wherever they are" {
   given = [
-    Mark { lane: 1, x: 1, confirmed: :no },
-    Mark { lane: 2, x: 99, confirmed: :no },
+    LaneMark { owner: 1, reading: :x(1), confirmed: :no },
+    LaneMark { owner: 2, reading: :x(99), confirmed: :no },
     confirmed(2, 5),
   ]
   expect report(ranked(sample(), given)) == "place,lane,time,seconds,x\n1,2,0.01,0.000000008,5\n"

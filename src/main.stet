@@ -6,7 +6,6 @@ import tasks
 import ./capture { Damage, Header }
 import ./demo
 import ./ending { Ending }
-import ./field_marks
 import ./field_results
 import ./interrupt
 import ./lane_results
@@ -20,7 +19,6 @@ import ./qualify { Room }
 import ./results { BadMark, Placing }
 import ./save { WouldOverwriteCapture }
 import ./scan
-import ./sheet { BadSheet }
 import ./shelf { Shelf }
 import ./shorten { Margin }
 import ./start_list { StartList }
@@ -313,10 +311,7 @@ fn print_results(picture_file: cli.File, marks_file: cli.FileOrDash, room: Room?
   (times, id) = read_timetable(picture_file)
   name = marks_file.text()
   text = read_text(marks_file.path(), name)
-  given = marks.parse(text) catch e {
-    problem = if e is BadSheet(bad) { bad.message } else { "{e}" }
-    fail Refusal { message: "{name}: {problem}" }
-  }
+  given = marks.parse_by_lane(text) catch bad { fail Refusal { message: "{name}: {bad.message}" } }
 
   placings = lane_results.rank(times, id, given) catch bad {
     fail Refusal { message: "{name}: lane {bad.runner}'s mark {bad.fault.message}" }
@@ -350,7 +345,7 @@ fn print_field_results(
     fail Refusal { message: "{list_name}: {bad.message}" }
   }
 
-  given = field_marks.parse(marks_text) catch bad {
+  given = marks.parse_for_field(marks_text) catch bad {
     fail Refusal { message: "{marks_name}: {bad.message}" }
   }
 

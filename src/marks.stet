@@ -1,113 +1,121 @@
 // The marks file: CSV that the official fills in, with a row for each lane or runner.
+//
+// It's read by `parse_by_lane` without a start list, and by `parse_for_field` with one. Both refuse
+// ditto marks, and ignore capitals, spaces around a plain cell, blank rows and other columns. They
+// differ in these ways, which users can see:
+//
+//                                       by lane                for a field
+//   A mark belongs to                   its lane               its bib, if there's such a column
+//   Spaces around a quoted cell         are refused            are dropped
+//   A row of only spaces and commas     is refused             is skipped
+//   An empty row that comes first,
+//     or has too few or too many cells  is refused             is skipped
+//   Headings such as "x" and " x"       refuse the first mark  refuse the file, even with no marks
+//   Errors are worded by                the csv package        this module and sheet.stet
+//   Rows' lengths are checked           as each mark is read   before any mark is read
 import csv
-import ./sheet
+import ./numbers { Bib, Lane, number_from_one, whole_number }
+import ./sheet { BadSheet, Row, Sheet }
 
-pub type Lane = Int where it >= 1
-pub type Bib = Int where it >= 1
 pub type Answer = yes | no
 
-// `picture` is the id of the picture that `x` was read from, and may be left out.
-pub data Mark { lane: Lane, x: Int?, confirmed: Answer, picture: Text? = none }
-
-// A mark as it's written. Its `x` may be a remark, such as DNF.
-data Row { lane: Lane, x: Text, confirmed: Answer, picture: Text? = none }
-
-Row is csv.Csv
-
-// Some programs write 12 as 12.0.
-pub fn whole_number(cell: Str) -> Int? {
-  (whole, fraction) = cell.cut('.')
-  if (fraction else "").bytes.all(digit => digit == '0') { whole.to_int() } else { none }
+// Why a runner has no place, in the order of the results.
+pub table Status | label: Str {
+  dnf            | "DNF"
+  dq             | "DQ"
+  dns            | "DNS"
+  pending        | "PENDING"
 }
 
-// Reads a bib or a lane.
-pub fn number_from_one(cell: Str) -> Bib? {
-  if cell.ends_with(".") { return none }
-  Bib.of(try whole_number(cell))
-}
+// A status that a mark can give.
+pub type Ruling = Status where it is not :pending
 
-// `csv.decode` refuses any two columns of one name, so this renames the repeats that aren't read.
-// `lower` has no capitals, so a new name can't be taken.
-fn rename_ignored_repeats(take lower: Text) -> Text {
-  var reader = csv.reader(lower, ','), seen = Set<Text>(), changes = List<csv.Change>()
-  if not reader.next() { return lower }
-  read_names = csv.column_names<Row>()
-  for at, name in reader.row {
-    if seen.has(name) and not read_names.has(name.trim_chars(sheet.spaces)) {
-      changes.push(:set(reader.row_number, at, "Column {at + 1}: {name}"))
-    }
+// What's in a mark's x cell.
+pub type Reading = x(Int) | status(Ruling) | remark
 
-    if not name.is_empty() { seen.add(name) }
+// Whose a mark says it is, with a start list. `no_bib` has a cell that's empty or can't be a bib.
+pub type Owner = bib(Bib) | lane(Lane) | no_bib(cell: Text)
+
+// What a message calls this owner's mark.
+pub fn Owner.mark_name(self) -> Text {
+  match self {
+    :bib(bib) => "bib {bib}'s mark"
+    :lane(lane) => "lane {lane}'s mark"
+    :no_bib(cell) => if cell.is_empty() { "a mark" } else { "bib {cell}'s mark" }
   }
-
-  if changes.is_empty() { return lower }
-  csv.with_changes(lower, csv.Writer.for_programs(','), changes)
 }
 
-// Capitals are ignored. Otherwise a `Picture` column would be passed over, and its ids not checked.
-pub fn parse(text: Str) -> List<Mark> {
-  sheet.refuse_dittos(text)
-  options = csv.RecordOptions { allow_missing: ["picture"], trim_cells: true }
-  csv.decode<Row>(rename_ignored_repeats(text.lower_ascii()), ',', options).map(row => {
-    Mark { lane: row.lane, x: whole_number(row.x), confirmed: row.confirmed, picture: row.picture }
+// `picture` is the id of the picture that the mark was read from, and may be left out. `line` is
+// where the mark is in its file, which the csv package doesn't tell `parse_by_lane`.
+pub data Mark<Whose> {
+  owner: Whose,
+  reading: Reading,
+  confirmed: Answer,
+  picture: Text? = none,
+  line: Size? = none,
+}
+
+pub type LaneMark = Mark<Lane>
+pub type FieldMark = Mark<Owner>
+
+fn reading_of(cell: Str) -> Reading {
+  if whole_number(cell) is some(x) { return :x(x) }
+  match Status.from_name(cell.lower_ascii()) {
+    none | some(:pending) => :remark
+    some(status) => :status(status)
+  }
+}
+
+fn picture_of(cell: Str) -> Text? {
+  if cell.is_empty() { none } else { cell.lower_ascii() }
+}
+
+// The columns that are read without a start list.
+data LaneCells { lane: Lane, x: Text, confirmed: Answer, picture: Text = "" }
+
+LaneCells is csv.Csv
+
+pub fn parse_by_lane(text: Str) -> List<LaneMark> {
+  sheet.decode_strictly<LaneCells>(text, optional: ["picture"]).map(cells => Mark {
+    owner: cells.lane,
+    reading: reading_of(cells.x),
+    confirmed: cells.confirmed,
+    picture: picture_of(cells.picture),
   })
 }
 
-test "marks read back" (lane: Lane, x: Int?, confirmed: Answer) {
-  mark = Mark { lane, x, confirmed, picture: "p0123abcd" }
-  x_cell = if x is some(known) { "{known}" } else { "" }
-  expect parse("lane,x,confirmed,picture\n{lane},{x_cell},{confirmed.name},p0123abcd\n") == [mark]
+fn owner_by_bib(cell: Str) -> Owner {
+  if number_from_one(cell) is some(bib) { :bib(bib) } else { :no_bib(cell) }
 }
 
-test "columns are found by name, and the picture is optional" {
-  expect parse("confirmed,x,lane\r\nyes, 12 ,3\r\nno,,4\r\n")
-    == [Mark { lane: 3, x: 12, confirmed: :yes }, Mark { lane: 4, x: none, confirmed: :no }]
+// Even an unconfirmed mark needs a lane, as it does without a start list.
+fn owner_by_lane(row: Row, cell: Str) -> Owner {
+  if cell.is_empty() { fail row.problem("a mark has no lane") }
+  :lane(number_from_one(cell) else fail row.problem("lane {cell} isn't a whole number from 1"))
 }
 
-test "capitals don't matter" {
-  expect parse("Lane,X,Confirmed,Picture\n3,12,Yes,P0123ABCD")
-    == [Mark { lane: 3, x: 12, confirmed: :yes, picture: "p0123abcd" }]
-}
+pub fn parse_for_field(text: Str) -> List<FieldMark> {
+  file = Sheet.parse(text)
+  bibs = file.optional_column("bib")
+  owners = bibs else file.optional_column("lane")
+  if owners is none { fail BadSheet { message: "it has no bib or lane column" } }
 
-test "only a whole number is an x" {
-  for cell in ["12", " +12 ", "012", "12.00"] {
-    expect parse("lane,x,confirmed\n1,{cell},yes")[0].x == 12
+  (xs, answers) = (file.column("x"), file.column("confirmed"))
+  pictures = file.optional_column("picture")
+
+  var given = List<FieldMark>()
+  for row in file.rows {
+    owner = if bibs is none {
+      owner_by_lane(row, row.cell(owners))
+    } else {
+      owner_by_bib(row.cell(owners))
+    }
+
+    confirmed = Answer.from_name(row.cell(answers).lower_ascii())
+      else fail row.problem("{owner.mark_name()} needs yes or no under confirmed")
+    (reading, picture) = (reading_of(row.cell(xs)), picture_of(row.cell(pictures)))
+    given.push(Mark { owner, reading, confirmed, picture, line: row.line })
   }
 
-  for cell in ["", "DNF", "12?", "12.5", "12.0.0", "1 2", "99999999999999999999"] {
-    expect parse("lane,x,confirmed\n1,{cell},yes")[0].x is none
-  }
-}
-
-test "a row has to say whether it's confirmed" {
-  rows = each("lane,x\n1,2", "lane,x,confirmed\n1,2,", "lane,x,confirmed\n1,2,maybe")
-  expect parse(rows) fails csv.RecordError { .. }
-}
-
-test "two ignored columns may have one name" {
-  expect parse("bib,lane,x,confirmed,note,Note,bib\n7,4,17,yes,a,b,8\n")
-    == [Mark { lane: 4, x: 17, confirmed: :yes }]
-}
-
-test "more columns change nothing, unless they repeat one that's read" (added: List<(u8, u8)>) {
-  ignored: List<Text> = ["note", "NOTE", " note", "bib", "", " "]
-  var columns: List<(Text, Text)> = [
-    ("lane", "4"),
-    ("x", "17"),
-    ("confirmed", "yes"),
-    ("picture", "p1"),
-  ]
-  repeated = each(none, some(columns[each(0..4)].0.upper_ascii()))
-  if repeated is some(name) { columns.push((name, "4")) }
-  for (name, at) in added {
-    columns.insert(at % (columns.size + 1), (ignored[name % 6], "9"))
-  }
-
-  (names, cells) = (columns.map(column => column.0), columns.map(column => column.1))
-  written = "{names.join(",")}\n{cells.join(",")}"
-  if repeated is none {
-    expect parse(written) == [Mark { lane: 4, x: 17, confirmed: :yes, picture: "p1" }]
-  } else {
-    expect parse(written) fails csv.ParseError { line: 1, kind: :duplicate_column }
-  }
+  given
 }

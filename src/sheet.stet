@@ -1,7 +1,8 @@
-// CSV as people type it or export it, whose columns are found by their headings.
+// CSV as people type it or export it, whose columns are found by their headings. It's read by
+// `Sheet.parse` or by `decode_strictly`, and the top of marks.stet says how those differ.
 import csv
 
-pub const spaces = ascii_set(" \t")
+const spaces = ascii_set(" \t")
 const cell_ends = ascii_set(",\n")
 
 // Why a file can't be used.
@@ -25,7 +26,7 @@ fn may_be_ditto(rest: [u8], closed_at: Size?) -> Bool {
 }
 
 // CSV takes all that's between two ditto marks for one cell, which would swallow a row.
-pub fn refuse_dittos(text: Str) {
+fn refuse_dittos(text: Str) {
   bytes = text.trim_prefix("\u{feff}").bytes
   var at = 0
   loop {
@@ -91,6 +92,34 @@ pub fn Row.cell(self, column: Size?) -> Str {
 
 pub fn Row.problem(self, message: Str) -> BadSheet {
   BadSheet { message: "{message}, on line {@line}" }
+}
+
+// `csv.decode` refuses any two columns of one name, so this renames the repeats that aren't read.
+// `lower` has no capitals, so a new name can't be taken.
+fn rename_ignored_repeats<T: csv.Csv>(take lower: Text) -> Text {
+  var reader = csv.reader(lower, ','), seen = Set<Text>(), changes = List<csv.Change>()
+  if not reader.next() { return lower }
+  read_names = csv.column_names<T>()
+  for at, name in reader.row {
+    if seen.has(name) and not read_names.has(name.trim_chars(spaces)) {
+      changes.push(:set(reader.row_number, at, "Column {at + 1}: {name}"))
+    }
+
+    if not name.is_empty() { seen.add(name) }
+  }
+
+  if changes.is_empty() { return lower }
+  csv.with_changes(lower, csv.Writer.for_programs(','), changes)
+}
+
+// Reads each row as a `T`, in lowercase, or a `Picture` column would be passed over. The file may
+// lack the `optional` columns.
+pub fn decode_strictly<T: csv.Csv + Owned>(text: Str, optional: [Str]) -> List<T> {
+  refuse_dittos(text)
+  options = csv.RecordOptions { allow_missing: optional, trim_cells: true }
+  csv.decode<T>(rename_ignored_repeats<T>(text.lower_ascii()), ',', options) catch e {
+    fail BadSheet { message: "{e}" }
+  }
 }
 
 test "a ditto mark is found after spaces, and at the end of the file" {

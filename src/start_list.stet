@@ -1,5 +1,5 @@
 // Who is in a race.
-import ./marks { Bib, Lane, number_from_one }
+import ./numbers { Bib, Lane, number_from_one }
 import ./sheet { Sheet }
 
 pub data Runner { name: Text, team: Text, lane: Lane? }

@@ -23,6 +23,14 @@ pub fn outcome(running: HostProcess) -> CommandResult {
   CommandResult { exit_code, stdout: running.stdout(), stderr: running.stderr() }
 }
 
+// Reads printed suggestions as `results` would.
+pub fn lanes_and_xs(suggested: Str) -> List<(Int, Int?)> {
+  marks.parse_by_lane(suggested).map(mark => {
+    x: Int? = if mark.reading is :x(known) { known } else { none }
+    (Int(mark.owner), x)
+  })
+}
+
 fn ruler_rows(times: Timetable, pixel_size: Int) -> List<List<u8>> {
   scale = ruler.Ruler.new(times)
   List.filled_by(ruler.height, y => {
@@ -50,7 +58,7 @@ pub fn expect_plain_answer(race: plain.Race, printed: CommandResult, breaks: [Te
   image = helpers.decode_png(saved("p"))
   expect image.rows[..race.height] == expected.rows
   expect image.rows[race.height..] == ruler_rows(times, image.pixel_size)
-  expect marks.parse(printed.stdout).map(mark => (Int(mark.lane), mark.x)) == expected.suggested
+  expect lanes_and_xs(printed.stdout) == expected.suggested
 }
 
 // The picture of `faint_green_capture` is in p, and a start list for its first two lanes in heat.

@@ -2,14 +2,13 @@
 import server/scenarios { CommandResult, read_file_bytes, run_command, start_command, write_file }
 import ../capture { Stamp }
 import ../main { with_tool }
-import ../marks
 import ../plain
 import ../samples {
   Delivered, distance_capture, drawn_capture, encode, following_capture, gray, lettered_columns,
   stamp_of,
 }
 import ../timetable
-import ./stage { expect_plain_answer, outcome, refused, saved, saved_times }
+import ./stage { expect_plain_answer, lanes_and_xs, outcome, refused, saved, saved_times }
 
 test "suggestions point at each lane's runner, and count once they're confirmed" with scenarios {
   with_tool(() => {
@@ -74,7 +73,7 @@ test "a cloud isn't suggested as a runner" with scenarios {
 
   with_tool(() => {
     printed = run_command("picture - -o p --lanes 4", input: encode(columns))
-    expect marks.parse(printed.stdout).map(mark => mark.x) == [none, none, none, none]
+    expect lanes_and_xs(printed.stdout) == [(1, none), (2, none), (3, none), (4, none)]
     expect printed.exit_code == 0
     expect printed.stderr
       == [1, 2, 3, 4]
@@ -219,7 +218,7 @@ test "runners who follow one another are separate, though the picture has no cle
 
     // Together, these last over 2 seconds.
     crowd = run_command("{command} --all", input: following_capture([10; 15]))
-    expect marks.parse(crowd.stdout).size == 15 and crowd.stderr == ""
+    expect lanes_and_xs(crowd.stdout).size == 15 and crowd.stderr == ""
   })
 }
 
@@ -247,9 +246,8 @@ test "runners with a clear lane between them are never taken for one" (
     printed = run_command("picture - -o p {race.options()} --all", input: race.capture())
     times = saved_times("p")
     expect printed.exit_code == 0 and printed.stderr == ""
-    expect marks.parse(printed.stdout).map(mark => (mark.x, Int(mark.lane)))
-      == torsos.sorted()
-        .map(((at, lane)) => { (times.slots.find(:column(race.columns[at].stamp)), lane) })
+    expect lanes_and_xs(printed.stdout) == torsos.sorted()
+      .map(((at, lane)) => { (lane, times.slots.find(:column(race.columns[at].stamp))) })
   })
 }
 
