@@ -14,17 +14,19 @@ pub type Fault = no_bib | not_listed | shared_lane | of_runner(Bib, results.Faul
 
 pub data BadFieldMark { mark: FieldMark, fault: Fault }
 
-pub fn BadFieldMark.message(self) -> Text {
-  problem: Text = match @fault {
-    :no_bib => "is confirmed, but has no bib"
-    :not_listed => "is for nobody on the start list"
-    :shared_lane => "needs a bib, since runners share that lane"
-    :of_runner(bib, fault) if @mark.owner is :lane(_) => "(bib {bib}) {fault.message}"
-    :of_runner(_, fault) => fault.message
-  }
+pub BadFieldMark is Shown {
+  fn text(self) -> Text {
+    problem: Text = match @fault {
+      :no_bib => "is confirmed, but has no bib"
+      :not_listed => "is for nobody on the start list"
+      :shared_lane => "needs a bib, since runners share that lane"
+      :of_runner(bib, fault) if @mark.owner is :lane(_) => "(bib {bib}) {fault.message}"
+      :of_runner(_, fault) => fault.message
+    }
 
-  line = @mark.line else panic("a field's marks are read with their lines")
-  "{@mark.owner.mark_name()} {problem}, on line {line}"
+    line = @mark.line else panic("a field's marks are read with their lines")
+    "{@mark.owner.mark_name()} {problem}, on line {line}"
+  }
 }
 
 // What a confirmed mark gives its runner.
@@ -110,7 +112,7 @@ fn outcome_of(times: Timetable, picture_id: Str, bib: Bib, mark: FieldMark) -> O
   if mark.picture is some(id) and id != picture_id { fail Fault.of_runner(bib, :other_picture) }
   match mark.reading {
     :x(x) =>
-      :finish(results.finish_at(times, bib, x) catch bad { fail Fault.of_runner(bib, bad.fault) })
+      :finish(results.finish_at(times, bib, x) catch fault { fail Fault.of_runner(bib, fault) })
     :status(status) => :status(status)
     :remark => fail Fault.of_runner(bib, :no_x)
   }
@@ -295,4 +297,21 @@ pub fn Standings.report(self, list: StartList, room: Room? = none) -> Text {
   }
 
   rows.into_text()
+}
+
+pub fn Standings.warnings(self, room: Room?) -> List<Text> {
+  proved require are_fastest_first(@placings)
+
+  var lines = List<Text>()
+  for Unplaced { bib, status } in @unplaced {
+    if status is :pending {
+      lines.push("bib {bib} isn't confirmed, so it has no time or place")
+    }
+  }
+
+  if room is some(given) and qualify.tie_warning(@placings, given, "bibs") is some(tie) {
+    lines.push(tie)
+  }
+
+  lines
 }

@@ -3,9 +3,15 @@ import ./clock { exact_seconds, official_time }
 import ./marks { LaneMark }
 import ./numbers { Lane }
 import ./qualify { Room }
-import ./results { BadMark, Finish, Placing, are_fastest_first, is_timed_by }
+import ./results { Fault, Finish, Placing, are_fastest_first, is_timed_by }
 import ./results_table { ResultsTable }
 import ./timetable { Timetable, falls, rises }
+
+pub data BadMark { lane: Lane, fault: Fault }
+
+pub BadMark is Shown {
+  fn text(self) -> Text { "lane {@lane}'s mark {@fault.message}" }
+}
 
 spec fn confirms(mark: LaneMark, finish: Finish) -> Bool {
   mark.confirmed is :yes and mark.owner == finish.runner and mark.reading == :x(finish.x)
@@ -54,12 +60,12 @@ fn confirmed_finishes(times: Timetable, picture_id: Str, marks: [LaneMark]) -> L
     if mark.confirmed is :no { continue }
     lane = mark.owner
     if mark.picture is some(id) and id != picture_id {
-      fail BadMark { runner: lane, fault: :other_picture }
+      fail BadMark { lane, fault: :other_picture }
     }
 
-    if lanes.has(lane) { fail BadMark { runner: lane, fault: :repeated } }
-    :x(x) = mark.reading else fail BadMark { runner: lane, fault: :no_x }
-    finishes.push(results.finish_at(times, lane, x))
+    if lanes.has(lane) { fail BadMark { lane, fault: :repeated } }
+    :x(x) = mark.reading else fail BadMark { lane, fault: :no_x }
+    finishes.push(results.finish_at(times, lane, x) catch fault { fail BadMark { lane, fault } })
     lanes.add(lane)
   }
 
@@ -120,7 +126,7 @@ pub fn rank(times: Timetable, picture_id: Str, marks: [LaneMark]) -> List<Placin
 }
 
 // The lanes that have an unconfirmed mark, in the order of their first marks of either kind.
-pub fn unconfirmed_lanes(marks: [LaneMark]) -> List<Lane> {
+fn unconfirmed_lanes(marks: [LaneMark]) -> List<Lane> {
   claim every mark in marks {
     if mark.confirmed is :no { result.has(mark.owner) }
   }
@@ -129,10 +135,14 @@ pub fn unconfirmed_lanes(marks: [LaneMark]) -> List<Lane> {
     marks.any(mark => mark.owner == lane and mark.confirmed is :no)
   }
 
-  var lanes = Set<Lane>()
-  for mark in marks { lanes.add(mark.owner) }
-  unconfirmed = Set.of(marks.filter(mark => mark.confirmed is :no).map(mark => mark.owner))
-  lanes.keys().filter(lane => unconfirmed.has(lane))
+  var is_waiting = Map<Lane, Bool>()
+  for mark in marks {
+    if mark.confirmed is :no or not is_waiting.has(mark.owner) {
+      is_waiting[mark.owner] = mark.confirmed is :no
+    }
+  }
+
+  is_waiting.keys().filter(lane => is_waiting.get(lane) == true)
 }
 
 pub fn report(placings: [Placing], room: Room? = none) -> Text {
@@ -145,4 +155,24 @@ pub fn report(placings: [Placing], room: Room? = none) -> Text {
   }
 
   rows.into_text()
+}
+
+pub fn warnings(placings: [Placing], marks: [LaneMark], room: Room?) -> List<Text> {
+  proved require are_fastest_first(placings)
+
+  placed = Set.of(placings.map(placing => placing.finish.runner))
+  var lines = List<Text>()
+  for lane in unconfirmed_lanes(marks) {
+    if placed.has(lane) {
+      lines.push("lane {lane} also has a mark that isn't confirmed")
+    } else {
+      lines.push("lane {lane} isn't confirmed, so it has no time or place")
+    }
+  }
+
+  if room is some(given) and qualify.tie_warning(placings, given, "lanes") is some(tie) {
+    lines.push(tie)
+  }
+
+  lines
 }

@@ -1,7 +1,6 @@
 import ./capture { Stamp }
 import ./marks { Reading }
 import ./png
-import ./results { Fault }
 import ./timetable { Slot }
 
 fn column(time: u64) -> Slot { :column(Stamp { counter: time, time }) }
@@ -28,23 +27,23 @@ test "a confirmed mark has to be on a real column after the gun" {
     (2, :in_gap),
     (4, :on_seam),
   ] {
-    expect ranked(sample(), [confirmed(1, 1), confirmed(2, x)]) fails BadMark { runner: 2, fault }
+    expect ranked(sample(), [confirmed(1, 1), confirmed(2, x)]) fails BadMark { lane: 2, fault }
   }
 
   without_x = LaneMark { owner: 1, reading: each(Reading.remark, :status(:dnf)), confirmed: :yes }
-  expect ranked(sample(), [without_x]) fails BadMark { runner: 1, fault: :no_x }
+  expect ranked(sample(), [without_x]) fails BadMark { lane: 1, fault: :no_x }
 }
 
 test "a lane is confirmed once, and on this picture" {
   expect ranked(sample(), [confirmed(1, 1), confirmed(1, 3)]) fails BadMark {
-    runner: 1,
+    lane: 1,
     fault: :repeated,
   }
 
   mark = LaneMark { ..confirmed(1, 1), picture: id_of(sample()) }
   expect ranked(sample(), [mark]).size == 1
   mirrored = Timetable { ..sample(), slots: sample().slots.reversed() }
-  expect ranked(mirrored, [mark]) fails BadMark { runner: 1, fault: :other_picture }
+  expect ranked(mirrored, [mark]) fails BadMark { lane: 1, fault: :other_picture }
 }
 
 test "unconfirmed marks count for nothing, wherever they are" {

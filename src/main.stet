@@ -6,22 +6,18 @@ import tasks
 import ./capture { Damage, Header }
 import ./demo
 import ./ending { Ending }
-import ./field_results
 import ./interrupt
-import ./lane_results
 import ./lanes
 import ./layout
-import ./marks
+import ./messages { Refusal, warn }
 import ./picture { Direction, Look, Picture, TooWide }
 import ./pixels { Color }
-import ./png
-import ./qualify { Room }
-import ./results { BadMark, Placing }
+import ./results_command
 import ./save { WouldOverwriteCapture }
 import ./scan
 import ./shelf { Shelf }
 import ./shorten { Margin }
-import ./start_list { StartList }
+import ./stored_times
 import ./stream
 import ./strip { Finished, Settings, Strip }
 import ./suggestions { Scope, Suggestions }
@@ -32,7 +28,7 @@ type Command =
   // make a finish picture
   | picture(capture: cli.FileOrDash, PictureOptions)
   // turn confirmed marks into times and places
-  | results(picture: cli.File, marks: cli.FileOrDash, ResultsOptions)
+  | results(picture: cli.File, marks: cli.FileOrDash, results_command.Options)
   // list the time of each column of a picture
   | times(picture: cli.File)
   // write the capture of a made-up race
@@ -51,12 +47,6 @@ data PictureOptions {
   all: Bool,  // suggest every runner in each lane, and not just the first
 }
 
-data ResultsOptions {
-  // list everyone in this CSV, which has bib, name and perhaps team and lane
-  start_list: cli.File?,
-  qualify: Room?,  // put a Q beside the first N finishers, who go through to the next round
-}
-
 data DemoOptions {
   out: cli.File?,  // where to save the capture, in place of standard output
 }
@@ -70,11 +60,7 @@ PictureOptions is cli.Cli {
   edges as "--edges ROWS"
 }
 
-ResultsOptions is cli.Cli { start_list as "--start-list FILE", qualify as "--qualify N" }
 DemoOptions is cli.Cli { out as "-o --out CAPTURE" }
-
-// An input that can't be used, and why.
-data Refusal { message: Text }
 
 // Returns false if the capture ends first, or is interrupted.
 fn fill(edit reader: io.Reader, size: Size) -> Bool {
@@ -213,7 +199,7 @@ fn develop(
   options: PictureOptions,
 ) -> Findings {
   (finished, panels) = read_capture(file, edit reader, options) catch Damage(damage) {
-    fail Refusal { message: "{source.text()}: {damage.message()}" }
+    fail Refusal.about(source.text(), damage.message())
   }
 
   has_grown = file is some(opened) and reader.size() is some(size) and opened.size() > size
@@ -264,120 +250,17 @@ fn make_picture(source: cli.FileOrDash, options: PictureOptions) -> u8 {
   if found.ending.is_whole() { 0 } else { 3 }
 }
 
-// Returns the picture's id too. Reads only the head of the file, since the pixels aren't needed.
-fn read_timetable(picture_file: cli.File) -> (Timetable, Text) {
-  claim if succeeds {
-    timetable.rises(result.0.slots) or timetable.falls(result.0.slots)
-  }
-
-  file = io.open(picture_file.path())
-  if file.read_exact(0, png.lead_size) is some(lead)
-      and png.note_end(lead) is some(end)
-      and end <= file.size()
-      and file.read_exact(0, end) is some(head)
-      and Timetable.from_png(head) is some(found)
-      and found.is_in_order()
-      and timetable.picture_id(head) is some(id) {
-    return (found, id)
-  }
-
-  problem = "it has no times, so it was edited, is damaged or isn't a finish picture"
-  fail Refusal { message: "{picture_file.text()}: {problem}" }
-}
-
-fn list_times(picture_file: cli.File) {
-  (times, _) = read_timetable(picture_file)
-  io.with_stdout(add => {
-    add(timetable.listing_header)
-    for x in 0..times.slots.size { add(times.listing_line(x)) }
-  })
-}
-
-// Reads standard input if there's no `path`. `name` is for messages.
-fn read_text(path: Path?, name: Str) -> Text {
-  io.reader_or_stdin(path).read_all().into_text()
-    else fail Refusal { message: "{name}: it isn't UTF-8 text" }
-}
-
-fn warn_of_tie(placings: [Placing], room: Room?, numbers: Str) {
-  proved require results.are_fastest_first(placings)
-
-  if room is some(given) and qualify.tie_warning(placings, given, numbers) is some(warning) {
-    io.print_error("finish: {warning}")
-  }
-}
-
-fn print_results(picture_file: cli.File, marks_file: cli.FileOrDash, room: Room?) {
-  (times, id) = read_timetable(picture_file)
-  name = marks_file.text()
-  text = read_text(marks_file.path(), name)
-  given = marks.parse_by_lane(text) catch bad { fail Refusal { message: "{name}: {bad.message}" } }
-
-  placings = lane_results.rank(times, id, given) catch bad {
-    fail Refusal { message: "{name}: lane {bad.runner}'s mark {bad.fault.message}" }
-  }
-
-  io.write_stdout(lane_results.report(placings, room))
-  placed = Set.of(placings.map(placing => placing.finish.runner))
-  for lane in lane_results.unconfirmed_lanes(given) {
-    if placed.has(lane) {
-      io.print_error("finish: lane {lane} also has a mark that isn't confirmed")
-    } else {
-      io.print_error("finish: lane {lane} isn't confirmed, so it has no time or place")
-    }
-  }
-
-  warn_of_tie(placings, room, "lanes")
-}
-
-fn print_field_results(
-  picture_file: cli.File,
-  marks_file: cli.FileOrDash,
-  list_file: cli.File,
-  room: Room?,
-) {
-  (times, id) = read_timetable(picture_file)
-  (list_name, marks_name) = (list_file.text(), marks_file.text())
-  list_text = read_text(list_file.path(), list_name)
-  marks_text = read_text(marks_file.path(), marks_name)
-
-  list = StartList.parse(list_text) catch bad {
-    fail Refusal { message: "{list_name}: {bad.message}" }
-  }
-
-  given = marks.parse_for_field(marks_text) catch bad {
-    fail Refusal { message: "{marks_name}: {bad.message}" }
-  }
-
-  standings = field_results.rank(times, id, list, given) catch bad {
-    fail Refusal { message: "{marks_name}: {bad.message()}" }
-  }
-
-  io.write_stdout(standings.report(list, room))
-  for runner in standings.unplaced {
-    if runner.status is :pending {
-      io.print_error("finish: bib {runner.bib} isn't confirmed, so it has no time or place")
-    }
-  }
-
-  warn_of_tie(standings.placings, room, "bibs")
-}
-
 fn run(command: Command) -> u8 {
   match command {
     :picture(source, options) => return make_picture(source, options)
-    :results(picture_file, marks_file, options) => match options.start_list {
-      none => print_results(picture_file, marks_file, options.qualify)
-      some(list_file) => print_field_results(picture_file, marks_file, list_file, options.qualify)
-    }
-    :times(picture_file) => list_times(picture_file)
+    :results(picture_file, marks_file, options) =>
+      results_command.run(picture_file, marks_file, options)
+    :times(picture_file) => stored_times.print(picture_file)
     :demo(options) => io.save_or_print(options.out?.path(), add => demo.write(add))
   }
 
   0
 }
-
-fn warn(message: Str) { Log.line("finish: {system.unquoted_line(message)}") }
 
 fn report(exit_code: u8, message: Str) -> u8 {
   warn(message)

@@ -1,6 +1,7 @@
 // Times and places, for results by lane and for those with a start list.
 import ./timetable { Timetable }
 
+// What can be wrong with a confirmed mark.
 pub table Fault | message: Str {
   no_x          | "has no whole number for its x"
   outside       | "is outside the picture"
@@ -13,8 +14,6 @@ pub table Fault | message: Str {
 
 // What a runner goes by: their lane, or their bib if there's a start list.
 pub type RunnerNumber = Int where it >= 1
-
-pub data BadMark { runner: RunnerNumber, fault: Fault }
 
 // `elapsed` is nanoseconds since the gun.
 pub data Finish { runner: RunnerNumber, x: Size, elapsed: u64 }
@@ -37,16 +36,16 @@ pub fn finish_at(times: Timetable, runner: RunnerNumber, x: Int) -> Finish {
     result.runner == runner and result.x == x and is_timed_by(result, times)
   }
 
-  slot = times.slots.get(x) else fail BadMark { runner, fault: :outside }
+  slot = times.slots.get(x) else fail Fault.outside
   match slot {
     :column(stamp) if stamp.time >= times.gun => Finish {
       runner,
       x,
       elapsed: stamp.time - times.gun,
     }
-    :column(_) => fail BadMark { runner, fault: :before_gun }
-    :gap(_) => fail BadMark { runner, fault: :in_gap }
-    :seam(_) => fail BadMark { runner, fault: :on_seam }
+    :column(_) => fail Fault.before_gun
+    :gap(_) => fail Fault.in_gap
+    :seam(_) => fail Fault.on_seam
   }
 }
 

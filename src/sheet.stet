@@ -8,6 +8,10 @@ const cell_ends = ascii_set(",\n")
 // Why a file can't be used.
 pub data BadSheet { message: Text }
 
+pub BadSheet is Shown {
+  fn text(self) -> Text { @message }
+}
+
 // `line` is where the row starts in the file.
 pub data Row { line: Size, cells: List<Text> }
 
@@ -49,7 +53,8 @@ fn refuse_dittos(text: Str) {
 
 // Leaves out the spaces around cells, and blank rows, which a spreadsheet saves as commas.
 fn filled_rows(text: Str) -> List<Row> {
-  strict = csv.repair(text, ',', csv.Leniency { trim_around_quotes: true })
+  leniency = csv.Leniency { trim_around_quotes: true }
+  strict: Text = if text.has('"') { csv.repair(text, ',', leniency) } else { text }
   var reader = csv.reader(strict, ','), rows = List<Row>()
   while reader.next() {
     cells: List<Text> = reader.row.map(cell => copy cell.trim_chars(spaces))
