@@ -1,14 +1,13 @@
 // Saves a picture. The disk is the slow part, so a few cores paint while another keeps it busy.
 import cores
-import file_details
 import io
 import tasks
 import ./adler { Adler }
-import ./capture { magic }
 import ./draft { Draft }
 import ./picture { Painter, Part, Picture }
 import ./png
 import ./shelf { Shelf }
+import ./sparing
 
 // Writes to one file take turns, so more painters than this would only take more memory.
 const most_painters = 3
@@ -42,23 +41,11 @@ pub fn Dealer.checksum(self) -> Adler {
   all
 }
 
-pub data WouldOverwriteCapture {}
-
-// Fails if `path` leads to a regular file that begins as a capture does, or that can't be read.
-fn spare_capture(path: Path) {
-  file = file_details.open_regular_file(path) catch e {
-    if e.reason is :missing | :not_folder | :is_folder | :not_file { return }
-    fail e
-  }
-
-  if file.read_exact(0, magic.size) == magic.bytes { fail WouldOverwriteCapture {} }
-}
-
 data Rehearsed {}
 
 // Fails as a save to `path` would, if one can't even begin. It leaves `path` as it is.
 pub fn rehearse(path: Path) {
-  spare_capture(path)
+  sparing.refuse_if_capture(path)
   io.save_with(path, _ => fail Rehearsed {}) catch Rehearsed(_) {}
 }
 
@@ -66,20 +53,20 @@ pub fn rehearse(path: Path) {
 // doesn't stop it.
 pub fn picture(path: Path, made: Picture, take head: List<u8>, take shelf: Shelf) {
   tasks.uncanceled(forever, () => {
-    // A copy of the capture starts empty and may lag, so each save looks again as late as it can.
-    spare_capture(path)
+    // sparing.stet says why each save looks again, as late as it can.
+    sparing.refuse_if_capture(path)
     if Draft.create(path) is some(hidden) {
       hidden.publish_after(
         path,
         file => fill(file, made, edit head, edit shelf),
-        () => spare_capture(path),
+        () => sparing.refuse_if_capture(path),
       )
     } else {
       shelf.move_to_memory()
       io.save_with(path, add => {
         add(head)
         made.write_rest(shelf, add)
-        spare_capture(path)
+        sparing.refuse_if_capture(path)
       })
     }
   })
