@@ -4,6 +4,7 @@ import io
 import tasks
 import ./activity { Envelope }
 import ./capture { Header }
+import ./handover { Handover, Tray }
 import ./panel { CaptureChanged, Packer, Plan }
 import ./pixels { Color }
 import ./shelf { Shelf, Stock, read_whole }
@@ -11,14 +12,8 @@ import ./strip { Finished, Strip }
 
 // The strip has to see the batches in order, since the background depends on all that came before.
 // So it's passed from core to core, and they do the rest of their work at the same time.
-port type Baton {
-  strip: Strip?,  // none while a core has it
-  finished: Finished? = none,
-  batch_count: Size,
-  dealt: Size = 0,
-  turn: Size = 0,
-  stocks: List<Stock> = [],
-}
+// `turn` is the batch whose core may take it.
+port type Baton { batch_count: Size, dealt: Size = 0, turn: Size = 0 }
 
 locked port Relay = Baton
 
@@ -35,35 +30,25 @@ pub fn Baton.deal(edit self) -> Size? {
 
 pub fn Baton.turn_now(self) -> Size { @turn }
 
-pub fn Baton.take_strip(edit self) -> Strip? { @strip.take() }
-
-pub fn Baton.pass(edit self, take strip: Strip) {
-  @strip = strip
+pub fn Baton.pass(edit self) {
   @turn += 1
   baton_passed.wake_all()
 }
 
 // After damage, the later batches get no turn.
-pub fn Baton.end(edit self, take finished: Finished) {
-  @finished = finished
+pub fn Baton.end(edit self) {
   (@dealt, @turn) = (@batch_count, @batch_count)
   baton_passed.wake_all()
 }
 
-pub fn Baton.take_finished(edit self) -> Finished? { @finished.take() }
-
-pub fn Baton.hand_in(edit self, take stock: Stock) { @stocks.push(stock) }
-
-pub fn Baton.take_stocks(edit self) -> List<Stock> { replace(edit @stocks, []) }
-
 // Returns none if another core has failed, or has met damage.
 fn wait_for_turn(batch: Size) -> Strip? {
   for _ in 0..tries_before_sleep {
-    if Relay.turn_now() >= batch { return Relay.take_strip() }
+    if Relay.turn_now() >= batch { return Handover.take_strip() }
   }
 
   if baton_passed.wait_until(forever, () => Relay.turn_now() >= batch) {
-    Relay.take_strip()
+    Handover.take_strip()
   } else {
     none
   }
@@ -72,12 +57,14 @@ fn wait_for_turn(batch: Size) -> Strip? {
 fn end_turn(take strip: Strip, is_last: Bool, file_size: Size) -> List<Plan> {
   if is_last or strip.damage is not none {
     (finished, rest) = strip.finish(file_size)
-    Relay.end(finished)
+    Handover.put_finished(finished)
+    Relay.end()
     return rest
   }
 
   plans = strip.plan()
-  Relay.pass(strip)
+  Handover.put_strip(strip)  // This comes first, or the next core could find no strip.
+  Relay.pass()
   plans
 }
 
@@ -105,10 +92,9 @@ pub fn read(
   header = strip.header
   end = records_end(header, size)
   batch_count = (end - capture.header_size).ceil_div(panel.batch_size(header, end))
-  with Relay = Baton { strip, batch_count } {
+  with Handover = Tray.new(strip), Relay = Baton { batch_count } {
     cores.each(core_count, core => take_batches(file, size, header, shown, shelf, core))
-    for stock in take Relay.take_stocks() { shelf.add(stock) }
-    Relay.take_finished() else fail file.error(:canceled)
+    handover.collect(edit shelf) else fail file.error(:canceled)
   }
 }
 
@@ -146,5 +132,5 @@ fn take_batches(
     }
   }
 
-  Relay.hand_in(stock)
+  Handover.put_stock(stock)
 }

@@ -6,6 +6,7 @@ import system
 import tasks
 import ./activity { Envelope }
 import ./capture { Header }
+import ./handover { Handover, Tray }
 import ./panel { CaptureChanged, Packer, Plan }
 import ./pixels { Color }
 import ./shelf { Shelf, Stock }
@@ -22,14 +23,11 @@ data Window { bytes: List<u8>, at: Size, size: Size }
 
 data Job { window: Window, plans: List<Plan> }
 
-// What the cores share. A job's buffer comes back as a spare once it's done.
+// The jobs for the packers. A job's buffer comes back as a spare once it's done.
 port type Desk {
-  strip: Strip?,  // none once the reader has it
-  finished: Finished? = none,
   jobs: Deque<Job> = Deque(),
   is_closed: Bool = false,  // no more jobs will come
   spares: List<List<u8>>,
-  stocks: List<Stock> = [],
 }
 
 locked port Work = Desk
@@ -37,19 +35,10 @@ locked port Work = Desk
 const job_added = tasks.Notify.new()
 const spare_added = tasks.Notify.new()
 
-pub fn Desk.take_strip(edit self) -> Strip? { @strip.take() }
-
-pub fn Desk.end(edit self, take finished: Finished) {
-  @finished = finished
-  @close()
-}
-
 pub fn Desk.close(edit self) {
   @is_closed = true
   job_added.wake_all()
 }
-
-pub fn Desk.take_finished(edit self) -> Finished? { @finished.take() }
 
 pub fn Desk.add_job(edit self, take job: Job) {
   @jobs.push_back(job)
@@ -69,10 +58,6 @@ pub fn Desk.add_spare(edit self, take bytes: List<u8>) {
 
 pub fn Desk.take_spare(edit self) -> List<u8>? { @spares.pop() }
 
-pub fn Desk.hand_in(edit self, take stock: Stock) { @stocks.push(stock) }
-
-pub fn Desk.take_stocks(edit self) -> List<Stock> { replace(edit @stocks, []) }
-
 // Reads standard input if there's no `file`. `opening` is what has been read after the header. A
 // cancel ends the capture, and what was read by then is still finished.
 pub fn read(
@@ -83,7 +68,7 @@ pub fn read(
   edit shelf: Shelf,
 ) -> Finished {
   header = strip.header
-  with Work = Desk { strip, spares: List.filled(most_jobs, List<u8>()) } {
+  with Handover = Tray.new(strip), Work = Desk { spares: List.filled(most_jobs, List<u8>()) } {
     cores.each(1 + packer_count, core => {
       if core == 0 {
         read_all(file, opening) catch e {
@@ -95,8 +80,7 @@ pub fn read(
       }
     })
 
-    for stock in take Work.take_stocks() { shelf.add(stock) }
-    Work.take_finished() else fail error(file, :canceled)
+    handover.collect(edit shelf) else fail error(file, :canceled)
   }
 }
 
@@ -162,7 +146,7 @@ fn wait_for_spare() -> List<u8> {
 }
 
 fn read_all(file: read io.File?, opening: [u8]) {
-  var strip = Work.take_strip() else panic("only the reader takes it")
+  var strip = Handover.take_strip() else panic("only the reader takes it")
   var window = Window { bytes: opening, at: strip.offset(), size: opening.size }
   var envelope = Envelope.new()
   window.bytes.grow_to(opening.size.round_up(panel.records_size(strip.header)), 0)
@@ -187,7 +171,8 @@ fn read_all(file: read io.File?, opening: [u8]) {
 
   (finished, plans) = strip.finish(window.at + window.size)
   Work.add_job(Job { window, plans })
-  Work.end(finished)
+  Handover.put_finished(finished)
+  Work.close()
 }
 
 fn pack_all(header: Header, shown: Color?, shelf: Shelf, core: Size) {
@@ -203,5 +188,5 @@ fn pack_all(header: Header, shown: Color?, shelf: Shelf, core: Size) {
     Work.add_spare(take window.bytes)
   }
 
-  Work.hand_in(stock)
+  Handover.put_stock(stock)
 }
