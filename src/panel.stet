@@ -16,12 +16,12 @@ pub fn width_for(header: Header) -> Size {
 }
 
 // How many bytes of the capture fill a panel.
-pub fn records_size(header: Header) -> Size { width_for(header) * header.record_size() }
+pub fn bytes_to_fill(header: Header) -> Size { width_for(header) * header.record_size() }
 
 // A batch has a panel's worth of records. If those are short and the capture is long, it has
 // several panels' worth, or the time would go on system calls and on taking turns.
 pub fn batch_size(header: Header, capture_size: Size) -> Size {
-  one = records_size(header)
+  one = bytes_to_fill(header)
   max(min(capture_size / 64, usual_bytes).round_down(one), one)
 }
 

@@ -4,10 +4,11 @@ import io
 import tasks
 import ./activity { Envelope }
 import ./capture { Header }
+import ./disk
 import ./handover { Handover, Tray }
 import ./panel { CaptureChanged, Packer, Plan }
 import ./pixels { Color }
-import ./shelf { Shelf, Stock, read_whole }
+import ./shelf { Shelf, Stock }
 import ./strip { Finished, Strip }
 
 // The strip has to see the batches in order, since the background depends on all that came before.
@@ -112,7 +113,7 @@ fn take_batches(
   while Relay.deal() is some(batch) {
     var at = capture.header_size + batch * buffer.size
     size = min(buffer.size, end - at)
-    read_whole(file, at, edit buffer[..size])
+    disk.read_exactly(file, at, edit buffer[..size])
     envelope.enclose(buffer[..size], header.record_size())
 
     var strip = wait_for_turn(batch) else break
@@ -123,7 +124,7 @@ fn take_batches(
     for plan in reverse plans {
       if plan.span(header) is some((from, to)) and from < at {
         at = from
-        read_whole(file, at, edit buffer[..to - from])
+        disk.read_exactly(file, at, edit buffer[..to - from])
       }
 
       stock.store(shelf, edit packer, plan, buffer, at) catch CaptureChanged(_) {

@@ -4,6 +4,7 @@
 // *spools*, which are nameless files beside the picture. They're never synced, so they stay in the
 // system's cache if it has room. A panel that no spool will take stays in memory.
 import io
+import ./disk
 import ./draft
 import ./panel { Packer, Plan }
 import ./pixels { band_size }
@@ -106,16 +107,8 @@ pub fn Shelf.read(self, panel: Panel, first: Size, edit bands: [u8]) {
 
   skipped = first * panel.width * band_size
   match panel.place {
-    :spool(number, at) => read_whole(@spools[number], at + skipped, edit bands)
+    :spool(number, at) => disk.read_exactly(@spools[number], at + skipped, edit bands)
     :memory(bytes) => bands.copy_from(bytes[skipped..][..bands.size])
-  }
-}
-
-// Unlike `File.read_at`, this takes one system call, and never waits for a helper thread.
-pub fn read_whole(file: io.File, at: Size, edit bytes: [u8]) {
-  match Disk.read_at(file.handle, at, edit bytes) {
-    :ok(count) => if count < bytes.size { fail file.error(:busy) }
-    :failed(reason) => fail file.error(reason)
   }
 }
 
@@ -124,7 +117,7 @@ pub fn Shelf.move_to_memory(edit self) {
   for edit panel in @panels {
     :spool(number, at) = panel.place else continue
     var bytes = List.filled(panel.size, u8(0))
-    read_whole(@spools[number], at, edit bytes)
+    disk.read_exactly(@spools[number], at, edit bytes)
     panel.place = :memory(bytes)
   }
 

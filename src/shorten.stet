@@ -69,7 +69,8 @@ pub fn Shortener.add(edit self, take column: Column) -> Column? {
   if @waiting.size > @margin { @waiting.pop_front() } else { none }
 }
 
-// Keeps all that's waiting. Call it once the capture has ended.
+// Keeps all that's waiting, as the margin at the end of a stretch. `add` calls this when activity
+// or a drop ends one. It can't see the capture's end, so the caller has to end the last stretch.
 pub fn Shortener.end_stretch(edit self) {
   claim @decided() == (old self).held() and @undecided().is_empty()
   claim @threshold == old @threshold and @owed == old @owed

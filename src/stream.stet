@@ -149,7 +149,7 @@ fn read_all(file: read io.File?, opening: [u8]) {
   var strip = Handover.take_strip() else panic("only the reader takes it")
   var window = Window { bytes: opening, at: strip.offset(), size: opening.size }
   var envelope = Envelope.new()
-  window.bytes.grow_to(opening.size.round_up(panel.records_size(strip.header)), 0)
+  window.bytes.grow_to(opening.size.round_up(panel.bytes_to_fill(strip.header)), 0)
   while window.fill(file, edit strip, edit envelope) {
     plans = strip.plan()
     at = strip.needed_from()
