@@ -38,12 +38,12 @@
 - `--all` prints its heading even if nobody is found.
 
 ### Marks and start lists
-- Every mark needs `yes` or `no`, and a lane unless the marks go by bib. An unconfirmed mark's lane needn't be on the start list, and its x may be a remark such as DNF.
+- Every mark needs `yes` or `no`, and a lane unless the marks go by bib. An unconfirmed mark's lane needn't be on the start list.
 - Capitals don't matter in a marks file, and columns with other names are ignored, as `bib` is without a start list.
 - In marks and in a start list, any number of ignored columns may share a name. The file is refused if it has two of a column that's read, if a row has more or fewer cells than the heading, or if it isn't UTF-8.
 - A row whose cells are all empty is skipped, as a spreadsheet's blank row. A start list may have no runners.
 - Tabs around a cell count as spaces, and both are dropped even inside its quotes.
-- Marks are read more strictly without a start list: spaces around a quoted cell, or a row of only spaces and commas, refuse them.
+- Marks are read more strictly without a start list: they're refused for spaces around a quoted cell, a row of only spaces and commas, or an empty row that comes before the heading or has the wrong number of cells.
 - A lane, a bib or the N of `--qualify` is below 2^63, and may be written as +7. A lane, a bib or an x may also be written as 7.0, but N may not.
 
 ### Results
